@@ -1,0 +1,15 @@
+# Notes
+
+## Open questions about the spec
+- What does "sorted" mean? We take it to be byte order, with a reference before any longer one that
+  starts with it. An archive that's sorted another way, such as ignoring case, is refused.
+- What is a "partial reference"? We take it to be the start of a reference, since only those yield
+  a range of a sorted archive. The middle or the end of one isn't searched for.
+
+## Rules that must always hold
+1. I'm never handed somebody else's receipt.
+2. If my receipt is in the archive, its full reference finds it.
+3. A lookup reads at most one record, whether the reference is full or partial.
+4. A partial reference tells me exactly how many receipts match, and where they are.
+5. An archive with unsorted or repeated references gets no index, and any other archive gets one.
+6. The index keeps none of the references, so it fits in memory when they don't.

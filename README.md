@@ -1,0 +1,3 @@
+# receipts
+
+A Stet package that finds a receipt in a sorted archive with one read from slow storage.

@@ -1,0 +1,3 @@
+// Finds a receipt in a sorted archive with one read from slow storage.
+
+pub module
