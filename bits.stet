@@ -1,0 +1,54 @@
+// Reads a reference as a string of bits that sorts just as the reference does.
+//
+// Each byte becomes a 16-bit symbol that has a 1 above the byte's own eight bits, and all the
+// symbols past the end are 0. That marker is what tells "A" from "A" followed by a zero byte, so a
+// reference may hold any bytes, and may be the start of another.
+
+const symbol_width = 16
+
+// The number of a bit, counting from the top bit of the first symbol.
+pub type Bit = Int where it >= 0
+
+// The number of a bit within one symbol, counting from the top.
+type Place = Int where 0 <= it < symbol_width
+
+fn symbol_at(reference: [u8], at: Int) -> u16 {
+  byte = reference.get(at) else return 0
+  0x100 | u16(byte)
+}
+
+fn symbol_has(symbol: u16, place: Place) -> Bool { ((symbol <<% place) & 0x8000) != 0 }
+
+pub fn is_set(reference: [u8], bit: Bit) -> Bool {
+  symbol_has(symbol_at(reference, bit / symbol_width), bit % symbol_width)
+}
+
+// Returns the first bit past the end of a reference.
+pub fn end_of(reference: [u8]) -> Bit { reference.size * symbol_width }
+
+// Returns the first bit at which two references differ, or none if they're the same.
+pub fn first_difference(a: [u8], b: [u8]) -> Bit? {
+  claim (result is none) == (a == b)
+  claim if result is some(bit) { is_set(a, bit) != is_set(b, bit) }
+  claim if result is some(bit) { is_set(b, bit) == a.less(b) }
+  claim if result is some(bit) {
+    every earlier in 0..bit { is_set(a, earlier) == is_set(b, earlier) }
+  }
+
+  at = a.common_prefix(b).size
+  place = try first_different_place(symbol_at(a, at), symbol_at(b, at))
+  at * symbol_width + place
+}
+
+fn first_different_place(a: u16, b: u16) -> Place? {
+  claim (result is none) == (a == b)
+  claim if result is some(place) { symbol_has(a, place) == (a > b) }
+  claim if result is some(place) { symbol_has(b, place) == (a < b) }
+  claim if result is some(place) {
+    every earlier in 0..symbol_width {
+      if earlier < place { symbol_has(a, earlier) == symbol_has(b, earlier) }
+    }
+  }
+
+  if a == b { none } else { (a ^ b).leading_zeros() }
+}
