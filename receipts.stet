@@ -1,3 +1,59 @@
 // Finds a receipt in a sorted archive with one read from slow storage.
+//
+// Give a Builder the archive's references in order, and it makes an Index that keeps none of them.
+// A reference is any string of bytes, and a position counts the archive's records from 0.
 
 pub module
+
+import ./bits
+import ./tree { Tree, TreeBuilder }
+
+// Why an archive can't be indexed. It holds the position of the first reference that's at fault,
+// which is the same as the one before it, or sorts before it.
+pub type Refusal = repeated(Size) | unsorted(Size)
+
+Refusal is Shown {
+  fn text(self) -> Text {
+    match self {
+      :repeated(at) => "the reference at position {at} repeats the one before it"
+      :unsorted(at) => "the reference at position {at} sorts before the one before it"
+    }
+  }
+}
+
+// Builds an index in one pass over the archive, holding only the latest reference.
+pub type Builder { tree: TreeBuilder, size: Size, latest: List<u8>, refusal: Refusal? }
+
+pub fn Builder.new() -> Builder {
+  Builder { tree: TreeBuilder.new(), size: 0, latest: [], refusal: none }
+}
+
+// Adds the archive's next reference, which has to sort after the last one, byte by byte.
+//
+// A refusal is final, and every later call fails with it too. The refused record still has its
+// place in the archive, so an index that skipped it would point every later lookup one place off.
+pub fn Builder.add(edit self, reference: [u8]) fails Refusal {
+  if @refusal is some(refusal) { fail refusal }
+  if @size > 0 {
+    bit = bits.first_difference(@latest, reference) else { @refuse(:repeated(@size)) }
+    if not bits.is_set(reference, bit) { @refuse(:unsorted(@size)) }
+    @tree.add_leaf(bit)
+  }
+
+  @latest.clear()
+  @latest.extend(reference)
+  @size += 1
+}
+
+fn Builder.refuse(edit self, refusal: Refusal) -> never fails Refusal {
+  @refusal = refusal
+  fail refusal
+}
+
+pub fn Builder.finish(take self) -> Index fails Refusal {
+  if @refusal is some(refusal) { fail refusal }
+  Index { tree: @tree.finish(), size: @size }
+}
+
+// An index of the archive as it was when it was built. `size` is the number of its records.
+pub type Index { tree: Tree, pub readonly size: Size }
