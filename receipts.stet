@@ -57,3 +57,18 @@ pub fn Builder.finish(take self) -> Index fails Refusal {
 
 // An index of the archive as it was when it was built. `size` is the number of its records.
 pub type Index { tree: Tree, pub readonly size: Size }
+
+// What the archive stores. Your own receipt type opts in by saying what its reference is.
+pub trait Record: Owned { reference(self) -> [u8] }
+
+// Returns the record that has exactly this reference, or none if the archive has no such record.
+//
+// `read` returns the archive's record at a position. It's called once, or not at all if the archive
+// is empty, and its failure is passed on.
+pub fn Index.find<R: Record, E>(self, reference: [u8], read: fn(Size) -> R fails E) -> R? fails E {
+  if @size == 0 { return none }
+
+  // A reference sorts before all the longer ones that start with it.
+  record = read(@tree.descend(reference).start)
+  if record.reference() == reference { record } else { none }
+}

@@ -1,8 +1,25 @@
+data Receipt { reference: Text, kobo: Int }
+
+Receipt is Record {
+  fn reference(self) -> [u8] { @reference }
+}
+
+const archive = [
+  Receipt { reference: "ABJ-2024-0007", kobo: 100 },
+  Receipt { reference: "LAG-2023-0412", kobo: 200 },
+  Receipt { reference: "LAG-2024-0001", kobo: 300 },
+  Receipt { reference: "LAG-2024-0001-REFUND", kobo: -300 },
+  Receipt { reference: "LAG-2024-0950", kobo: 500 },
+  Receipt { reference: "PHC-2022-0031", kobo: 600 },
+]
+
 fn index_of(references: [Str]) -> Index {
   var builder = Builder.new()
   for reference in references { builder.add(reference) }
   builder.finish()
 }
+
+fn archive_index() -> Index { index_of(archive.map(receipt => receipt.reference[..])) }
 
 test "sorted references are accepted, whatever bytes they hold" {
   expect index_of([]).size == 0
@@ -33,4 +50,32 @@ test "a caller that ignores a refusal still gets no index" {
 test "a refusal says where the fault is" {
   expect "{Refusal.repeated(7)}" == "the reference at position 7 repeats the one before it"
   expect "{Refusal.unsorted(7)}" == "the reference at position 7 sorts before the one before it"
+}
+
+fn kobo_of(reference: Str) -> Int? { archive_index().find(reference, at => archive[at])?.kobo }
+
+test kobo_of {
+  "ABJ-2024-0007"        => 100
+  "LAG-2024-0001"        => 300
+  "LAG-2024-0001-REFUND" => -300
+  "PHC-2022-0031"        => 600
+  "PHC-2022-0032"        => none  // No fork tests its last digit, so only the read tells.
+  "PHC-2022-003"         => none
+  "PHC-2022-00310"       => none
+  "phc-2022-0031"        => none
+  ""                     => none
+}
+
+data Offline {}
+
+fn read_offline(_position: Size) -> Receipt { fail Offline {} }
+
+test "a failed read isn't mistaken for a missing receipt" {
+  expect archive_index().find("ABJ-2024-0007", read_offline) fails Offline {}
+}
+
+test "an empty archive is never read" { expect index_of([]).find("", read_offline) is none }
+
+test "storage that returns the wrong record doesn't get it handed out" {
+  expect archive_index().find("ABJ-2024-0007", at => archive[at + 1]) is none
 }
