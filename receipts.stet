@@ -72,3 +72,25 @@ pub fn Index.find<R: Record, E>(self, reference: [u8], read: fn(Size) -> R fails
   record = read(@tree.descend(reference).start)
   if record.reference() == reference { record } else { none }
 }
+
+// The records that match a partial reference are the `count` that begin at position `start`.
+// `first` is the one at `start`, which was read anyway. With no matches it's none, and start is 0.
+pub data Matches<R: Record> { start: Size, count: Size, first: R? }
+
+// Finds all the records whose references start with `partial`, and counts them without reading
+// more than the first. `read` is called as it is by `find`.
+pub fn Index.find_partial<R: Record, E>(
+  self,
+  partial: [u8],
+  read: fn(Size) -> R fails E,
+) -> Matches<R> fails E {
+  if @size > 0 {
+    span = @tree.descend(partial)
+    first = read(span.start)
+    if first.reference().starts_with(partial) {
+      return Matches { start: span.start, count: span.end - span.start, first }
+    }
+  }
+
+  Matches { start: 0, count: 0, first: none }
+}

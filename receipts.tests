@@ -79,3 +79,33 @@ test "an empty archive is never read" { expect index_of([]).find("", read_offlin
 test "storage that returns the wrong record doesn't get it handed out" {
   expect archive_index().find("ABJ-2024-0007", at => archive[at + 1]) is none
 }
+
+fn start_and_count(partial: Str) -> (Int, Int) {
+  matches = archive_index().find_partial(partial, at => archive[at])
+  (matches.start, matches.count)
+}
+
+test start_and_count {
+  ""                      => (0, 6)
+  "LAG"                   => (1, 4)
+  "LAG-2024"              => (2, 3)
+  "LAG-2024-0001"         => (2, 2)
+  "LAG-2024-0001-"        => (3, 1)
+  "P"                     => (5, 1)
+  "LAG-2024-0001-REFUNDS" => (0, 0)
+  "LOS-2024"              => (0, 0)  // The tree leads this to the same leaves as LAG-2024.
+  "2024"                  => (0, 0)
+}
+
+test "the first match comes with the count" {
+  expect archive_index().find_partial("LAG-2024", at => archive[at]).first == archive[2]
+  expect archive_index().find_partial("LOS-2024", at => archive[at]).first is none
+}
+
+test "a failed read isn't mistaken for a count of 0" {
+  expect archive_index().find_partial("LAG", read_offline) fails Offline {}
+}
+
+test "an empty archive has no matches, and isn't read for them" {
+  expect index_of([]).find_partial("", read_offline).count == 0
+}
