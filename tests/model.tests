@@ -1,0 +1,129 @@
+// Compares the package, as a user sees it, with looking through the whole archive.
+import random
+import receipts { Builder, Index, Record }
+
+data Receipt { reference: List<u8>, position: Size }
+
+Receipt is Record {
+  fn reference(self) -> [u8] { @reference }
+}
+
+fn index_of(references: [List<u8>]) -> Index {
+  var builder = Builder.new()
+  for reference in references { builder.add(reference) }
+  builder.finish()
+}
+
+fn sorted_without_repeats(references: [List<u8>]) -> List<List<u8>> {
+  Set.of(references).keys().sorted()
+}
+
+// Makes both kinds of lookup, and checks their answers and how often they read.
+fn check_lookups(index: Index, references: [List<u8>], query: [u8]) {
+  var exact: Receipt? = none, matching = List<Size>()
+  for position, reference in references {
+    if reference == query { exact = Receipt { reference, position } }
+    if reference.starts_with(query) { matching.push(position) }
+  }
+
+  var reads = 0
+  expect index.find(query, at => counted_read(references, at, edit reads)) == exact
+  expect reads == min(references.size, 1)
+
+  reads = 0
+  matches = index.find_partial(query, at => counted_read(references, at, edit reads))
+  expect List.filled_by(matches.count, i => matches.start + i) == matching
+  expect matches.first?.position == matching.first()
+  expect reads == min(references.size, 1)
+}
+
+fn counted_read(references: [List<u8>], position: Size, edit reads: Int) -> Receipt {
+  reads += 1
+  Receipt { reference: references[position], position }
+}
+
+// Returns every string of up to `longest` of these bytes, in order.
+fn all_strings(alphabet: [u8], longest: Size) -> List<List<u8>> {
+  var strings: List<List<u8>> = [[]]
+  if longest == 0 { return strings }
+  for byte in alphabet {
+    for rest in all_strings(alphabet, longest - 1) { strings.push(concat([[byte], rest])) }
+  }
+
+  strings
+}
+
+test "every archive of short references answers every short query" {
+  possible = all_strings([0, 0xff], 2)
+  queries = all_strings([0, 1, 0x80, 0xff], 3)
+  for chosen in 0..1 << possible.size {
+    var references = List<List<u8>>()
+    for i, reference in possible {
+      if ((chosen >> i) & 1) == 1 { references.push(reference) }
+    }
+
+    index = index_of(references)
+    for query in queries { check_lookups(index, references, query) }
+  }
+}
+
+test "any bytes can be references" (some_references: List<List<u8>>, query: List<u8>) {
+  references = sorted_without_repeats(some_references)
+  index = index_of(references)
+  check_lookups(index, references, query)
+  for reference in references { check_lookups(index, references, reference) }
+}
+
+const few_bytes: [u8] = [0, '0', '1', '7', 'A', 0xff]
+
+// Returns the start of a reference with a few more bytes after it. Since there are few different
+// bytes, references that grow from each other overlap in every way.
+fn grown_from(reference: [u8], edit rng: random.Rng) -> List<u8> {
+  var grown = copy reference[..rng.below(reference.size + 1)]
+  for _ in 0..rng.below(8) { grown.push(few_bytes[rng.below(few_bytes.size)]) }
+  grown
+}
+
+test "larger archives of overlapping references" (seed: u32) {
+  var rng = random.new(seed), grown: List<List<u8>> = [[]]
+  for _ in 0..rng.below(600) {
+    grown.push(grown_from(grown[rng.below(grown.size)], edit rng))
+  }
+
+  references = sorted_without_repeats(grown[1..])
+  index = index_of(references)
+  for _ in 0..40 {
+    reference = grown[rng.below(grown.size)]
+    check_lookups(index, references, reference)
+    check_lookups(index, references, grown_from(reference, edit rng))
+  }
+}
+
+test "a tree that's one long branch, to the left or the right" {
+  ending: List<u8> = each([], ['b'])
+  references = List.filled_by(200, n => List.filled(n, u8('a')) + ending).sorted()
+  index = index_of(references)
+  for reference in references {
+    check_lookups(index, references, reference)
+    check_lookups(index, references, reference + ['c'])
+  }
+}
+
+type Byte = u8 where it <= 2
+type Short = List<Byte> where it.size <= 2
+
+test "an archive is refused at its first reference that isn't after the last" (given: List<Short>) {
+  references = given.map(short => short.map(byte => u8(byte)))
+  for at in 1..references.size {
+    if references[at - 1] < references[at] { continue }
+    if references[at - 1] == references[at] {
+      expect index_of(references) fails :repeated(at)
+    } else {
+      expect index_of(references) fails :unsorted(at)
+    }
+
+    return
+  }
+
+  expect index_of(references).size == references.size
+}
