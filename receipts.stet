@@ -22,9 +22,11 @@ Refusal is Shown {
 }
 
 // Builds an index in one pass over the archive, holding only the latest reference.
-pub type Builder { tree: TreeBuilder, size: Size, latest: List<u8>, refusal: Refusal? }
+pub type Builder { tree: TreeBuilder, pub readonly size: Size, latest: List<u8>, refusal: Refusal? }
 
 pub fn Builder.new() -> Builder {
+  claim result.size == 0 and not result.has_refused()
+
   Builder { tree: TreeBuilder.new(), size: 0, latest: [], refusal: none }
 }
 
@@ -33,6 +35,10 @@ pub fn Builder.new() -> Builder {
 // A refusal is final, and every later call fails with it too. The refused record still has its
 // place in the archive, so an index that skipped it would point every later lookup one place off.
 pub fn Builder.add(edit self, reference: [u8]) fails Refusal {
+  claim succeeds == (old self).accepts(reference)
+  claim succeeds == not @has_refused()
+  claim if succeeds { @size == old @size + 1 and @ends_with(reference) }
+
   if @refusal is some(refusal) { fail refusal }
   if @size > 0 {
     bit = bits.first_difference(@latest, reference) else { @refuse(:repeated(@size)) }
@@ -51,8 +57,19 @@ fn Builder.refuse(edit self, refusal: Refusal) -> never fails Refusal {
 }
 
 pub fn Builder.finish(take self) -> Index fails Refusal {
+  claim fails == (old self).has_refused()
+  claim if succeeds { result.size == old @size }
+
   if @refusal is some(refusal) { fail refusal }
   Index { tree: @tree.finish(), size: @size }
+}
+
+pub spec fn Builder.has_refused(self) -> Bool { @refusal is not none }
+
+pub spec fn Builder.ends_with(self, reference: [u8]) -> Bool { @latest == reference }
+
+pub spec fn Builder.accepts(self, reference: [u8]) -> Bool {
+  not @has_refused() and (@size == 0 or @latest.less(reference))
 }
 
 // An index of the archive as it was when it was built. `size` is the number of its records.
@@ -66,6 +83,8 @@ pub trait Record: Owned { reference(self) -> [u8] }
 // `read` returns the archive's record at a position. It's called once, or not at all if the archive
 // is empty, and its failure is passed on.
 pub fn Index.find<R: Record, E>(self, reference: [u8], read: fn(Size) -> R fails E) -> R? fails E {
+  claim if succeeds and result is some(found) { found.reference() == reference }
+
   if @size == 0 { return none }
 
   // A reference sorts before all the longer ones that start with it.

@@ -1,0 +1,57 @@
+// This file is only here for its proofs, and the package's users can't import it. Each function
+// calls the package as a user would, and its claims say what that user gets.
+import ./receipts { Builder, Index, Matches, Record }
+
+pub data Receipt { reference: List<u8>, contents: List<u8> }
+
+Receipt is Record {
+  fn reference(self) -> [u8] { @reference }
+}
+
+pub data ReadFailed {}
+
+// Nothing is assumed about what a read returns, so the claims hold even for the wrong archive.
+pub port Storage {
+  read(position: Size) -> Receipt fails ReadFailed
+}
+
+pub fn build(references: [List<u8>]) -> Index {
+  claim succeeds == every at in 1..references.size { references[at - 1] < references[at] }
+  claim if succeeds { result.size == references.size }
+
+  var builder = Builder.new()
+  for at, reference in references {
+    invariant builder.size == at and not builder.has_refused()
+    invariant at == 0 or builder.ends_with(references[at - 1])
+    invariant every done in 1..at { references[done - 1] < references[done] }
+
+    builder.add(reference)
+  }
+
+  builder.finish()
+}
+
+pub fn find(index: Index, reference: [u8]) -> Receipt? {
+  claim Storage.read.calls.size <= 1
+  claim fails == (Storage.read failed _)
+
+  // What's handed out came from storage, and is nobody else's.
+  claim if succeeds and result is some(found) {
+    found.reference == reference and any Storage.read(_) returned stored { stored == found }
+  }
+
+  // If the read brought back the right receipt, it's handed out.
+  claim if succeeds {
+    every Storage.read(_) returned stored { stored.reference != reference or result == stored }
+  }
+
+  index.find(reference, at => Storage.read(at))
+}
+
+pub fn find_partial(index: Index, partial: [u8]) -> Matches<Receipt> {
+  claim Storage.read.calls.size <= 1
+  claim fails == (Storage.read failed _)
+  claim if succeeds and result.first is some(first) { first.reference.starts_with(partial) }
+
+  index.find_partial(partial, at => Storage.read(at))
+}
