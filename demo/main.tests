@@ -1,0 +1,30 @@
+import system { FakeEnv, FakeStdout }
+
+test "each example is answered with one read" {
+  var stdout = FakeStdout.new()
+  _ = with Console = edit stdout, Env = FakeEnv.new() { main() }
+  expect stdout.out.utf8_lossy() == """
+    Indexed 168,000 receipts.
+
+    NGPAY-20240701-ABJ-0b240a7ff98eb08f6ca5886f6607ffce
+      NGPAY-20240701-ABJ-0b240a7ff98eb08f6ca5886f6607ffce for ₦14,099
+      1 read
+
+    NGPAY-20240701-ABJ-0b240a7ff98eb08f6ca5886f6607ffcx
+      no such receipt
+      1 read
+
+    NGPAY-2024*
+      33,600 matches, starting with NGPAY-20240101-ABJ-0a0ea2877967b82ae7c7cc2e9ec63efd for ₦17,506
+      1 read
+
+    NGPAY-20240312-LAG*
+      20 matches, starting with NGPAY-20240312-LAG-00514287d224424b367108016106ccaf for ₦26,419
+      1 read
+
+    NGPAY-2034*
+      no matches
+      1 read
+
+    """
+}
