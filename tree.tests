@@ -32,3 +32,25 @@ test "the tree is blind to the bits that no fork tests" {
 test "a tree of one leaf leads everything there" (partial: List<u8>) {
   expect tree_of(["LAG"]).descend(partial) == Span { start: 0, end: 1 }
 }
+
+// Returns the tree of the references 0, 1, 2 and so on, each written as four bytes.
+fn counting_tree(leaf_count: u32) -> Tree {
+  var builder = TreeBuilder.new()
+  for n in 1..leaf_count {
+    bit = bits.first_difference(u32(n - 1).be_bytes(), u32(n).be_bytes()) else panic("a repeat")
+    builder.add_leaf(bit)
+  }
+
+  builder.finish()
+}
+
+test "only the forks above the twigs have records" {
+  expect counting_tree(32).forks.size == 0
+  expect counting_tree(33).forks.size == 1
+  expect counting_tree(32 * 128).forks.size == 127
+}
+
+test "a fork whose bit is too late for a twig has a record, and so do those above it" {
+  long = "x".repeat(4096)
+  expect tree_of(["a", "b", "{long}1", "{long}2"]).forks.size == 2
+}

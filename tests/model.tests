@@ -109,6 +109,19 @@ test "a tree that's one long branch, to the left or the right" {
   }
 }
 
+// A twig can only test a reference's first 4,096 bytes.
+test "references that only differ after thousands of bytes" {
+  shared_size = each(4093, 4094, 4095, 4096, 70_000)
+  long = List.filled(shared_size, u8('x'))
+  endings = all_strings([0, 1, 0xff], 3)
+  references = sorted_without_repeats(endings + endings.map(ending => long + ending))
+  index = index_of(references)
+  for ending in all_strings([0, 1, 2, 0xff], 3) {
+    check_lookups(index, references, ending)
+    check_lookups(index, references, long + ending)
+  }
+}
+
 type Byte = u8 where it <= 2
 type Short = List<Byte> where it.size <= 2
 
