@@ -38,6 +38,11 @@ pub fn Tree.descend(self, partial: [u8]) -> Span {
   while forks_start < forks_end {
     fork = @forks[forks_end - 1]
     if fork.bit >= limit { return Span { start, end } }
+
+    // A large tree mostly waits for memory. The right subtree's root is beside this record, but
+    // the left one's is far away, as is the twig, which each fork's split gets closer to.
+    @forks.prefetch(fork.fork_split - 1)
+    @fork_bits.prefetch(fork.split)
     if bits.is_set(partial, fork.bit) {
       (start, forks_start, forks_end) = (fork.split, fork.fork_split, forks_end - 1)
     } else {
