@@ -53,5 +53,27 @@ pub fn find_partial(index: Index, partial: [u8]) -> Matches<Receipt> {
   claim fails == (Storage.read failed _)
   claim if succeeds and result.first is some(first) { first.reference.starts_with(partial) }
 
+  // If the read brought back a match, it's handed out. Otherwise nothing is counted.
+  claim if succeeds {
+    every Storage.read(_) returned stored {
+      if stored.reference.starts_with(partial) { result.first == stored } else { result.count == 0 }
+    }
+  }
+
   index.find_partial(partial, at => Storage.read(at))
+}
+
+// That the tree leads to the right records isn't proved yet. This says what that proof has to show.
+pub fn build_and_look_up(references: [List<u8>], query: [u8]) -> (Receipt?, Matches<Receipt>) {
+  tested claim if succeeds {
+    (result.0 is not none) == references.any(each => each == query)
+  }
+
+  tested claim if succeeds {
+    result.1.count == references.count(each => each.starts_with(query))
+  }
+
+  index = build(references)
+  found = index.find(query, at => Receipt { reference: references[at], contents: [] })
+  (found, index.find_partial(query, at => Receipt { reference: references[at], contents: [] }))
 }
