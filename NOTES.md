@@ -13,3 +13,9 @@
 4. A partial reference tells me exactly how many receipts match, and where they are.
 5. An archive with unsorted or repeated references gets no index, and any other archive gets one.
 6. The index keeps none of the references, so it fits in memory when they don't.
+
+## Other rules that a user would notice
+- The empty partial reference matches every receipt, and a full reference is a partial one of itself.
+- The empty reference is a valid one, and a reference may be the start of another.
+- An empty archive gets an index, and lookups in it read nothing.
+- Positions count from 0. When nothing matches a partial reference, `start` is 0.
