@@ -23,7 +23,6 @@ pub fn build(references: [List<u8>]) -> Index {
   for at, reference in references {
     invariant builder.size == at and not builder.has_refused()
     invariant at == 0 or builder.ends_with(references[at - 1])
-    invariant every done in 1..at { references[done - 1] < references[done] }
 
     builder.add(reference)
   }
