@@ -1,5 +1,8 @@
 #!/bin/sh
-# Indexes 20 million receipts, and checks a million lookups of each kind. A wrong answer fails it.
+# Indexes two archives of 20 million receipts, and checks two million lookups in each. A wrong
+# answer fails it.
 set -e
-stet build demo/bench.stet -o tmp/bench
-tmp/bench 20000000
+for program in bench load; do
+  stet build demo/$program.stet -o tmp/$program
+  tmp/$program 20000000
+done
