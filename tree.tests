@@ -44,13 +44,8 @@ fn counting_tree(leaf_count: u32) -> Tree {
   builder.finish()
 }
 
-test "only the forks above the twigs have records" {
-  expect counting_tree(32).forks.size == 0
-  expect counting_tree(33).forks.size == 1
-  expect counting_tree(32 * 128).forks.size == 127
-}
-
-test "a fork whose bit is too late for a twig has a record, and so do those above it" {
-  long = "x".repeat(4096)
-  expect tree_of(["a", "b", "{long}1", "{long}2"]).forks.size == 2
+test "a leaf takes little more than a byte" {
+  tree = counting_tree(64 * 64 * 5)
+  expect tree.forks.size == 4
+  expect tree.twigs.size + tree.branches.size < 64 * 64 * 5 * 106 / 100
 }

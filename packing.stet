@@ -1,0 +1,219 @@
+// Packs the forks of a small subtree, usually at a byte each, and descends them with vectors.
+//
+// A fork's byte is called its code, and counts from a base, which is the first byte of a reference
+// that the subtree tests. Codes below 192 are the bits of the 24 bytes from there. The other 64
+// test whether a reference goes on past each of the 64 bytes from there, since the fork between a
+// reference and a longer one is often far from the rest. Forks that don't fit that are stored
+// whole.
+
+import hint
+import masks
+import ./bits { Bit }
+import ./cutter { Cutter, Span, late_bit }
+
+const near_bytes = 24
+const far_bytes = 64
+const first_end_code = near_bytes * 8
+
+// A descent reads this many codes, so that many bytes have to follow the start of any forks.
+pub const padding = 64
+
+// A descent reads this many bytes of the query at once.
+pub const window_size = 32
+
+// `width` is the number of bytes in a fork. It's 1 for codes, and otherwise 2 or 8.
+pub data Packing { width: u8, base: u16 }
+
+// Returns the smallest packing that all these forks fit.
+pub inline fn Packing.for_forks(forks: [u16]) -> Packing {
+  var earliest: u16 = late_bit, latest: u16 = 0, latest_within_byte: u16 = 0
+  for bit in forks {
+    earliest = min(earliest, bit)
+    latest = max(latest, bit)
+    latest_within_byte = max(latest_within_byte, if (bit & 8) != 0 { bit } else { 0 })
+  }
+
+  base = earliest / 16
+  fits = latest / 16 < base + far_bytes and latest_within_byte / 16 < base + near_bytes
+  Packing { width: if latest == late_bit { 8 } else if fits { 1 } else { 2 }, base }
+}
+
+// Appends the forks between these leaves.
+pub inline fn Packing.pack(self, cutter: Cutter, leaves: Span, edit out: List<u8>) {
+  forks = cutter.forks[leaves.start..leaves.end - 1]
+  match @width {
+    1 => for bit in forks { out.push(code_of(bit, @base)) }
+    2 => out.put_le16s(forks, bit => bit)
+    else => for leaf in leaves.start..leaves.end - 1 { out.put_le64(u64(cutter.fork_after(leaf))) }
+  }
+}
+
+inline fn code_of(bit: u16, base: u16) -> u8 {
+  byte = (bit >> 4) -% base
+  u8.wrap(if (bit & 8) != 0 { (byte <<% 3) | (bit & 7) } else { byte +% first_end_code })
+}
+
+// What's being looked up. `bytes` has more after it if it's shorter than `window_size`.
+pub data Query { bytes: [u8], size: Size } where window_size <= bytes.size and size <= bytes.size
+
+// What each code's fork would find in a query, and whether that fork comes before the query's end.
+// In both, bit 7 - code % 8 of byte code / 8 is for that code.
+pub type Window { is_set: [u8; window_size], is_within: [u8; window_size] }
+
+// Item n is `is_within` for a query that has n bytes from the base on.
+const codes_within: List<[u8; window_size]> = List.filled_by(far_bytes + 1, size => {
+  var row = [u8(0); window_size]
+  for byte in 0..size {
+    if byte < near_bytes { row[byte] = 0xff }
+    row[near_bytes + byte / 8] |= 0x80 >> (byte % 8)
+  }
+
+  row
+})
+
+pub inline fn Window.new(query: Query, base: u16) -> Window {
+  // Near the end of the query, the load starts early and its bytes are then moved down.
+  from = min(Int(base), query.bytes.size - window_size)
+  early = u8.wrap(base - from)
+  var loaded = [u8(0); window_size], is_set = [u8(0); window_size]
+  for k in 0..window_size { loaded[k] = query.bytes[from + k] }
+  for k in 0..window_size { is_set[k] = loaded[Int((u8(k) +% early) & 31)] }
+
+  is_within = codes_within[(query.size - base).clamp(0, far_bytes)]
+  for k in 0..window_size {
+    is_set[k] = (is_set[k] | if k < near_bytes { 0 } else { 0xff }) & is_within[k]
+  }
+
+  Window { is_set, is_within }
+}
+
+const bit_masks: [u8; 8] = [0x80, 0x40, 0x20, 0x10, 8, 4, 2, 1]
+
+inline fn has_code(row: [u8; window_size], code: u8) -> Bool {
+  (row[Int(code >> 3)] & bit_masks[Int(code & 7)]) != 0
+}
+
+// The number of forks in a subtree, or the position of one of its leaves.
+pub type Lane = masks.Lane64
+
+// Returns the first leaf that the query leads to, among the `count` forks that `packed` starts
+// with.
+pub inline fn Packing.first_leaf(
+  self,
+  packed: [u8],
+  count: Lane,
+  query: Query,
+  window: Window,
+) -> Lane {
+  if @width == 1 {
+    first_leaf_by_codes(packed, count, window)
+  } else {
+    @first_leaf_by_bits(packed, count, query)
+  }
+}
+
+// Returns the last leaf that it leads to. Those between only differ after the query's end.
+pub inline fn Packing.last_leaf(
+  self,
+  packed: [u8],
+  count: Lane,
+  first: Lane,
+  query: Query,
+  window: Window,
+) -> Lane {
+  if @width != 1 { return @last_leaf_by_bits(packed, count, first, query) }
+
+  codes = packed[..padding]
+  within = masks.bitmask_x64(k => has_code(window.is_within, codes[k]))
+  first + masks.first_set_bit((within | (u64(1) << count)) >> first)
+}
+
+fn Packing.bit_at(self, packed: [u8], at: Lane) -> Bit {
+  if @width == 2 { packed.load_le16(2 * at) } else { Int(packed.load_le64(8 * at)) }
+}
+
+fn Packing.first_leaf_by_bits(self, packed: [u8], count: Lane, query: Query) -> Lane {
+  hint.no_inline()
+
+  // `first` is where a descent would end if there were only the leaves seen so far. Once it has
+  // turned left at a fork, the later bits that follow are in the right subtree that it passed by.
+  // The bits past the end of the query are clear, so they lead to the first leaf that could match.
+  var first = 0, turned_left_at = Int.max_value()
+  for at in 0..count {
+    bit = @bit_at(packed, at)
+    if bit >= turned_left_at { continue }
+    if bits.is_set(query.bytes[..query.size], bit) {
+      (first, turned_left_at) = (at + 1, Int.max_value())
+    } else {
+      turned_left_at = bit
+    }
+  }
+
+  first
+}
+
+fn Packing.last_leaf_by_bits(self, packed: [u8], count: Lane, first: Lane, query: Query) -> Lane {
+  hint.no_inline()
+
+  var last = first
+  while last < count and @bit_at(packed, last) >= bits.end_of(query.bytes[..query.size]) {
+    last += 1
+  }
+
+  last
+}
+
+// Is later than every code's rank.
+const no_left_turn = 0xff
+
+// Does what `first_leaf_by_bits` does, for all the forks at once.
+//
+// Each lane sums up a run of forks that ends with its own, by the run's earliest bit, and by what
+// `turned_left_at` would be after that run alone. Each step joins two runs, so after six steps
+// every lane's run starts with the first fork.
+inline fn first_leaf_by_codes(packed: [u8], count: Lane, window: Window) -> Lane {
+  codes = packed[..padding]
+  var earliest = [u8(0); 64], turned_left_at = [u8(0); 64]
+  for k in 0..64 { earliest[k] = rank_of(codes[k]) }
+  for k in 0..64 {
+    turned_left_at[k] = if has_code(window.is_set, codes[k]) { no_left_turn } else { earliest[k] }
+  }
+
+  join_runs(edit earliest, edit turned_left_at, 1)
+  join_runs(edit earliest, edit turned_left_at, 2)
+  join_runs(edit earliest, edit turned_left_at, 4)
+  join_runs(edit earliest, edit turned_left_at, 8)
+  join_runs(edit earliest, edit turned_left_at, 16)
+  join_runs(edit earliest, edit turned_left_at, 32)
+  turned_right = masks.bitmask_x64(k => turned_left_at[k] == no_left_turn)
+  (turned_right & ((u64(1) << count) - 1)).bit_width()
+}
+
+// Puts codes in the order of their bits. A test for a reference's end ties with that byte's top
+// bit, and far ones tie with each other. That does no harm, since such a test has only one leaf on
+// its left, so it always comes before the forks below it, and ties go to the fork that comes first.
+inline fn rank_of(code: u8) -> u8 {
+  if code < first_end_code { code } else { min(code -% first_end_code, near_bytes) <<% 3 }
+}
+
+// In each group of twice `size` lanes, puts the first half's whole run before the second half's
+// runs.
+inline fn join_runs(edit earliest: [u8; 64], edit turned_left_at: [u8; 64], size: Lane) {
+  var earliest_before = [u8(0); 64], turned_before = [u8(0); 64]
+  for k in 0..64 { earliest_before[k] = earliest[lane_before(k, size)] }
+  for k in 0..64 { turned_before[k] = turned_left_at[lane_before(k, size)] }
+  for k in 0..64 {
+    turned_left_at[k] = if turned_before[k] <= earliest[k] {
+      turned_before[k]
+    } else {
+      turned_left_at[k]
+    }
+  }
+
+  for k in 0..64 { earliest[k] = min(earliest[k], earliest_before[k]) }
+}
+
+// A lane in a first half is joined with itself, which changes nothing.
+inline fn lane_before(lane: Lane, size: Lane) -> Lane {
+  if (lane & size) == 0 { lane } else { (lane & ~(size - 1)) - 1 }
+}
