@@ -23,6 +23,9 @@ pub fn is_set(reference: [u8], bit: Bit) -> Bool {
   symbol_has(symbol_at(reference, bit / symbol_width), bit % symbol_width)
 }
 
+// Returns the position of the byte that a bit is about.
+pub fn byte_of(bit: Bit) -> Int { bit / symbol_width }
+
 // Returns the first bit past the end of a reference.
 pub fn end_of(reference: [u8]) -> Bit { reference.size * symbol_width }
 

@@ -48,6 +48,13 @@ pub inline fn Packing.pack(self, cutter: Cutter, leaves: Span, edit out: List<u8
   }
 }
 
+// Returns a bit's code, if it has one for this base, which is no later than the bit's byte.
+pub fn code_for(bit: Bit, base: Size) -> u8? {
+  byte = bits.byte_of(bit) - base
+  if byte >= if (bit & 8) != 0 { near_bytes } else { far_bytes } { return none }
+  code_of(u16(bit - 16 * base), 0)
+}
+
 inline fn code_of(bit: u16, base: u16) -> u8 {
   byte = (bit >> 4) -% base
   u8.wrap(if (bit & 8) != 0 { (byte <<% 3) | (bit & 7) } else { byte +% first_end_code })
@@ -58,9 +65,9 @@ pub data Query { bytes: [u8], size: Size } where window_size <= bytes.size and s
 
 // What each code's fork would find in a query, and whether that fork comes before the query's end.
 // In both, bit 7 - code % 8 of byte code / 8 is for that code.
-pub type Window { is_set: [u8; window_size], is_within: [u8; window_size] }
+pub type Window { set: [u8; window_size], within: [u8; window_size] }
 
-// Item n is `is_within` for a query that has n bytes from the base on.
+// Item n is `within` for a query that has n bytes from the base on.
 const codes_within: List<[u8; window_size]> = List.filled_by(far_bytes + 1, size => {
   var row = [u8(0); window_size]
   for byte in 0..size {
@@ -71,21 +78,25 @@ const codes_within: List<[u8; window_size]> = List.filled_by(far_bytes + 1, size
   row
 })
 
-pub inline fn Window.new(query: Query, base: u16) -> Window {
+pub inline fn Window.new(query: Query, base: Size) -> Window {
   // Near the end of the query, the load starts early and its bytes are then moved down.
-  from = min(Int(base), query.bytes.size - window_size)
+  from = min(base, query.bytes.size - window_size)
   early = u8.wrap(base - from)
-  var loaded = [u8(0); window_size], is_set = [u8(0); window_size]
+  var loaded = [u8(0); window_size], set = [u8(0); window_size]
   for k in 0..window_size { loaded[k] = query.bytes[from + k] }
-  for k in 0..window_size { is_set[k] = loaded[Int((u8(k) +% early) & 31)] }
+  for k in 0..window_size { set[k] = loaded[Int((u8(k) +% early) & 31)] }
 
-  is_within = codes_within[(query.size - base).clamp(0, far_bytes)]
+  within = codes_within[(query.size - base).clamp(0, far_bytes)]
   for k in 0..window_size {
-    is_set[k] = (is_set[k] | if k < near_bytes { 0 } else { 0xff }) & is_within[k]
+    set[k] = (set[k] | if k < near_bytes { 0 } else { 0xff }) & within[k]
   }
 
-  Window { is_set, is_within }
+  Window { set, within }
 }
+
+pub inline fn Window.is_set(self, code: u8) -> Bool { has_code(@set, code) }
+
+pub inline fn Window.is_within(self, code: u8) -> Bool { has_code(@within, code) }
 
 const bit_masks: [u8; 8] = [0x80, 0x40, 0x20, 0x10, 8, 4, 2, 1]
 
@@ -124,7 +135,7 @@ pub inline fn Packing.last_leaf(
   if @width != 1 { return @last_leaf_by_bits(packed, count, first, query) }
 
   codes = packed[..padding]
-  within = masks.bitmask_x64(k => has_code(window.is_within, codes[k]))
+  within = masks.bitmask_x64(k => window.is_within(codes[k]))
   first + masks.first_set_bit((within | (u64(1) << count)) >> first)
 }
 
@@ -176,7 +187,7 @@ inline fn first_leaf_by_codes(packed: [u8], count: Lane, window: Window) -> Lane
   var earliest = [u8(0); 64], turned_left_at = [u8(0); 64]
   for k in 0..64 { earliest[k] = rank_of(codes[k]) }
   for k in 0..64 {
-    turned_left_at[k] = if has_code(window.is_set, codes[k]) { no_left_turn } else { earliest[k] }
+    turned_left_at[k] = if window.is_set(codes[k]) { no_left_turn } else { earliest[k] }
   }
 
   join_runs(edit earliest, edit turned_left_at, 1)

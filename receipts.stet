@@ -88,7 +88,7 @@ pub fn Index.find<R: Record, E>(self, reference: [u8], read: fn(Size) -> R fails
   if @size == 0 { return none }
 
   // A reference sorts before all the longer ones that start with it.
-  record = read(@tree.descend(reference).start)
+  record = read(@tree.descend_to_first(reference))
   if record.reference() == reference { record } else { none }
 }
 

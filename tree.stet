@@ -5,10 +5,14 @@
 // root, and those on either side of it make its two subtrees in the same way.
 //
 // So the forks' bits, listed from left to right, already give the shape, and a small subtree is
-// stored as just that list. A twig is a subtree of up to 64 leaves, and a branch is one of up to 64
-// twigs. Only the forks above the branches have a record each.
+// stored as just that list. A twig is a subtree of up to 64 leaves, a branch is one of up to 64
+// twigs, and a limb is one of up to 64 branches. The forks above the limbs are the crown.
+//
+// A large tree mostly waits for memory. The crown and the limbs are small enough to stay in the
+// cache, so a descent only waits for one branch and one twig.
 
 import ./bits { Bit }
+import ./crown { Crown, CrownBuilder }
 import ./cutter { Cutter, end_of_tree }
 import ./packing { Lane, Packing, Query, Window, padding, window_size }
 
@@ -17,25 +21,21 @@ pub type Span = cutter.Span
 // How many leaves a builder collects before it cuts them up.
 const batch_size = 16_384
 
-// The branches before `split` have the bit clear, and the rest have it set. `fork_split` divides
-// the records of the two subtrees in the same way.
-type Fork { bit: Bit, split: Size, fork_split: Size }
-
 pub type Tree {
-  // The packed forks between each branch's leaves.
-  twigs: List<u8> = [],
+  // Its leaves are where the limbs' nodes are.
+  crown: Crown,
+  limbs: List<u8>,
   // A node for each branch, and then one that only says where the leaves end.
-  branches: List<u8> = [],
-  // Where each of those nodes is.
-  branch_offsets: List<Size> = [],
-  // The forks above the branches. Each comes after its left subtree's and then its right subtree's.
-  forks: List<Fork> = [],
+  branches: List<u8>,
+  // The packed forks between each branch's leaves.
+  twigs: List<u8>,
 }
 
-// A subtree of up to 64 children, which is stored as bytes so that it's all in one place. The
-// header is followed by the forks between the children, and then by two bytes for where each child
-// starts, and two for where the last one ends.
-data Node {
+// A limb or a branch, which is stored as bytes so that it's all in one place. The header is
+// followed by the forks between the children, and then by two bytes for where each child starts,
+// and two for where the last one ends. A limb counts those in bytes of `branches`, and a branch in
+// leaves.
+type Header {
   first_leaf: Size,
   // Where the first child is stored.
   children_at: Size,
@@ -45,7 +45,7 @@ data Node {
 
 const header_size = 20
 
-fn Node.write(self, edit out: List<u8>) {
+inline fn Header.write(self, edit out: List<u8>) {
   out.put_le64(u64(@first_leaf))
   out.put_le64(u64(@children_at))
   out.put_le16(@packing.base)
@@ -53,88 +53,149 @@ fn Node.write(self, edit out: List<u8>) {
   out.push(u8(@fork_count))
 }
 
-inline fn Node.read(bytes: [u8]) -> Node {
-  header = bytes[..header_size]
-  Node {
-    first_leaf: Int(header.load_le64(0)),
-    children_at: Int(header.load_le64(8)),
-    packing: Packing { base: header.load_le16(16), width: header[18] },
-    fork_count: header[19],
+// `rest` starts with what follows the header.
+type Node { header: Header, rest: [u8] }
+
+inline fn Node.read(nodes: [u8], at: Size) -> Node {
+  bytes = nodes[at..at + header_size]
+  header = Header {
+    first_leaf: Int(bytes.load_le64(0)),
+    children_at: Int(bytes.load_le64(8)),
+    packing: Packing { base: bytes.load_le16(16), width: bytes[18] },
+    fork_count: bytes[19],
   }
+
+  Node { header, rest: nodes[at + header_size..] }
 }
 
-inline fn Node.child_start(self, bytes: [u8], child: Size) -> u16 {
-  bytes.load_le16(header_size + @fork_count * Int(@packing.width) + 2 * child)
+inline fn Node.child_start(self, child: Size) -> Size {
+  @rest.load_le16(@header.fork_count * Int(@header.packing.width) + 2 * child)
+}
+
+inline fn Node.first_child(self, query: Query, window: Window) -> Lane {
+  @header.packing.first_leaf(@rest, @header.fork_count, query, window)
+}
+
+inline fn Node.last_child(self, first: Lane, query: Query, window: Window) -> Lane {
+  @header.packing.last_leaf(@rest, @header.fork_count, first, query, window)
 }
 
 // Returns the leaves whose references start with `partial`, if there are any. If there are none it
 // still returns some leaves, since it can't see the bits that no fork tests. So either all the
 // leaves that it returns match or none do, and reading one of them settles which.
 pub fn Tree.descend(self, partial: [u8]) -> Span {
-  if partial.size >= window_size {
-    return @descend_padded(Query { bytes: partial, size: partial.size })
-  }
+  with_query(partial, query => @leaves_for(query))
+}
+
+// Returns the first of those leaves, with less work.
+pub fn Tree.descend_to_first(self, partial: [u8]) -> Size {
+  with_query(partial, query => @first_leaf_for(query))
+}
+
+inline fn with_query<T: Plain>(partial: [u8], look_up: fn(Query) -> T) -> T {
+  if partial.size >= window_size { return look_up(Query { bytes: partial, size: partial.size }) }
 
   var padded = [u8(0); window_size]
   padded[..partial.size].copy_from(partial)
-  @descend_padded(Query { bytes: padded, size: partial.size })
+  look_up(Query { bytes: padded, size: partial.size })
 }
 
-simd fn Tree.descend_padded(self, query: Query) -> Span {
-  partial = query.bytes[..query.size]
-  var start = 0, end = @branch_offsets.size - 1, forks_start = 0, forks_end = @forks.size
-  while forks_start < forks_end {
-    fork = @forks[forks_end - 1]
-    if fork.bit >= bits.end_of(partial) {
-      return Span { start: @first_leaf_of(start), end: @first_leaf_of(end) }
-    }
-
-    if bits.is_set(partial, fork.bit) {
-      (start, forks_start, forks_end) = (fork.split, fork.fork_split, forks_end - 1)
-    } else {
-      (end, forks_end) = (fork.split, fork.fork_split)
-    }
-  }
-
-  @descend_branch(@branch_offsets[start], query)
-}
-
-fn Tree.first_leaf_of(self, branch: Size) -> Size {
-  Node.read(@branches[@branch_offsets[branch]..]).first_leaf
-}
-
-inline fn Tree.descend_branch(self, at: Size, query: Query) -> Span {
-  @branches.prefetch(at + 128)
-  bytes = @branches[at..]
-  branch = Node.read(bytes)
-  packing = branch.packing
+simd fn Tree.first_leaf_for(self, query: Query) -> Size {
+  limb = Node.read(@limbs, @crown.first_leaf(query))
+  branch = @branch_of(limb, limb.first_child(query, Window.new(query, limb.header.packing.base)))
+  packing = branch.header.packing
   window = Window.new(query, packing.base)
-  forks = bytes[header_size..]
-  first_twig = packing.first_leaf(forks, branch.fork_count, query, window)
-  last_twig = packing.last_leaf(forks, branch.fork_count, first_twig, query, window)
-  start = Int(branch.child_start(bytes, first_twig))
-  end = Int(branch.child_start(bytes, last_twig + 1))
-  if first_twig < last_twig {
-    return Span { start: branch.first_leaf + start, end: branch.first_leaf + end }
+  twig = @twig_of(branch, branch.first_child(query, window))
+  twig.first_leaf + packing.first_leaf(twig.forks, twig.fork_count, query, window)
+}
+
+simd fn Tree.leaves_for(self, query: Query) -> Span {
+  (first_limb, last_limb) = @crown.first_and_last_leaf(query)
+  limb = Node.read(@limbs, first_limb)
+  if first_limb != last_limb {
+    last = Node.read(@limbs, last_limb)
+    end = @branch_of(last, last.header.fork_count + 1).header.first_leaf
+    return Span { start: limb.header.first_leaf, end }
   }
 
-  twig = @twigs[branch.children_at + start * packing.width..]
-  first = packing.first_leaf(twig, end - start - 1, query, window)
-  last = packing.last_leaf(twig, end - start - 1, first, query, window)
-  Span { start: branch.first_leaf + start + first, end: branch.first_leaf + start + last + 1 }
+  window = Window.new(query, limb.header.packing.base)
+  first = limb.first_child(query, window)
+  last = limb.last_child(first, query, window)
+  branch = @branch_of(limb, first)
+  if first == last { return @leaves_in_branch(branch, query) }
+  Span { start: branch.header.first_leaf, end: @branch_of(limb, last + 1).header.first_leaf }
+}
+
+inline fn Tree.leaves_in_branch(self, branch: Node, query: Query) -> Span {
+  packing = branch.header.packing
+  window = Window.new(query, packing.base)
+  first_twig = branch.first_child(query, window)
+  last_twig = branch.last_child(first_twig, query, window)
+  twig = @twig_of(branch, first_twig)
+  if first_twig != last_twig {
+    return Span {
+      start: twig.first_leaf,
+      end: branch.header.first_leaf + branch.child_start(last_twig + 1),
+    }
+  }
+
+  first = packing.first_leaf(twig.forks, twig.fork_count, query, window)
+  last = packing.last_leaf(twig.forks, twig.fork_count, first, query, window)
+  Span { start: twig.first_leaf + first, end: twig.first_leaf + last + 1 }
+}
+
+inline fn Tree.branch_of(self, limb: Node, child: Size) -> Node {
+  at = limb.header.children_at + limb.child_start(child)
+  @branches.prefetch(at + 128)
+  Node.read(@branches, at)
+}
+
+// A twig is packed as its branch is.
+type Twig { first_leaf: Size, forks: [u8], fork_count: Lane }
+
+inline fn Tree.twig_of(self, branch: Node, child: Lane) -> Twig {
+  start = branch.child_start(child)
+  Twig {
+    first_leaf: branch.header.first_leaf + start,
+    forks: @twigs[branch.header.children_at + start * branch.header.packing.width..],
+    fork_count: branch.child_start(child + 1) - start - 1,
+  }
+}
+
+// The twigs or the branches that don't have a node above them yet.
+type Children {
+  cutter: Cutter = Cutter.new(),
+  // Where each starts, and then where the last one ends, in the units that their nodes use.
+  starts: List<Size> = [0],
+}
+
+inline fn Children.add(edit self, end: Size, fork_after: Bit) {
+  @cutter.add(fork_after)
+  @starts.push(end)
+}
+
+inline fn Children.write_node(self, header: Header, children: Span, edit out: List<u8>) {
+  header.write(edit out)
+  header.packing.pack(@cutter, children, edit out)
+  first = @starts[children.start]
+  out.put_le16s(@starts[children.start..children.end + 1], start => u16(start - first))
+}
+
+fn Children.forget(edit self, count: Size) {
+  @cutter.forget(count)
+  @starts.remove_range(0, count)
 }
 
 // Grows a tree from left to right. It starts with one leaf.
 pub type TreeBuilder {
-  tree: Tree = Tree {},
-  // The leaves and the twigs that aren't in a branch yet, and how many leaves each twig has.
+  // The leaves that aren't in a branch yet.
   leaves: Cutter = Cutter.new(),
-  twigs: Cutter = Cutter.new(),
-  twig_sizes: List<u8> = [],
-  // The number of leaves that are in branches.
-  leaf_count: Size = 0,
-  // The forks from the root down to the last branch, whose right subtrees may still grow.
-  open_forks: List<Fork> = [],
+  loose_twigs: Children = Children {},
+  loose_branches: Children = Children {},
+  crown: CrownBuilder = CrownBuilder.new(),
+  limbs: List<u8> = [],
+  branches: List<u8> = [],
+  twigs: List<u8> = [],
 }
 
 pub fn TreeBuilder.new() -> TreeBuilder { TreeBuilder {} }
@@ -142,75 +203,79 @@ pub fn TreeBuilder.new() -> TreeBuilder { TreeBuilder {} }
 // Adds a leaf whose reference first differs from the last leaf's at this bit.
 pub fn TreeBuilder.add_leaf(edit self, bit: Bit) {
   @leaves.add(bit)
-  if @leaves.forks.size == batch_size { @store_branches() }
+  if @leaves.forks.size == batch_size { @store_batch() }
 }
 
 pub fn TreeBuilder.finish(take self) -> Tree {
   var builder = take self
   builder.leaves.add(end_of_tree)
-  builder.store_branches()
-
-  var tree = take builder.tree
-  tree.branch_offsets.push(tree.branches.size)
-  tree.branches.put_le64(u64(builder.leaf_count))
-  tree.branches.grow_by(padding, 0)
-  tree.twigs.grow_by(padding, 0)
-  tree
+  builder.store_batch()
+  builder.branches.put_le64(u64(builder.loose_twigs.starts[0]))
+  builder.limbs.grow_by(padding, 0)
+  builder.branches.grow_by(padding, 0)
+  builder.twigs.grow_by(padding, 0)
+  Tree {
+    crown: builder.crown.finish(),
+    limbs: builder.limbs,
+    branches: builder.branches,
+    twigs: builder.twigs,
+  }
 }
 
-// Stores each branch that can't grow any more.
-simd fn TreeBuilder.store_branches(edit self) {
+// Stores each branch and limb that can't grow any more.
+simd fn TreeBuilder.store_batch(edit self) {
+  leaves_before = @loose_twigs.starts[0]
   while @leaves.cut() is some(twig) {
-    @twigs.add(@leaves.fork_after(twig.end - 1))
-    @twig_sizes.push(u8(twig.end - twig.start))
+    @loose_twigs.add(leaves_before + twig.end, @leaves.fork_after(twig.end - 1))
   }
 
-  var leaves_stored = 0, twigs_stored = 0
-  while @twigs.cut() is some(twigs) {
-    leaves_stored += @store_branch(leaves_stored, twigs)
+  var twigs_stored = 0, branches_stored = 0
+  while @loose_twigs.cutter.cut() is some(twigs) {
+    @store_branch(twigs, leaves_before)
     twigs_stored = twigs.end
-    @add_fork(@twigs.fork_after(twigs.end - 1))
   }
 
-  @leaves.forget(leaves_stored)
-  @twigs.forget(twigs_stored)
-  @twig_sizes.remove_range(0, twigs_stored)
+  while @loose_branches.cutter.cut() is some(branches) {
+    @store_limb(branches)
+    branches_stored = branches.end
+  }
+
+  @leaves.forget(@loose_twigs.starts[twigs_stored] - leaves_before)
+  @loose_twigs.forget(twigs_stored)
+  @loose_branches.forget(branches_stored)
 }
 
-// Returns how many leaves the branch has.
-inline fn TreeBuilder.store_branch(edit self, first_leaf: Size, twigs: Span) -> Size {
-  sizes = @twig_sizes[twigs.start..twigs.end]
-  leaves = Span { start: first_leaf, end: first_leaf + sizes.sum(size => Int(size)) }
+inline fn TreeBuilder.store_branch(edit self, twigs: Span, leaves_before: Size) {
+  first_leaf = @loose_twigs.starts[twigs.start]
+  leaves = Span {
+    start: first_leaf - leaves_before,
+    end: @loose_twigs.starts[twigs.end] - leaves_before,
+  }
+
   packing = Packing.for_forks(@leaves.forks[leaves.start..leaves.end - 1])
-  node = Node {
-    first_leaf: @leaf_count,
-    children_at: @tree.twigs.size,
+  header = Header {
+    first_leaf,
+    children_at: @twigs.size,
     packing,
-    fork_count: sizes.size - 1,
+    fork_count: twigs.end - twigs.start - 1,
   }
 
-  @tree.branch_offsets.push(@tree.branches.size)
-  node.write(edit @tree.branches)
-  packing.pack(@twigs, twigs, edit @tree.branches)
-  var start: u16 = 0
-  for size in sizes {
-    @tree.branches.put_le16(start)
-    start += size
-  }
-
-  @tree.branches.put_le16(start)
-  packing.pack(@leaves, leaves, edit @tree.twigs)
-  @leaf_count += start
-  start
+  packing.pack(@leaves, leaves, edit @twigs)
+  @loose_twigs.write_node(header, twigs, edit @branches)
+  @loose_branches.add(@branches.size, @leaves.fork_after(leaves.end - 1))
 }
 
-// Closes the open forks that test this bit or a later one, the deepest first, and opens the one
-// that follows the latest branch.
-fn TreeBuilder.add_fork(edit self, bit: Bit) {
-  while @open_forks.last() is some(fork) and fork.bit >= bit {
-    @open_forks.pop()
-    @tree.forks.push(fork)
+fn TreeBuilder.store_limb(edit self, branches: Span) {
+  forks = @loose_branches.cutter.forks[branches.start..branches.end - 1]
+  children_at = @loose_branches.starts[branches.start]
+  first_leaf = Node.read(@branches, children_at).header.first_leaf
+  header = Header {
+    first_leaf,
+    children_at,
+    packing: Packing.for_forks(forks),
+    fork_count: forks.size,
   }
 
-  @open_forks.push(Fork { bit, split: @tree.branch_offsets.size, fork_split: @tree.forks.size })
+  @crown.add(@limbs.size, @loose_branches.cutter.fork_after(branches.end - 1))
+  @loose_branches.write_node(header, branches, edit @limbs)
 }

@@ -24,7 +24,11 @@ fn check_against_plain(forks: [Bit], queries: [List<u8>]) {
   var builder = TreeBuilder.new()
   for bit in forks { builder.add_leaf(bit) }
   tree = builder.finish()
-  for query in queries { expect tree.descend(query) == plain_descend(forks, query) }
+  for query in queries {
+    leaves = plain_descend(forks, query)
+    expect tree.descend(query) == leaves
+    expect tree.descend_to_first(query) == leaves.start
+  }
 }
 
 // How a generated tree looks. Each `one_in` says how rarely a fork is of that kind.

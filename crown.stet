@@ -1,0 +1,171 @@
+// The top of a tree, where a descent takes many forks in one step.
+//
+// A table stands for all the forks of a subtree that test its earliest few bits. The query's values
+// of those bits make a number, and that slot of the table says where the forks would have led. The
+// crown's leaves are numbers that its user chooses.
+
+import masks
+import ./bits { Bit }
+import ./cutter { Span }
+import ./packing { Query, Window }
+
+const max_table_bits = 16
+
+// A table may have as many slots for each child as it has children, up to this many. So a bushy
+// subtree gets a large table, and one long branch, where few slots would differ, gets small ones.
+const max_slots_per_child = 64
+
+// A leaf's number, or else the complement of a table's position.
+type Target = Int
+
+// The first code gives the lowest bit of a slot's number. `mask` has a bit for each code in use.
+type Table { codes: [u8; max_table_bits], mask: u16, base: Size, first_slot: Size }
+
+pub type Crown {
+  root: Target = 0,
+  tables: List<Table> = [],
+  slots: List<Target> = [],
+  // The first and the last leaf under each table.
+  extents: List<(Size, Size)> = [],
+}
+
+// Returns the first leaf that the query leads to.
+pub inline fn Crown.first_leaf(self, query: Query) -> Size {
+  var target = @root
+  while target < 0 {
+    table = @tables[~target]
+    window = Window.new(query, table.base)
+    slot = masks.bitmask_x16(k => window.is_set(table.codes[k])) & table.mask
+    target = @slots[table.first_slot + slot]
+  }
+
+  target
+}
+
+// Returns the first and the last leaf that it leads to.
+pub inline fn Crown.first_and_last_leaf(self, query: Query) -> (Size, Size) {
+  var target = @root
+  while target < 0 {
+    table = @tables[~target]
+    window = Window.new(query, table.base)
+    slot = masks.bitmask_x16(k => window.is_set(table.codes[k])) & table.mask
+    past_end = ~masks.bitmask_x16(k => window.is_within(table.codes[k])) & table.mask
+    target = @slots[table.first_slot + slot]
+    last = @slots[table.first_slot + (slot | past_end)]
+    if last != target { return (@extent_of(target).0, @extent_of(last).1) }
+  }
+
+  (target, target)
+}
+
+fn Crown.extent_of(self, target: Target) -> (Size, Size) {
+  if target < 0 { @extents[~target] } else { (target, target) }
+}
+
+// The leaves before `split` have the bit clear, and the rest have it set. `fork_split` divides the
+// forks of the two subtrees in the same way.
+type Fork { bit: Bit, split: Size, fork_split: Size }
+
+// Its root is the last of its forks.
+type Subtree { leaves: Span, forks: Span }
+
+// Grows a plain binary tree from left to right, and then makes tables of it.
+pub type CrownBuilder {
+  leaves: List<Size> = [],
+  // Each fork comes after its left subtree's and then its right subtree's.
+  forks: List<Fork> = [],
+  // The forks from the root down to the last leaf, whose right subtrees may still grow.
+  open_forks: List<Fork> = [],
+}
+
+pub fn CrownBuilder.new() -> CrownBuilder { CrownBuilder {} }
+
+// Adds a leaf and the fork after it, which is `end_of_tree` for the last one.
+pub fn CrownBuilder.add(edit self, leaf: Size, bit: Bit) {
+  @leaves.push(leaf)
+  while @open_forks.last() is some(fork) and fork.bit >= bit {
+    @open_forks.pop()
+    @forks.push(fork)
+  }
+
+  @open_forks.push(Fork { bit, split: @leaves.size, fork_split: @forks.size })
+}
+
+pub fn CrownBuilder.finish(self) -> Crown {
+  whole = Subtree {
+    leaves: Span { start: 0, end: @leaves.size },
+    forks: Span { start: 0, end: @forks.size },
+  }
+
+  // Item i is the subtree of table i, which may not have been made yet.
+  var subtrees = List<Subtree>()
+  var crown = Crown { root: @target_for(whole, edit subtrees) }
+  while crown.tables.size < subtrees.size {
+    subtree = subtrees[crown.tables.size]
+    plan = @plan_table(subtree)
+    targets = plan.children.map(child => @target_for(child, edit subtrees))
+    crown.tables.push(Table { ..plan.table, first_slot: crown.slots.size })
+    crown.extents.push((@leaves[subtree.leaves.start], @leaves[subtree.leaves.end - 1]))
+    for child in plan.slots { crown.slots.push(targets[child]) }
+  }
+
+  crown
+}
+
+fn CrownBuilder.target_for(self, subtree: Subtree, edit subtrees: List<Subtree>) -> Target {
+  if @root_of(subtree) is none { return @leaves[subtree.leaves.start] }
+  subtrees.push(subtree)
+  ~(subtrees.size - 1)
+}
+
+fn CrownBuilder.root_of(self, subtree: Subtree) -> Fork? {
+  if subtree.forks.start == subtree.forks.end { none } else { @forks[subtree.forks.end - 1] }
+}
+
+// A table, the subtrees below it, and which of those each slot leads to.
+type Plan { table: Table, children: List<Subtree>, slots: List<Size> }
+
+// Gives a table one bit after another, for as long as they fit and are worth their slots.
+fn CrownBuilder.plan_table(self, subtree: Subtree) -> Plan {
+  base = bits.byte_of(@forks[subtree.forks.end - 1].bit)
+  table = Table { codes: [0; max_table_bits], mask: 0, base, first_slot: 0 }
+  var plan = Plan { table, children: [subtree], slots: [0] }
+  for lane in 0..max_table_bits {
+    root_bits = plan.children.filter_map(child => @root_of(child)?.bit)
+    bit = root_bits.min() else break
+    code = packing.code_for(bit, base) else break
+    child_count = plan.children.size + root_bits.count(each => each == bit)
+    if 2 * plan.slots.size > child_count * min(child_count, max_slots_per_child) { break }
+
+    plan.table.codes[lane] = code
+    plan.table.mask |= u16(1) << lane
+    if_set = @split_children(edit plan.children, bit)
+    plan.slots.append(plan.slots.map(child => if_set[child]))
+  }
+
+  plan
+}
+
+// Replaces each child whose root tests this bit by its left subtree, and appends its right one.
+// Returns which child each of the old ones leads to if the bit is set.
+fn CrownBuilder.split_children(self, edit children: List<Subtree>, bit: Bit) -> List<Size> {
+  var if_set = List.filled_by(children.size, at => Size(at))
+  for at in 0..if_set.size {
+    Subtree { leaves, forks } = children[at]
+    root = @root_of(children[at]) else continue
+    if root.bit != bit { continue }
+
+    if_set[at] = children.size
+    children[at] = Subtree {
+      leaves: Span { ..leaves, end: root.split },
+      forks: Span { ..forks, end: root.fork_split },
+    }
+
+    children.push(Subtree {
+      leaves: Span { ..leaves, start: root.split },
+      forks: Span { start: root.fork_split, end: forks.end - 1 },
+    })
+  }
+
+  if_set
+}
