@@ -26,6 +26,12 @@ pub fn is_set(reference: [u8], bit: Bit) -> Bool {
 // Returns the position of the byte that a bit is about.
 pub fn byte_of(bit: Bit) -> Int { bit / symbol_width }
 
+// Returns the bit that tells whether a reference has a byte at this position.
+pub fn marker_of(at: Size) -> Bit { at * symbol_width + 7 }
+
+// Returns the first of the bits in `mask`, for the byte at this position.
+pub fn first_in_byte(at: Size, mask: u8) -> Bit { at * symbol_width + 8 + mask.leading_zeros() }
+
 // Returns the first bit past the end of a reference.
 pub fn end_of(reference: [u8]) -> Bit { reference.size * symbol_width }
 

@@ -5,7 +5,7 @@
 
 pub module
 
-import ./bits
+import ./latest { Latest }
 import ./tree { Tree, TreeBuilder }
 
 // Why an archive can't be indexed. It holds the position of the first reference that's at fault,
@@ -22,32 +22,32 @@ Refusal is Shown {
 }
 
 // Builds an index in one pass over the archive, holding only the latest reference.
-pub type Builder { tree: TreeBuilder, pub readonly size: Size, latest: List<u8>, refusal: Refusal? }
+pub type Builder { tree: TreeBuilder, pub readonly size: Size, latest: Latest, refusal: Refusal? }
 
 pub fn Builder.new() -> Builder {
   claim result.size == 0 and not result.has_refused()
 
-  Builder { tree: TreeBuilder.new(), size: 0, latest: [], refusal: none }
+  Builder { tree: TreeBuilder.new(), size: 0, latest: Latest.new(), refusal: none }
 }
 
 // Adds the archive's next reference, which has to sort after the last one, byte by byte.
 //
 // A refusal is final, and every later call fails with it too. The refused record still has its
 // place in the archive, so an index that skipped it would point every later lookup one place off.
-pub fn Builder.add(edit self, reference: [u8]) fails Refusal {
-  claim succeeds == (old self).accepts(reference)
+pub simd fn Builder.add(edit self, reference: [u8]) fails Refusal {
+  tested claim succeeds == (old self).accepts(reference)
   claim succeeds == not @has_refused()
-  claim if succeeds { @size == old @size + 1 and @ends_with(reference) }
+  tested claim if succeeds { @size == old @size + 1 and @ends_with(reference) }
 
   if @refusal is some(refusal) { fail refusal }
-  if @size > 0 {
-    bit = bits.first_difference(@latest, reference) else { @refuse(:repeated(@size)) }
-    if not bits.is_set(reference, bit) { @refuse(:unsorted(@size)) }
+  if @size == 0 {
+    @latest.set(reference)
+  } else if @latest.advance(reference) is some(bit) {
     @tree.add_leaf(bit)
+  } else {
+    @refuse(if @latest.reference() == reference { :repeated(@size) } else { :unsorted(@size) })
   }
 
-  @latest.clear()
-  @latest.extend(reference)
   @size += 1
 }
 
@@ -66,10 +66,10 @@ pub fn Builder.finish(take self) -> Index fails Refusal {
 
 pub spec fn Builder.has_refused(self) -> Bool { @refusal is not none }
 
-pub spec fn Builder.ends_with(self, reference: [u8]) -> Bool { @latest == reference }
+pub spec fn Builder.ends_with(self, reference: [u8]) -> Bool { @latest.reference() == reference }
 
 pub spec fn Builder.accepts(self, reference: [u8]) -> Bool {
-  not @has_refused() and (@size == 0 or @latest.less(reference))
+  not @has_refused() and (@size == 0 or @latest.reference().less(reference))
 }
 
 // An index of the archive as it was when it was built. `size` is the number of its records.

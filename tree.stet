@@ -201,7 +201,7 @@ pub type TreeBuilder {
 pub fn TreeBuilder.new() -> TreeBuilder { TreeBuilder {} }
 
 // Adds a leaf whose reference first differs from the last leaf's at this bit.
-pub fn TreeBuilder.add_leaf(edit self, bit: Bit) {
+pub inline fn TreeBuilder.add_leaf(edit self, bit: Bit) {
   @leaves.add(bit)
   if @leaves.forks.size == batch_size { @store_batch() }
 }
