@@ -11,6 +11,9 @@ import ./packing { Query, Window }
 
 const max_table_bits = 16
 
+// With a row of only 16 codes, the compiler makes no version of a descent for AVX-512.
+const code_lanes = 32
+
 // A table may have as many slots for each child as it has children, up to this many. So a bushy
 // subtree gets a large table, and one long branch, where few slots would differ, gets small ones.
 const max_slots_per_child = 64
@@ -19,7 +22,7 @@ const max_slots_per_child = 64
 type Target = Int
 
 // The first code gives the lowest bit of a slot's number. `mask` has a bit for each code in use.
-type Table { codes: [u8; max_table_bits], mask: u16, base: Size, first_slot: Size }
+type Table { codes: [u8; code_lanes], mask: u32, base: Size, first_slot: Size }
 
 pub type Crown {
   root: Target = 0,
@@ -35,7 +38,7 @@ pub inline fn Crown.first_leaf(self, query: Query) -> Size {
   while target < 0 {
     table = @tables[~target]
     window = Window.new(query, table.base)
-    slot = masks.bitmask_x16(k => window.is_set(table.codes[k])) & table.mask
+    slot = masks.bitmask_x32(k => window.is_set(table.codes[k])) & table.mask
     target = @slots[table.first_slot + slot]
   }
 
@@ -48,8 +51,8 @@ pub inline fn Crown.first_and_last_leaf(self, query: Query) -> (Size, Size) {
   while target < 0 {
     table = @tables[~target]
     window = Window.new(query, table.base)
-    slot = masks.bitmask_x16(k => window.is_set(table.codes[k])) & table.mask
-    past_end = ~masks.bitmask_x16(k => window.is_within(table.codes[k])) & table.mask
+    slot = masks.bitmask_x32(k => window.is_set(table.codes[k])) & table.mask
+    past_end = ~masks.bitmask_x32(k => window.is_within(table.codes[k])) & table.mask
     target = @slots[table.first_slot + slot]
     last = @slots[table.first_slot + (slot | past_end)]
     if last != target { return (@extent_of(target).0, @extent_of(last).1) }
@@ -128,7 +131,7 @@ type Plan { table: Table, children: List<Subtree>, slots: List<Size> }
 // Gives a table one bit after another, for as long as they fit and are worth their slots.
 fn CrownBuilder.plan_table(self, subtree: Subtree) -> Plan {
   base = bits.byte_of(@forks[subtree.forks.end - 1].bit)
-  table = Table { codes: [0; max_table_bits], mask: 0, base, first_slot: 0 }
+  table = Table { codes: [0; code_lanes], mask: 0, base, first_slot: 0 }
   var plan = Plan { table, children: [subtree], slots: [0] }
   for lane in 0..max_table_bits {
     root_bits = plan.children.filter_map(child => @root_of(child)?.bit)
@@ -138,7 +141,7 @@ fn CrownBuilder.plan_table(self, subtree: Subtree) -> Plan {
     if 2 * plan.slots.size > child_count * min(child_count, max_slots_per_child) { break }
 
     plan.table.codes[lane] = code
-    plan.table.mask |= u16(1) << lane
+    plan.table.mask |= u32(1) << lane
     if_set = @split_children(edit plan.children, bit)
     plan.slots.append(plan.slots.map(child => if_set[child]))
   }
