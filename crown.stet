@@ -33,7 +33,7 @@ pub type Crown {
 }
 
 // Returns the first leaf that the query leads to.
-pub inline fn Crown.first_leaf(self, query: Query) -> Size {
+pub inline fn Crown.first_leaf(self, query: Query) -> Int {
   var target = @root
   while target < 0 {
     table = @tables[~target]

@@ -11,9 +11,10 @@
 // A large tree mostly waits for memory. The crown and the limbs are small enough to stay in the
 // cache, so a descent only waits for one branch and one twig.
 
+import hint
 import ./bits { Bit }
 import ./crown { Crown, CrownBuilder }
-import ./cutter { Cutter, end_of_tree }
+import ./cutter { Cutter, end_of_tree, max_leaves }
 import ./packing { Lane, Packing, Query, Window, padding, window_size }
 
 pub type Span = cutter.Span
@@ -43,29 +44,34 @@ type Header {
   fork_count: Lane,
 }
 
-const header_size = 20
+// Each of the two sizes shares eight bytes with a small field. Then comes the packing's base.
+const header_size = 18
+
+// A node is read as this many bytes, which is the largest that one can be. Then its parts seldom
+// need guards of their own.
+const node_reach = header_size + 8 * (max_leaves - 1) + 2 * (max_leaves + 1)
 
 inline fn Header.write(self, edit out: List<u8>) {
-  out.put_le64(u64(@first_leaf))
-  out.put_le64(u64(@children_at))
+  out.put_le64((u64(@first_leaf) << 8) | u64(@fork_count))
+  out.put_le64((u64(@children_at) << 8) | @packing.width)
   out.put_le16(@packing.base)
-  out.push(@packing.width)
-  out.push(u8(@fork_count))
 }
 
-// `rest` starts with what follows the header.
-type Node { header: Header, rest: [u8] }
+fn first_leaf_of(nodes: [u8], at: Size) -> Size { Int(nodes.load_le64(at) >> 8) }
 
-inline fn Node.read(nodes: [u8], at: Size) -> Node {
-  bytes = nodes[at..at + header_size]
+// `rest` starts with what follows the header.
+type Node { header: Header, rest: [u8] } where rest.size == node_reach - header_size
+
+inline fn Node.read(nodes: [u8], at: Int) -> Node {
+  bytes = nodes[at..at + node_reach]
   header = Header {
-    first_leaf: Int(bytes.load_le64(0)),
-    children_at: Int(bytes.load_le64(8)),
-    packing: Packing { base: bytes.load_le16(16), width: bytes[18] },
-    fork_count: bytes[19],
+    first_leaf: first_leaf_of(bytes, 0),
+    children_at: Int(bytes.load_le64(8) >> 8),
+    packing: Packing { base: bytes.load_le16(16), width: bytes[8] },
+    fork_count: bytes[0],
   }
 
-  Node { header, rest: nodes[at + header_size..] }
+  Node { header, rest: bytes[header_size..] }
 }
 
 inline fn Node.child_start(self, child: Size) -> Size {
@@ -100,13 +106,24 @@ inline fn with_query<T: Plain>(partial: [u8], look_up: fn(Query) -> T) -> T {
   look_up(Query { bytes: padded, size: partial.size })
 }
 
-simd fn Tree.first_leaf_for(self, query: Query) -> Size {
+// The shorter this is, the more of the next lookup the processor can run while this one waits for
+// its twig. So it leaves forks that aren't codes to the other descent.
+simd fn Tree.first_leaf_for(self, query: Query) -> Int {
   limb = Node.read(@limbs, @crown.first_leaf(query))
+  if limb.header.packing.width != 1 { return @first_leaf_slowly(query) }
+
   branch = @branch_of(limb, limb.first_child(query, Window.new(query, limb.header.packing.base)))
   packing = branch.header.packing
+  if packing.width != 1 { return @first_leaf_slowly(query) }
+
   window = Window.new(query, packing.base)
   twig = @twig_of(branch, branch.first_child(query, window))
   twig.first_leaf + packing.first_leaf(twig.forks, twig.fork_count, query, window)
+}
+
+fn Tree.first_leaf_slowly(self, query: Query) -> Int {
+  hint.no_inline()
+  @leaves_for(query).start
 }
 
 simd fn Tree.leaves_for(self, query: Query) -> Span {
@@ -146,12 +163,14 @@ inline fn Tree.leaves_in_branch(self, branch: Node, query: Query) -> Span {
 
 inline fn Tree.branch_of(self, limb: Node, child: Size) -> Node {
   at = limb.header.children_at + limb.child_start(child)
-  @branches.prefetch(at + 128)
+
+  // The whole node is fetched at once, or reading where a child starts would be another wait.
+  for line in 1..4 { @branches.prefetch(at + 64 * line) }
   Node.read(@branches, at)
 }
 
 // A twig is packed as its branch is.
-type Twig { first_leaf: Size, forks: [u8], fork_count: Lane }
+type Twig { first_leaf: Int, forks: [u8], fork_count: Lane }
 
 inline fn Tree.twig_of(self, branch: Node, child: Lane) -> Twig {
   start = branch.child_start(child)
@@ -210,9 +229,17 @@ pub fn TreeBuilder.finish(take self) -> Tree {
   var builder = take self
   builder.leaves.add(end_of_tree)
   builder.store_batch()
-  builder.branches.put_le64(u64(builder.loose_twigs.starts[0]))
-  builder.limbs.grow_by(padding, 0)
-  builder.branches.grow_by(padding, 0)
+  leaf_count = builder.loose_twigs.starts[0]
+  end = Header {
+    first_leaf: leaf_count,
+    children_at: 0,
+    packing: Packing.for_forks([]),
+    fork_count: 0,
+  }
+
+  end.write(edit builder.branches)
+  builder.limbs.grow_by(node_reach, 0)
+  builder.branches.grow_by(node_reach, 0)
   builder.twigs.grow_by(padding, 0)
   Tree {
     crown: builder.crown.finish(),
@@ -268,7 +295,7 @@ inline fn TreeBuilder.store_branch(edit self, twigs: Span, leaves_before: Size) 
 fn TreeBuilder.store_limb(edit self, branches: Span) {
   forks = @loose_branches.cutter.forks[branches.start..branches.end - 1]
   children_at = @loose_branches.starts[branches.start]
-  first_leaf = Node.read(@branches, children_at).header.first_leaf
+  first_leaf = first_leaf_of(@branches, children_at)
   header = Header {
     first_leaf,
     children_at,
