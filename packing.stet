@@ -149,15 +149,15 @@ fn Packing.first_leaf_by_bits(self, packed: [u8], count: Lane, query: Query) -> 
   // `first` is where a descent would end if there were only the leaves seen so far. Once it has
   // turned left at a fork, the later bits that follow are in the right subtree that it passed by.
   // The bits past the end of the query are clear, so they lead to the first leaf that could match.
+  partial = query.bytes[..query.size]
   var first = 0, turned_left_at = Int.max_value()
   for at in 0..count {
     bit = @bit_at(packed, at)
-    if bit >= turned_left_at { continue }
-    if bits.is_set(query.bytes[..query.size], bit) {
-      (first, turned_left_at) = (at + 1, Int.max_value())
-    } else {
-      turned_left_at = bit
-    }
+
+    // These are choices between values, since branches here would be mispredicted.
+    turn = if bits.is_set(partial, bit) { Int.max_value() } else { bit }
+    turned_left_at = if bit < turned_left_at { turn } else { turned_left_at }
+    first = if turned_left_at == Int.max_value() { at + 1 } else { first }
   }
 
   first

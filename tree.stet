@@ -79,6 +79,9 @@ inline fn Node.child_start(self, child: Size) -> Size {
 }
 
 inline fn Node.first_child(self, query: Query, window: Window) -> Lane {
+  // A small tree's limb and branch have one child each.
+  if @header.fork_count == 0 { return 0 }
+
   @header.packing.first_leaf(@rest, @header.fork_count, query, window)
 }
 
@@ -107,17 +110,19 @@ inline fn with_query<T: Plain>(partial: [u8], look_up: fn(Query) -> T) -> T {
 }
 
 // The shorter this is, the more of the next lookup the processor can run while this one waits for
-// its twig. So it leaves forks that aren't codes to the other descent.
+// its twig. So it leaves the unusual nodes to the other descent.
 simd fn Tree.first_leaf_for(self, query: Query) -> Int {
   limb = Node.read(@limbs, @crown.first_leaf(query))
-  if limb.header.packing.width != 1 { return @first_leaf_slowly(query) }
+  if limb.header.packing.width != 1 or limb.header.fork_count == 0 {
+    return @first_leaf_slowly(query)
+  }
 
   branch = @branch_of(limb, limb.first_child(query, Window.new(query, limb.header.packing.base)))
   packing = branch.header.packing
   if packing.width != 1 { return @first_leaf_slowly(query) }
 
   window = Window.new(query, packing.base)
-  twig = @twig_of(branch, branch.first_child(query, window))
+  twig = @twig_of(branch, packing.first_leaf(branch.rest, branch.header.fork_count, query, window))
   twig.first_leaf + packing.first_leaf(twig.forks, twig.fork_count, query, window)
 }
 
