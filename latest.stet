@@ -18,7 +18,7 @@ pub fn Latest.new() -> Latest { Latest { bytes: List.filled(largest_usual, u8(0)
 pub fn Latest.reference(self) -> [u8] { @bytes[..@size] }
 
 pub fn Latest.set(edit self, reference: [u8]) {
-  tested claim @reference() == reference
+  claim @reference() == reference
 
   @bytes.grow_to(reference.size, 0)
   @bytes[..reference.size].copy_from(reference)
@@ -28,8 +28,8 @@ pub fn Latest.set(edit self, reference: [u8]) {
 // If `next` sorts after the latest reference, it takes its place, and this returns the first bit at
 // which they differ. Otherwise it returns none.
 pub inline fn Latest.advance(edit self, next: [u8]) -> Bit? {
-  tested claim (result is not none) == (old self).reference().less(next)
-  tested claim @reference() == if result is none { (old self).reference() } else { next }
+  claim (result is not none) == (old self).reference().less(next)
+  claim @reference() == if result is none { (old self).reference() } else { next }
   tested claim result is none or result == bits.first_difference((old self).reference(), next)
 
   if next.size < row_size or next.size > largest_usual { return @advance_plainly(next) }
@@ -45,10 +45,16 @@ pub inline fn Latest.advance(edit self, next: [u8]) -> Bit? {
   first_same = masks.bitmask_x32(k => first[k] == @bytes[k])
   second_same = masks.bitmask_x32(k => second[k] == @bytes[row_size + k])
   at = masks.first_set_bit(~(u64(first_same) | (u64(second_same) << row_size)))
+  prove every i in 0..min(at, row_size) { @bytes[i] == next[i] }
+  prove every k in 0..second_from { second[k] == next[row_size + k] }
+  prove every i in 0..min(at, second_from + row_size) { @bytes[i] == next[i] }
   bit = if at < min(@size, second_from + row_size) {
+    prove @bytes[at] != next[at]
+    prove @reference().common_prefix(next).size == at
     if @bytes[at] > next[at] { return none }
     bits.first_in_byte(at, @bytes[at] ^ next[at])
   } else if at >= @size and @size < next.size {
+    prove @reference().common_prefix(next).size == @size
     bits.marker_of(@size)
   } else {
     return @advance_plainly(next)

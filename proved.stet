@@ -16,7 +16,7 @@ pub port Storage {
 }
 
 pub fn build(references: [List<u8>]) -> Index {
-  tested claim succeeds == every at in 1..references.size { references[at - 1] < references[at] }
+  claim succeeds == every at in 1..references.size { references[at - 1] < references[at] }
   claim if succeeds { result.size == references.size }
 
   var builder = Builder.new()

@@ -35,9 +35,9 @@ pub fn Builder.new() -> Builder {
 // A refusal is final, and every later call fails with it too. The refused record still has its
 // place in the archive, so an index that skipped it would point every later lookup one place off.
 pub simd fn Builder.add(edit self, reference: [u8]) fails Refusal {
-  tested claim succeeds == (old self).accepts(reference)
+  claim succeeds == (old self).accepts(reference)
   claim succeeds == not @has_refused()
-  tested claim if succeeds { @size == old @size + 1 and @ends_with(reference) }
+  claim if succeeds { @size == old @size + 1 and @ends_with(reference) }
 
   if @refusal is some(refusal) { fail refusal }
   if @size == 0 {

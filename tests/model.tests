@@ -109,7 +109,7 @@ test "a tree that's one long branch, to the left or the right" {
   }
 }
 
-// A twig can only test a reference's first 4,096 bytes.
+// A fork only fits in two bytes if it's within a reference's first 4,096.
 test "references that only differ after thousands of bytes" {
   shared_size = each(4093, 4094, 4095, 4096, 70_000)
   long = List.filled(shared_size, u8('x'))
