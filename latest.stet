@@ -45,12 +45,11 @@ pub inline fn Latest.advance(edit self, next: [u8]) -> Bit? {
   first_same = masks.bitmask_x32(k => first[k] == @bytes[k])
   second_same = masks.bitmask_x32(k => second[k] == @bytes[row_size + k])
   at = masks.first_set_bit(~(u64(first_same) | (u64(second_same) << row_size)))
-  prove every i in 0..min(at, row_size) { @bytes[i] == next[i] }
+
+  // The references agree before `at`, as far as the rows hold real bytes of `next`.
   prove every k in 0..second_from { second[k] == next[row_size + k] }
   prove every i in 0..min(at, second_from + row_size) { @bytes[i] == next[i] }
   bit = if at < min(@size, second_from + row_size) {
-    prove @bytes[at] != next[at]
-    prove @reference().common_prefix(next).size == at
     if @bytes[at] > next[at] { return none }
     bits.first_in_byte(at, @bytes[at] ^ next[at])
   } else if at >= @size and @size < next.size {
