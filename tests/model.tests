@@ -122,6 +122,22 @@ test "references that only differ after thousands of bytes" {
   }
 }
 
+// A fork only fits in one byte if it's near enough to its subtree's root.
+test "references that differ in their first byte, and then not for a while" {
+  shared = List.filled(each(0..70), u8('x'))
+  endings: List<List<u8>> = each([[], [0]], [[0], [1]], [[0], [0x80]])
+  var references = List<List<u8>>()
+  for first in [u8('a'), 'b'] {
+    for ending in endings { references.push(concat([[first], shared, ending])) }
+  }
+
+  index = index_of(references)
+  for reference in references {
+    check_lookups(index, references, reference)
+    check_lookups(index, references, reference[..reference.size - 1])
+  }
+}
+
 type Byte = u8 where it <= 2
 type Short = List<Byte> where it.size <= 2
 
