@@ -2,7 +2,7 @@
 
 A Stet package that finds a receipt in a sorted archive with one read from slow storage. Its index
 is a blind Patricia tree, which keeps only which bit to test at each fork and none of the
-references, so it takes about 3 bytes a receipt. A lookup follows the bits to one position, and
+references, so it takes about 1.1 bytes a receipt. A lookup follows the bits to one position, and
 reads that record to confirm it. A partial reference gives the range of all its matches.
 
 ## Using it
@@ -57,19 +57,25 @@ With no arguments it runs a few examples.
     tmp/demo 'NGPAY-202403*' NGPAY-20240701-ABJ-0b240a7ff98eb08f6ca5886f6607ffce
 
 ## Speed and memory
-These are for references of 51 bytes on one core of a shared Xeon, and leave out the storage's time.
+These are for references of 40 to 70 bytes, and a mix of full, mistyped and partial lookups. They
+were taken on one core of a shared EPYC with AVX-512, and leave out the storage's time.
 
-| Receipts | Their references | The index | Building, for each | A lookup |
-|-:|-:|-:|-:|-:|
-| 100,000 | 5 MB | 0.3 MB | 25 ns | 0.15 µs |
-| 100 million | 5.1 GB | 0.3 GB | 25 ns | 1.4 µs |
-| 1 billion | 51 GB | 2.8 GB | 25 ns | 1.9 µs |
+| Receipts | The index | Building, for each | A lookup |
+|-:|-:|-:|-:|
+| 1 million | 1.1 MB | 6 ns | 0.10 µs |
+| 100 million | 110 MB | 6 ns | 0.22 µs |
 
-    stet build demo/bench.stet -o tmp/bench
-    tmp/bench 100000000
+    stet build demo/load.stet -o tmp/load
+    tmp/load 100000000
 
-The index can take up to 26 bytes a receipt, if the tree is one long branch or the references only
-differ after their first 4,096 bytes.
+With only AVX2, the larger one takes 8 ns a receipt to build, and 0.43 µs a lookup. Among a billion
+receipts, a lookup in demo/bench.stet takes 0.33 µs.
+
+An index takes at least 1.4 KB, and some archives take more than a byte a receipt:
+- About 2 bytes, if a few thousand neighbors differ at places that are more than 24 bytes apart. A
+  reference that only adds an ending to another, as a refund's does, can be up to 64 apart.
+- About 8 bytes, if they differ after their first 4,096 bytes.
+- About 110 bytes, if the tree is one long branch, as it is for "a", "aa", "aaa" and so on.
 
 ## What's proved
 These hold whatever the storage returns. They're proved for the receipt type in proved.stet.
@@ -83,7 +89,9 @@ These hold whatever the storage returns. They're proved for the receipt type in 
 - That the tree leads to the right place, so that every archived receipt is found and a partial
   reference's count and range are exact. The tests compare it with a search of the whole archive,
   on every small archive of two byte values, on random ones, and on very deep trees and very long
-  references. A script checks two million lookups among 20 million receipts.
+  references. They also compare the packed tree with a plain descent, on generated trees of up to
+  150,000 leaves. A script checks two million lookups in each of two archives of 20 million.
+- That the builder gives the tree the first bit at which each two neighbors differ.
 - That reads stay inside the archive, and that a refusal has the right reason and position.
 
 The tree's own indexes are checked at run time. Its memory was measured by hand.
