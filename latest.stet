@@ -1,6 +1,5 @@
 // Holds the latest reference of an archive, to compare it with the next one.
 
-import hint
 import masks
 import ./bits { Bit }
 
@@ -32,7 +31,15 @@ pub inline fn Latest.advance(edit self, next: [u8]) -> Bit? {
   claim @reference() == if result is none { (old self).reference() } else { next }
   tested claim result is none or result == bits.first_difference((old self).reference(), next)
 
-  if next.size < row_size or next.size > largest_usual { return @advance_plainly(next) }
+  @advance_by_rows(next) else @advance_plainly(next)
+}
+
+// Does that for the usual references. For any others it returns none, and changes nothing.
+inline fn Latest.advance_by_rows(edit self, next: [u8]) -> Bit? {
+  claim result is none or (old self).reference().less(next)
+  claim @reference() == if result is none { (old self).reference() } else { next }
+
+  if next.size < row_size or next.size > largest_usual { return none }
 
   // If the reference ends within its second row, that's loaded early and then moved down.
   second_from = min(next.size - row_size, row_size)
@@ -56,7 +63,7 @@ pub inline fn Latest.advance(edit self, next: [u8]) -> Bit? {
     prove @reference().common_prefix(next).size == @size
     bits.marker_of(@size)
   } else {
-    return @advance_plainly(next)
+    return none
   }
 
   // The last row overlaps the others. It goes first, so that the next call's loads each come from
@@ -70,7 +77,6 @@ pub inline fn Latest.advance(edit self, next: [u8]) -> Bit? {
 }
 
 fn Latest.advance_plainly(edit self, next: [u8]) -> Bit? {
-  hint.no_inline()
   bit = try bits.first_difference(@reference(), next)
   if not bits.is_set(next, bit) { return none }
   @set(next)

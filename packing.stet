@@ -6,7 +6,6 @@
 // reference and a longer one is often far from the rest. Forks that don't fit that are stored
 // whole.
 
-import hint
 import masks
 import ./bits { Bit }
 import ./cutter { Cutter, Span, late_bit }
@@ -144,8 +143,6 @@ fn Packing.bit_at(self, packed: [u8], at: Lane) -> Bit {
 }
 
 fn Packing.first_leaf_by_bits(self, packed: [u8], count: Lane, query: Query) -> Lane {
-  hint.no_inline()
-
   // `first` is where a descent would end if there were only the leaves seen so far. Once it has
   // turned left at a fork, the later bits that follow are in the right subtree that it passed by.
   // The bits past the end of the query are clear, so they lead to the first leaf that could match.
@@ -164,8 +161,6 @@ fn Packing.first_leaf_by_bits(self, packed: [u8], count: Lane, query: Query) -> 
 }
 
 fn Packing.last_leaf_by_bits(self, packed: [u8], count: Lane, first: Lane, query: Query) -> Lane {
-  hint.no_inline()
-
   var last = first
   while last < count and @bit_at(packed, last) >= bits.end_of(query.bytes[..query.size]) {
     last += 1

@@ -11,7 +11,6 @@
 // A large tree mostly waits for memory. The crown and the limbs are small enough to stay in the
 // cache, so a descent only waits for one branch and one twig.
 
-import hint
 import ./bits { Bit }
 import ./crown { Crown, CrownBuilder }
 import ./cutter { Cutter, end_of_tree, max_leaves }
@@ -126,10 +125,7 @@ simd fn Tree.first_leaf_for(self, query: Query) -> Int {
   twig.first_leaf + packing.first_leaf(twig.forks, twig.fork_count, query, window)
 }
 
-fn Tree.first_leaf_slowly(self, query: Query) -> Int {
-  hint.no_inline()
-  @leaves_for(query).start
-}
+fn Tree.first_leaf_slowly(self, query: Query) -> Int { @leaves_for(query).start }
 
 simd fn Tree.leaves_for(self, query: Query) -> Span {
   (first_limb, last_limb) = @crown.first_and_last_leaf(query)
