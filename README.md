@@ -69,7 +69,8 @@ were taken on one core of a shared EPYC with AVX-512, and leave out the storage'
     tmp/load 100000000
 
 With only AVX2, the larger one takes 8 ns a receipt to build, and 0.43 µs a lookup. Among a billion
-receipts, a lookup in demo/bench.stet takes 0.33 µs.
+receipts, a lookup in demo/bench.stet takes 0.33 µs. A lookup mostly waits for memory, so it depends
+on the machine: on a busy, shared Xeon, one among 100 million took from 0.5 to 1.2 µs.
 
 An index takes at least 1.4 KB, and some archives take more than a byte a receipt:
 - About 2 bytes, if a few thousand neighbors differ at places that are more than 24 bytes apart. A
