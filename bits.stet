@@ -12,6 +12,20 @@ pub type Bit = Int where it >= 0
 // The number of a bit within one symbol, counting from the top.
 type Place = Int where 0 <= it < symbol_width
 
+// What each bit is, for claims. It's written apart from `is_set`, which is proved to agree with it.
+pub spec fn has(reference: [u8], bit: Int) -> Bool {
+  at = bit / symbol_width
+  place = bit % symbol_width
+  0 <= bit and at < reference.size and (place == 7 or has_bit(reference[at], 15 - place))
+}
+
+// Two references agree up to this bit, which only the second one has.
+pub spec fn fork_at(before: [u8], after: [u8], bit: Int) -> Bool {
+  not has(before, bit)
+    and has(after, bit)
+    and every earlier in 0..bit { has(before, earlier) == has(after, earlier) }
+}
+
 fn symbol_at(reference: [u8], at: Int) -> u16 {
   byte = reference.get(at) else return 0
   0x100 | u16(byte)
@@ -20,6 +34,8 @@ fn symbol_at(reference: [u8], at: Int) -> u16 {
 fn symbol_has(symbol: u16, place: Place) -> Bool { ((symbol <<% place) & 0x8000) != 0 }
 
 pub fn is_set(reference: [u8], bit: Bit) -> Bool {
+  claim result == has(reference, bit)
+
   symbol_has(symbol_at(reference, bit / symbol_width), bit % symbol_width)
 }
 
@@ -44,6 +60,8 @@ pub fn first_difference(a: [u8], b: [u8]) -> Bit? {
     every earlier in 0..bit { is_set(a, earlier) == is_set(b, earlier) }
   }
 
+  claim if result is some(bit) and a.less(b) { fork_at(a, b, bit) }
+
   at = a.common_prefix(b).size
   place = try first_different_place(symbol_at(a, at), symbol_at(b, at))
   at * symbol_width + place
@@ -60,4 +78,20 @@ fn first_different_place(a: u16, b: u16) -> Place? {
   }
 
   if a == b { none } else { (a ^ b).leading_zeros() }
+}
+
+pub proof fn fork_within_byte(before: [u8], after: [u8], at: Size) {
+  require at < before.size, at < after.size, before[at] < after[at]
+  require every i in 0..at { before[i] == after[i] }
+  claim fork_at(before, after, first_in_byte(at, before[at] ^ after[at]))
+}
+
+pub proof fn fork_at_end(before: [u8], after: [u8]) {
+  require before.size < after.size, every i in 0..before.size { before[i] == after[i] }
+  claim fork_at(before, after, before.size * symbol_width + 7)
+}
+
+pub proof fn only_one_fork(before: [u8], after: [u8], bit: Int, other: Int) {
+  require fork_at(before, after, bit), fork_at(before, after, other)
+  claim bit == other
 }

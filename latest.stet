@@ -29,7 +29,8 @@ pub fn Latest.set(edit self, reference: [u8]) {
 pub inline fn Latest.advance(edit self, next: [u8]) -> Bit? {
   claim (result is not none) == (old self).reference().less(next)
   claim @reference() == if result is none { (old self).reference() } else { next }
-  tested claim result is none or result == bits.first_difference((old self).reference(), next)
+  claim if result is some(bit) { bits.fork_at((old self).reference(), next, bit) }
+  claim result is none or result == bits.first_difference((old self).reference(), next)
 
   @advance_by_rows(next) else @advance_plainly(next)
 }
@@ -37,6 +38,7 @@ pub inline fn Latest.advance(edit self, next: [u8]) -> Bit? {
 // Does that for the usual references. For any others it returns none, and changes nothing.
 inline fn Latest.advance_by_rows(edit self, next: [u8]) -> Bit? {
   claim result is none or (old self).reference().less(next)
+  claim if result is some(bit) { bits.fork_at((old self).reference(), next, bit) }
   claim @reference() == if result is none { (old self).reference() } else { next }
 
   if next.size < row_size or next.size > largest_usual { return none }
@@ -58,9 +60,11 @@ inline fn Latest.advance_by_rows(edit self, next: [u8]) -> Bit? {
   prove every i in 0..min(at, second_from + row_size) { @bytes[i] == next[i] }
   bit = if at < min(@size, second_from + row_size) {
     if @bytes[at] > next[at] { return none }
+    proof bits.fork_within_byte(@reference(), next, at)
     bits.first_in_byte(at, @bytes[at] ^ next[at])
   } else if at >= @size and @size < next.size {
     prove @reference().common_prefix(next).size == @size
+    proof bits.fork_at_end(@reference(), next)
     bits.marker_of(@size)
   } else {
     return none
