@@ -1,6 +1,6 @@
 // This file is only here for its proofs, and the package's users can't import it. Each function
 // calls the package as a user would, and its claims say what that user gets.
-import ./receipts { Builder, Index, Matches, Record }
+import ./receipts { Builder, Index, Matches, Record, Refusal }
 
 pub data Receipt { reference: List<u8>, contents: List<u8> }
 
@@ -15,8 +15,25 @@ pub port Storage {
   read(position: Size) -> Receipt fails ReadFailed
 }
 
-pub fn build(references: [List<u8>]) -> Index {
-  claim succeeds == every at in 1..references.size { references[at - 1] < references[at] }
+spec fn is_in_order(references: [List<u8>]) -> Bool {
+  every at in 1..references.size { references[at - 1] < references[at] }
+}
+
+// A refusal names the first reference that's at fault, and says what's wrong with it.
+spec fn is_first_fault(references: [List<u8>], refusal: Refusal) -> Bool {
+  match refusal {
+    :repeated(at) => 0 < at < references.size
+      and is_in_order(references[..at])
+      and references[at] == references[at - 1]
+    :unsorted(at) => 0 < at < references.size
+      and is_in_order(references[..at])
+      and references[at] < references[at - 1]
+  }
+}
+
+pub fn build(references: [List<u8>]) -> Index fails Refusal {
+  claim succeeds == is_in_order(references)
+  claim if fails refusal { is_first_fault(references, refusal) }
   claim if succeeds { result.size == references.size }
 
   var builder = Builder.new()
@@ -25,6 +42,26 @@ pub fn build(references: [List<u8>]) -> Index {
     invariant at == 0 or builder.ends_with(references[at - 1])
 
     builder.add(reference)
+  }
+
+  builder.finish()
+}
+
+// A caller that ignores each refusal still gets no index, and is told of the first fault.
+pub fn build_regardless(references: [List<u8>]) -> Index fails Refusal {
+  claim succeeds == is_in_order(references)
+  claim if fails refusal { is_first_fault(references, refusal) }
+
+  var builder = Builder.new()
+  for at, reference in references {
+    invariant builder.has_refused() != is_in_order(references[..at])
+    invariant builder.has_refused() or builder.size == at
+    invariant builder.has_refused() or at == 0 or builder.ends_with(references[at - 1])
+    invariant every refusal: Refusal {
+      if builder.has_refused_for(refusal) { is_first_fault(references, refusal) }
+    }
+
+    builder.add(reference) catch _ {}
   }
 
   builder.finish()

@@ -38,6 +38,15 @@ pub simd fn Builder.add(edit self, reference: [u8]) fails Refusal {
   claim succeeds == (old self).accepts(reference)
   claim succeeds == not @has_refused()
   claim if succeeds { @size == old @size + 1 and @ends_with(reference) }
+  claim if fails refusal { @has_refused_for(refusal) }
+  claim if (old self).has_refused() { identical(self, old self) }
+  claim if fails :repeated(at) and not (old self).has_refused() {
+    at == old @size and (old self).ends_with(reference)
+  }
+
+  claim if fails :unsorted(at) and not (old self).has_refused() {
+    at == old @size and not (old self).ends_with(reference)
+  }
 
   if @refusal is some(refusal) { fail refusal }
   if @size == 0 {
@@ -58,6 +67,7 @@ fn Builder.refuse(edit self, refusal: Refusal) -> never fails Refusal {
 
 pub fn Builder.finish(take self) -> Index fails Refusal {
   claim fails == (old self).has_refused()
+  claim if fails refusal { (old self).has_refused_for(refusal) }
   claim if succeeds { result.size == old @size }
 
   if @refusal is some(refusal) { fail refusal }
@@ -65,6 +75,8 @@ pub fn Builder.finish(take self) -> Index fails Refusal {
 }
 
 pub spec fn Builder.has_refused(self) -> Bool { @refusal is not none }
+
+pub spec fn Builder.has_refused_for(self, refusal: Refusal) -> Bool { @refusal == refusal }
 
 pub spec fn Builder.ends_with(self, reference: [u8]) -> Bool { @latest.reference() == reference }
 

@@ -156,3 +156,17 @@ test "an archive is refused at its first reference that isn't after the last" (g
 
   expect index_of(references).size == references.size
 }
+
+// The builder compares references of 32 to 96 bytes in another way than the rest.
+test "a repeat or a swap is refused among references of any size" (seed: u32) {
+  var rng = random.new(seed)
+  long = List.filled(130, u8('1'))
+  references = sorted_without_repeats(List.filled_by(40, _ => grown_from(long, edit rng)))
+  for at in 1..references.size {
+    var repeated = copy references, swapped = copy references
+    repeated.insert(at, references[at - 1])
+    swapped.swap(at - 1, at)
+    expect index_of(repeated) fails :repeated(at)
+    expect index_of(swapped) fails :unsorted(at)
+  }
+}
