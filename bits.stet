@@ -19,6 +19,9 @@ pub spec fn has(reference: [u8], bit: Int) -> Bool {
   0 <= bit and at < reference.size and (place == 7 or has_bit(reference[at], 15 - place))
 }
 
+// The first bit past the end of a reference. No reference has that one, so no fork tests it.
+pub spec fn end(reference: [u8]) -> Int { reference.size * symbol_width }
+
 // Two references agree up to this bit, which only the second one has.
 pub spec fn fork_at(before: [u8], after: [u8], bit: Int) -> Bool {
   not has(before, bit)
@@ -94,4 +97,21 @@ pub proof fn fork_at_end(before: [u8], after: [u8]) {
 pub proof fn only_one_fork(before: [u8], after: [u8], bit: Int, other: Int) {
   require fork_at(before, after, bit), fork_at(before, after, other)
   claim bit == other
+}
+
+// A reference starts with a partial one exactly when they agree on all the bits of that.
+pub proof fn prefix_by_bits(reference: [u8], partial: [u8]) {
+  claim reference.starts_with(partial)
+    == every bit in 0..end(partial) { has(reference, bit) == has(partial, bit) }
+
+  if not reference.starts_with(partial) {
+    at = reference.common_prefix(partial).size
+    bit = if at == reference.size {
+      marker_of(at)
+    } else {
+      first_in_byte(at, reference[at] ^ partial[at])
+    }
+
+    prove has(reference, bit) != has(partial, bit)
+  }
 }
