@@ -40,6 +40,20 @@ pub spec fn leads_to_all(forks: [Int], first: Int, last: Int, query: [u8]) -> Bo
   leads_to(forks, first, query) and runs_to(forks, first, last, query)
 }
 
+// A fork tests a bit that a reference can have, or else it's the 0 that follows the last leaf. One
+// that tests for a reference's end has only that reference on its left, so it's later than the fork
+// before it.
+pub spec fn is_real(forks: [Int], at: Int) -> Bool {
+  0 <= at < forks.size
+    and 0 <= forks[at] < 1 << 61
+    and (forks[at] == 0 or forks[at] % 16 >= 7)
+    and (at == 0 or forks[at] % 16 != 7 or forks[at - 1] < forks[at])
+}
+
+pub spec fn are_real(forks: [Int]) -> Bool {
+  every at in 0..forks.size { is_real(forks, at) }
+}
+
 // These are the forks between each two neighbors of an archive.
 pub spec fn are_forks_of(forks: [Int], references: [List<u8>]) -> Bool {
   references.size == forks.size + 1
