@@ -6,6 +6,8 @@
 
 import masks
 import ./bits { Bit }
+import ./cuts { Cuts }
+import ./descent { are_later }
 
 pub const max_leaves = 64
 
@@ -27,21 +29,51 @@ pub type Cutter {
   // The first leaf that isn't in a subtree yet, and the fork before it.
   next_leaf: Size = 0,
   fork_before: Bit = end_of_tree,
+  // All the forks and subtrees so far, including those that have been forgotten.
+  pub readonly all: ProofOnly<Cuts> = proof_only(Cuts {}),
+}
+  claim @all.is_valid()
+  claim @next_leaf <= @forks.size <= @all.forks.size and @late_forks.size <= @forks.size
+  claim @next_leaf == @all.end() - (@all.forks.size - @forks.size)
+  claim @fork_before == (@all.above.last() else end_of_tree)
+  claim every leaf in 0..@forks.size {
+    is_kept(@forks, @late_forks, leaf, @all.forks[@all.forks.size - @forks.size + leaf])
+  }
+
+spec fn is_kept(forks: [u16], late_forks: [Bit], leaf: Int, bit: Int) -> Bool {
+  0 <= leaf < forks.size
+    and forks[leaf] == min(bit, late_bit)
+    and (bit < late_bit or (leaf < late_forks.size and late_forks[leaf] == bit))
 }
 
-pub fn Cutter.new() -> Cutter { Cutter {} }
+// How many leaves have been forgotten.
+pub spec fn Cutter.forgotten(self) -> Int { @all.forks.size - @forks.size }
+
+pub fn Cutter.new() -> Cutter {
+  claim result.all == Cuts {} and result.forks.size == 0
+
+  Cutter {}
+}
 
 // Adds a leaf and the fork after it.
 pub fn Cutter.add(edit self, bit: Bit) {
+  claim @all == (old @all).with_fork(bit) and @forks.size == old @forks.size + 1
+
+  proof cuts.fork_keeps_cuts(@all, bit)
   if bit >= late_bit {
     @late_forks.grow_to(@forks.size, 0)
     @late_forks.push(bit)
   }
 
   @forks.push(u16(min(bit, late_bit)))
+  @all = proof_only(@all.with_fork(bit))
 }
 
 pub fn Cutter.fork_after(self, leaf: Size) -> Bit {
+  proved require leaf < @forks.size
+  claim result == @all.forks[@forgotten() + leaf]
+  claim @forks[leaf] == min(result, late_bit)
+
   if @forks[leaf] == late_bit { @late_forks[leaf] } else { @forks[leaf] }
 }
 
@@ -50,18 +82,52 @@ pub fn Cutter.fork_after(self, leaf: Size) -> Bit {
 // The subtree ends at the first fork that's above the one before it. If there's none within reach,
 // then whatever is to the right of that fork is too large, and is split at its earliest fork.
 pub inline fn Cutter.cut(edit self) -> Span? {
+  claim @forks == old @forks and @all.forks == old @all.forks
+  claim if result is none { identical(self, old self) }
+  claim if result is some(leaves) {
+    leaves.start < leaves.end <= @forks.size
+      and @forgotten() + leaves.start == (old @all).end()
+      and @all == (old @all).with_cut_after(@forgotten() + leaves.end - 1)
+  }
+
+  // Few leaves are left waiting, and none once the tree has ended.
+  claim if result is none { @all.forks.size - @all.end() < max_leaves }
+  claim if result is none and @all.forks.last() == end_of_tree { @all.is_complete() }
+
   start = @next_leaf
   reach = @forks.size - start
   if reach < max_leaves and (reach == 0 or @forks[@forks.size - 1] != end_of_tree) { return none }
 
   last = @last_leaf_quickly() else @last_leaf()
+  spec cut_after = @forgotten() + last
+  proof cuts.cut_keeps_cuts(@all, cut_after)
   (@next_leaf, @fork_before) = (last + 1, @fork_after(last))
+  @all = proof_only(@all.with_cut_after(cut_after))
   Span { start, end: last + 1 }
 }
 
+// The next subtree can end with this leaf.
+spec fn Cutter.may_end_at(self, last: Int) -> Bool {
+  @next_leaf <= last < min(@next_leaf + max_leaves, @forks.size)
+    and are_later(
+      @all.forks,
+      @all.end(),
+      @forgotten() + last,
+      max(@all.forks[@forgotten() + last], @fork_before),
+    )
+}
+
 fn Cutter.last_leaf(self) -> Size {
+  proved require @next_leaf < @forks.size
+  claim @may_end_at(result)
+
   var last = @next_leaf
   for leaf in @next_leaf..min(@next_leaf + max_leaves, @forks.size) {
+    invariant @may_end_at(last) and last <= leaf
+    invariant every at in @all.end()..@forgotten() + leaf {
+      max(@all.forks[at], @fork_before) >= max(@all.forks[@forgotten() + last], @fork_before)
+    }
+
     if max(@fork_after(leaf), @fork_before) < max(@fork_after(last), @fork_before) { last = leaf }
   }
 
@@ -70,19 +136,43 @@ fn Cutter.last_leaf(self) -> Size {
 
 // Does the same with vectors. Returns none near the end of the tree, or if late bits would decide.
 inline fn Cutter.last_leaf_quickly(self) -> Size? {
+  claim if result is some(last) { @may_end_at(last) }
+
   if @forks.size - @next_leaf < max_leaves or @fork_before >= late_bit { return none }
 
   ahead = @forks[@next_leaf..@next_leaf + max_leaves]
   var earliest: u16 = late_bit
-  for k in 0..max_leaves { earliest = min(earliest, ahead[k]) }
+  spec var earliest_at = 0
+  for k in 0..max_leaves {
+    invariant 0 <= earliest_at < max_leaves
+      and (earliest == late_bit or earliest == ahead[earliest_at])
+
+    spec earliest_at = if ahead[k] < earliest { k } else { earliest_at }
+    earliest = min(earliest, ahead[k])
+  }
+
   if earliest == late_bit { return none }
 
   ending = max(earliest, u16(@fork_before))
-  @next_leaf + masks.first_set_bit(masks.bitmask_x64(k => ahead[k] <= ending))
+  endings = masks.bitmask_x64(k => ahead[k] <= ending)
+  last = masks.first_set_bit(endings)
+  prove has_bit(endings, earliest_at)
+  prove last < max_leaves and ahead[last] <= ending
+  prove every k in 0..last { ahead[k] > ending } by { prove not has_bit(endings, k) }
+  prove every at in @all.end()..@all.end() + last { @all.forks[at] > ending } by {
+    prove ahead[at - @all.end()] > ending
+    prove is_kept(@forks, @late_forks, at - @forgotten(), @all.forks[at])
+  }
+
+  prove @all.forks[@all.end() + last] <= ending
+  @next_leaf + last
 }
 
 // Forgets this many leaves, which have to be in subtrees already.
 pub fn Cutter.forget(edit self, count: Size) {
+  proved require @forgotten() + count <= @all.end()
+  claim @all == old @all and @forks.size == old @forks.size - count
+
   @forks.remove_range(0, count)
   @late_forks.remove_range(0, min(count, @late_forks.size))
   @next_leaf -= count
