@@ -49,6 +49,12 @@ spec fn is_kept(forks: [u16], late_forks: [Bit], leaf: Int, bit: Int) -> Bool {
 // How many leaves have been forgotten.
 pub spec fn Cutter.forgotten(self) -> Int { @all.forks.size - @forks.size }
 
+pub spec fn Cutter.forks_between(self, leaves: Span) -> [Int] {
+  require leaves.start < leaves.end <= @forks.size
+
+  @all.forks[@forgotten() + leaves.start..@forgotten() + leaves.end - 1]
+}
+
 pub fn Cutter.new() -> Cutter {
   claim result.all == Cuts {} and result.forks.size == 0
 

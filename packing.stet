@@ -23,10 +23,90 @@ pub const window_size = 32
 // `width` is the number of bytes in a fork. It's 1 for codes, and otherwise 2 or 8.
 pub data Packing { width: u8, base: u16 }
 
+// The bit that a code stands for.
+pub spec fn bit_of(code: u8, base: Int) -> Int {
+  if code < first_end_code {
+    16 * (base + Int(code) / 8) + 8 + Int(code) % 8
+  } else {
+    16 * (base + Int(code) - first_end_code) + 7
+  }
+}
+
+spec fn has_code_for(bit: Int, base: Int) -> Bool {
+  base <= bit / 16 < base + if bit % 16 >= 8 { near_bytes } else { far_bytes }
+}
+
+pub spec fn Packing.is_valid(self) -> Bool { @width == 1 or @width == 2 or @width == 8 }
+
+pub spec fn Packing.fits(self, bit: Int) -> Bool {
+  @width == 8 or (bit < late_bit and (@width == 2 or has_code_for(bit, @base)))
+}
+
+// The number of bytes that this many forks take.
+pub spec fn Packing.size_of(self, count: Int) -> Int {
+  if @width == 1 { count } else if @width == 2 { 2 * count } else { 8 * count }
+}
+
+// The fork at this position among those that `packed` starts with.
+spec fn Packing.fork_at(self, packed: [u8], at: Int) -> Int {
+  if at < 0 or packed.size < @size_of(at + 1) { return 0 }
+  if @width == 1 { return bit_of(packed[at], @base) }
+  if @width == 2 { return packed[2 * at] + 256 * packed[2 * at + 1] }
+  little_endian(packed[8 * at..8 * at + 8])
+}
+
+// The first `count` forks that `packed` starts with.
+pub spec fn Packing.unpack(self, packed: [u8], count: Int) -> [Int] {
+  opaque
+
+  claim result.size == max(count, 0)
+
+  range_list(0, count).map(at => @fork_at(packed, at))
+}
+
+proof fn unpacked_forks(packing: Packing, packed: [u8], count: Int) {
+  claim every at in 0..count {
+    packing.unpack(packed, count)[at] == packing.fork_at(packed, at)
+  }
+}
+
+// Some of the forks can be read by themselves, from wherever their bytes are.
+pub proof fn unpacks_part(
+  packing: Packing,
+  whole: [u8],
+  total: Int,
+  part: [u8],
+  from: Int,
+  count: Int,
+) {
+  require 0 <= from, 0 <= count, from + count <= total
+  require packing.size_of(total) <= whole.size, packing.size_of(count) <= part.size
+  require part[..packing.size_of(count)]
+    == whole[packing.size_of(from)..packing.size_of(from + count)]
+  claim packing.unpack(part, count) == packing.unpack(whole, total)[from..from + count]
+
+  unpacked_forks(packing, whole, total)
+  unpacked_forks(packing, part, count)
+  prove every at in 0..count {
+    packing.fork_at(part, at) == packing.fork_at(whole, from + at)
+  } by {
+    if packing.width != 1 and packing.width != 2 {
+      prove part[8 * at..8 * at + 8] == whole[8 * (from + at)..8 * (from + at) + 8]
+    }
+  }
+}
+
 // Returns the smallest packing that all these forks fit.
 pub inline fn Packing.for_forks(forks: [u16]) -> Packing {
+  claim result.is_valid()
+  claim every bit in forks { result.fits(bit) }
+
   var earliest: u16 = late_bit, latest: u16 = 0, latest_within_byte: u16 = 0
-  for bit in forks {
+  for at, bit in forks {
+    invariant every i in 0..at {
+      earliest <= forks[i] <= latest and (forks[i] % 16 < 8 or forks[i] <= latest_within_byte)
+    }
+
     earliest = min(earliest, bit)
     latest = max(latest, bit)
     latest_within_byte = max(latest_within_byte, if (bit & 8) != 0 { bit } else { 0 })
@@ -39,22 +119,53 @@ pub inline fn Packing.for_forks(forks: [u16]) -> Packing {
 
 // Appends the forks between these leaves.
 pub inline fn Packing.pack(self, cutter: Cutter, leaves: Span, edit out: List<u8>) {
+  spec between = cutter.forks_between(leaves)
+
+  proved require leaves.start < leaves.end <= cutter.forks.size and @is_valid()
+  proved require every bit in between { bit % 16 >= 7 and @fits(bit) }
+  claim out.size == old out.size + @size_of(between.size) and out[..old out.size] == old out
+  claim @unpack(out[old out.size..], between.size) == between
+
+  spec start = out.size
   forks = cutter.forks[leaves.start..leaves.end - 1]
+  prove every at in 0..forks.size { forks[at] == min(between[at], late_bit) }
   match @width {
-    1 => for bit in forks { out.push(code_of(bit, @base)) }
+    1 => for done, bit in forks {
+      invariant out.size == start + done and out[..start] == old out
+      invariant every at in 0..done { bit_of(out[start + at], @base) == between[at] }
+
+      out.push(code_of(bit, @base))
+    }
     2 => out.put_le16s(forks, bit => bit)
-    else => for leaf in leaves.start..leaves.end - 1 { out.put_le64(u64(cutter.fork_after(leaf))) }
+    else => for leaf in leaves.start..leaves.end - 1 {
+      invariant out.size == start + 8 * (leaf - leaves.start) and out[..start] == old out
+      invariant every at in 0..leaf - leaves.start {
+        little_endian(out[start + 8 * at..start + 8 * at + 8]) == between[at]
+      }
+
+      out.put_le64(u64(cutter.fork_after(leaf)))
+      proof loads_64(out, out.size - 8)
+    }
   }
+
+  prove every at in 0..between.size { @fork_at(out[start..], at) == between[at] }
+  proof unpacked_forks(self, out[start..], between.size)
 }
 
 // Returns a bit's code, if it has one for this base, which is no later than the bit's byte.
 pub fn code_for(bit: Bit, base: Size) -> u8? {
+  proved require base <= bit / 16
+  claim (result is not none) == has_code_for(bit, base)
+  claim if result is some(code) and bit % 16 >= 7 { bit_of(code, base) == bit }
+
   byte = bits.byte_of(bit) - base
   if byte >= if (bit & 8) != 0 { near_bytes } else { far_bytes } { return none }
   code_of(u16(bit - 16 * base), 0)
 }
 
 inline fn code_of(bit: u16, base: u16) -> u8 {
+  claim if has_code_for(bit, base) and bit % 16 >= 7 { bit_of(result, base) == bit }
+
   byte = (bit >> 4) -% base
   u8.wrap(if (bit & 8) != 0 { (byte <<% 3) | (bit & 7) } else { byte +% first_end_code })
 }
@@ -62,9 +173,21 @@ inline fn code_of(bit: u16, base: u16) -> u8 {
 // What's being looked up. `bytes` has more after it if it's shorter than `window_size`.
 pub data Query { bytes: [u8], size: Size } where window_size <= bytes.size and size <= bytes.size
 
+pub spec fn Query.partial(self) -> [u8] { @bytes[..@size] }
+
 // What each code's fork would find in a query, and whether that fork comes before the query's end.
 // In both, bit 7 - code % 8 of byte code / 8 is for that code.
 pub type Window { set: [u8; window_size], within: [u8; window_size] }
+
+// This is the query's window for that base.
+pub spec fn Window.shows(self, partial: [u8], base: Int) -> Bool {
+  opaque
+
+  every code: u8 {
+    @is_set(code) == bits.has(partial, bit_of(code, base))
+      and @is_within(code) == (bit_of(code, base) <= bits.end(partial))
+  }
+}
 
 // Item n is `within` for a query that has n bytes from the base on.
 const codes_within: List<[u8; window_size]> = List.filled_by(far_bytes + 1, size => {
@@ -77,7 +200,17 @@ const codes_within: List<[u8; window_size]> = List.filled_by(far_bytes + 1, size
   row
 })
 
+// The build tries each row of that table, for the proof of `Window.new`.
+const are_rows_right = codes_within.size == far_bytes + 1 and every size in 0..far_bytes + 1 {
+  every code in 0..256 {
+    has_code(codes_within[size], u8(code))
+      == (size > if code < first_end_code { code / 8 } else { code - first_end_code })
+  }
+}
+
 pub inline fn Window.new(query: Query, base: Size) -> Window {
+  claim result.shows(query.partial(), base)
+
   // Near the end of the query, the load starts early and its bytes are then moved down.
   from = min(base, query.bytes.size - window_size)
   early = u8.wrap(base - from)
@@ -86,11 +219,43 @@ pub inline fn Window.new(query: Query, base: Size) -> Window {
   for k in 0..window_size { set[k] = loaded[Int((u8(k) +% early) & 31)] }
 
   within = codes_within[(query.size - base).clamp(0, far_bytes)]
+  prove are_rows_right
+  prove every code: u8 {
+    has_code(within, code) == (bit_of(code, base) <= bits.end(query.partial()))
+  }
+
+  prove every k in 0..near_bytes { base + k >= query.size or set[k] == query.bytes[base + k] }
+  spec moved = set
   for k in 0..window_size {
+    invariant every i in 0..window_size {
+      set[i]
+        == if i >= k { moved[i] } else if i < near_bytes { moved[i] & within[i] } else { within[i] }
+    }
+
     set[k] = (set[k] | if k < near_bytes { 0 } else { 0xff }) & within[k]
   }
 
+  prove every code: u8 {
+    has_code(set, code) == bits.has(query.partial(), bit_of(code, base))
+  } by {
+    finds_code(query.partial(), base, code, moved[Int(code) / 8], within[Int(code) / 8])
+  }
+
   Window { set, within }
+}
+
+// A code's bit is set if it's within the query, unless it's a bit of a byte that doesn't have it.
+proof fn finds_code(partial: [u8], base: Size, code: u8, loaded: u8, within: u8) {
+  spec byte = base + Int(code) / 8
+  spec bit = 7 - Int(code) % 8
+
+  require has_bit(within, bit) == (bit_of(code, base) <= bits.end(partial))
+  require code >= first_end_code or byte >= partial.size or loaded == partial[byte]
+
+  claim bits.has(partial, bit_of(code, base))
+    == has_bit(if code < first_end_code { loaded & within } else { within }, bit)
+
+  prove has_bit(loaded & within, bit) == (has_bit(loaded, bit) and has_bit(within, bit)) by bits
 }
 
 pub inline fn Window.is_set(self, code: u8) -> Bool { has_code(@set, code) }
@@ -100,6 +265,8 @@ pub inline fn Window.is_within(self, code: u8) -> Bool { has_code(@within, code)
 const bit_masks: [u8; 8] = [0x80, 0x40, 0x20, 0x10, 8, 4, 2, 1]
 
 inline fn has_code(row: [u8; window_size], code: u8) -> Bool {
+  claim result == has_bit(row[Int(code) / 8], 7 - Int(code) % 8)
+
   (row[Int(code >> 3)] & bit_masks[Int(code & 7)]) != 0
 }
 
