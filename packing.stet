@@ -9,6 +9,8 @@
 import masks
 import ./bits { Bit }
 import ./cutter { Cutter, Span, late_bit }
+import ./descent
+import ./scan { Scan }
 
 const near_bytes = 24
 const far_bytes = 64
@@ -273,6 +275,14 @@ inline fn has_code(row: [u8; window_size], code: u8) -> Bool {
 // The number of forks in a subtree, or the position of one of its leaves.
 pub type Lane = masks.Lane64
 
+// `packed` starts with this many real forks, and may be read as a descent reads it.
+pub spec fn Packing.can_descend(self, packed: [u8], count: Int) -> Bool {
+  @is_valid()
+    and max(@size_of(count), padding) <= packed.size
+    and descent.are_real(@unpack(packed, count))
+    and descent.are_later(@unpack(packed, count), 0, count, 0)
+}
+
 // Returns the first leaf that the query leads to, among the `count` forks that `packed` starts
 // with.
 pub inline fn Packing.first_leaf(
@@ -282,8 +292,13 @@ pub inline fn Packing.first_leaf(
   query: Query,
   window: Window,
 ) -> Lane {
+  proved require @can_descend(packed, count) and window.shows(query.partial(), @base)
+  claim descent.leads_to(@unpack(packed, count), result, query.partial())
+
   if @width == 1 {
-    first_leaf_by_codes(packed, count, window)
+    leaf = first_leaf_by_codes(packed, count, window)
+    proof codes_find_the_leaf(self, packed, count, query.partial(), window, leaf)
+    leaf
   } else {
     @first_leaf_by_bits(packed, count, query)
   }
@@ -298,24 +313,87 @@ pub inline fn Packing.last_leaf(
   query: Query,
   window: Window,
 ) -> Lane {
+  proved require @can_descend(packed, count) and window.shows(query.partial(), @base)
+  proved require first <= count
+  claim descent.runs_to(@unpack(packed, count), first, result, query.partial())
+
   if @width != 1 { return @last_leaf_by_bits(packed, count, first, query) }
 
   codes = packed[..padding]
   within = masks.bitmask_x64(k => window.is_within(codes[k]))
-  first + masks.first_set_bit((within | (u64(1) << count)) >> first)
+  spec forks = @unpack(packed, count)
+  prove every at in 0..count {
+    has_bit(within, at) == (forks[at] <= bits.end(query.partial()))
+  } by {
+    code_at(self, packed, count, query.partial(), window, at)
+  }
+
+  next_set_bit(within, first, count)
+}
+
+// Returns the first bit of the mask that's set, from `first` on, or `end` if none is before that.
+inline fn next_set_bit(mask: u64, first: Lane, end: Lane) -> Int {
+  proved require first <= end
+  claim first <= result <= end and (result == end or has_bit(mask, result))
+  claim every k in 0..64 {
+    if first <= k < result { not has_bit(mask, k) }
+  }
+
+  first + masks.first_set_bit((mask | (u64(1) << end)) >> first)
+}
+
+proof fn code_at(
+  packing: Packing,
+  packed: [u8],
+  count: Int,
+  partial: [u8],
+  window: Window,
+  at: Int,
+) {
+  spec bit = packing.unpack(packed, count)[at]
+
+  require packing.width == 1, window.shows(partial, packing.base), 0 <= at < count <= packed.size
+
+  claim bit == bit_of(packed[at], packing.base)
+  claim window.is_set(packed[at]) == bits.has(partial, bit)
+  claim window.is_within(packed[at]) == (bit <= bits.end(partial))
+
+  unpacked_forks(packing, packed, count)
 }
 
 fn Packing.bit_at(self, packed: [u8], at: Lane) -> Bit {
+  proved require (@width == 2 or @width == 8) and @size_of(at + 1) <= packed.size
+  proved require @fork_at(packed, at) < 1 << 61
+  claim result == @fork_at(packed, at)
+
+  proof if @width == 2 { loads_16(packed, 2 * at) } else { loads_64(packed, 8 * at) }
   if @width == 2 { packed.load_le16(2 * at) } else { Int(packed.load_le64(8 * at)) }
 }
 
 fn Packing.first_leaf_by_bits(self, packed: [u8], count: Lane, query: Query) -> Lane {
+  spec forks = @unpack(packed, count)
+
+  proved require @width != 1 and @can_descend(packed, count)
+  claim descent.leads_to(forks, result, query.partial())
+
+  spec pass = Scan {
+    ranks: forks,
+    turns_right: forks.map(bit => bits.has(query.partial(), bit)),
+    no_turn: Int.max_value(),
+  }
+
+  proof unpacked_forks(self, packed, count)
+  prove every at in 0..count { pass.rank(at) == forks[at] } by { prove descent.is_real(forks, at) }
+
   // `first` is where a descent would end if there were only the leaves seen so far. Once it has
   // turned left at a fork, the later bits that follow are in the right subtree that it passed by.
   // The bits past the end of the query are clear, so they lead to the first leaf that could match.
   partial = query.bytes[..query.size]
   var first = 0, turned_left_at = Int.max_value()
   for at in 0..count {
+    invariant turned_left_at == pass.left_turn(0, at) and pass.ends_at(first, at)
+
+    prove descent.is_real(forks, at)
     bit = @bit_at(packed, at)
 
     // These are choices between values, since branches here would be mispredicted.
@@ -324,12 +402,26 @@ fn Packing.first_leaf_by_bits(self, packed: [u8], count: Lane, query: Query) -> 
     first = if turned_left_at == Int.max_value() { at + 1 } else { first }
   }
 
+  proof scan.finds_the_leaf(pass, forks, partial, first)
   first
 }
 
 fn Packing.last_leaf_by_bits(self, packed: [u8], count: Lane, first: Lane, query: Query) -> Lane {
+  spec forks = @unpack(packed, count)
+
+  proved require @width != 1 and @can_descend(packed, count) and first <= count
+  claim descent.runs_to(forks, first, result, query.partial())
+
+  proof unpacked_forks(self, packed, count)
+  prove every at in 0..count { forks[at] < 1 << 61 and forks[at] % 16 >= 7 } by {
+    prove descent.is_real(forks, at)
+  }
+
   var last = first
   while last < count and @bit_at(packed, last) >= bits.end_of(query.bytes[..query.size]) {
+    invariant first <= last <= count
+      and descent.are_later(forks, first, last, bits.end(query.partial()))
+
     last += 1
   }
 
@@ -339,12 +431,81 @@ fn Packing.last_leaf_by_bits(self, packed: [u8], count: Lane, first: Lane, query
 // Is later than every code's rank.
 const no_left_turn = 0xff
 
+spec fn scan_of_codes(packed: [u8], window: Window) -> Scan {
+  opaque
+
+  require padding <= packed.size
+  claim result.no_turn == no_left_turn
+  claim every k in 0..64 {
+    result.rank(k) == rank_of(packed[k])
+      and result.turn(k) == if window.is_set(packed[k]) { no_left_turn } else { rank_of(packed[k]) }
+  }
+
+  Scan {
+    ranks: packed[..padding].map(code => Int(rank_of(code))),
+    turns_right: packed[..padding].map(code => window.is_set(code)),
+    no_turn: no_left_turn,
+  }
+}
+
+proof fn codes_find_the_leaf(
+  packing: Packing,
+  packed: [u8],
+  count: Lane,
+  partial: [u8],
+  window: Window,
+  leaf: Int,
+) {
+  require packing.width == 1, packing.can_descend(packed, count)
+  require window.shows(partial, packing.base), scan_of_codes(packed, window).ends_at(leaf, count)
+  claim descent.leads_to(packing.unpack(packed, count), leaf, partial)
+
+  forks = packing.unpack(packed, count)
+  pass = scan_of_codes(packed, window)
+  prove every at in 0..count {
+    forks[at] == bit_of(packed[at], packing.base)
+      and (pass.turn(at) == no_left_turn) == bits.has(partial, forks[at])
+  } by {
+    code_at(packing, packed, count, partial, window, at)
+  }
+
+  prove every a in 0..count {
+    every b in 0..count {
+      if forks[a] < forks[b] {
+        pass.rank(a) < pass.rank(b) or (pass.rank(a) == pass.rank(b) and forks[a] % 16 == 7)
+      }
+    }
+  } by {
+    ranks_are_in_order(packed[a], packed[b], packing.base)
+  }
+
+  scan.finds_the_leaf(pass, forks, partial, leaf)
+}
+
+proof fn ranks_are_in_order(a: u8, b: u8, base: Int) {
+  require bit_of(a, base) < bit_of(b, base), 0 <= base
+  claim rank_of(a) < rank_of(b) or (rank_of(a) == rank_of(b) and bit_of(a, base) % 16 == 7)
+}
+
+// Each lane sums up the forks from the start of its group of `size` lanes, up to its own.
+spec fn sums_up(pass: Scan, earliest: [u8; 64], turned_left_at: [u8; 64], size: Int) -> Bool {
+  size > 0 and every k in 0..64 {
+    earliest[k] == pass.earliest(k - k % size, k + 1)
+      and turned_left_at[k] == pass.left_turn(k - k % size, k + 1)
+  }
+}
+
 // Does what `first_leaf_by_bits` does, for all the forks at once.
 //
 // Each lane sums up a run of forks that ends with its own, by the run's earliest bit, and by what
 // `turned_left_at` would be after that run alone. Each step joins two runs, so after six steps
 // every lane's run starts with the first fork.
 inline fn first_leaf_by_codes(packed: [u8], count: Lane, window: Window) -> Lane {
+  spec pass = scan_of_codes(packed, window)
+
+  proved require padding <= packed.size
+  claim pass.ends_at(result, count)
+
   codes = packed[..padding]
   var earliest = [u8(0); 64], turned_left_at = [u8(0); 64]
   for k in 0..64 { earliest[k] = rank_of(codes[k]) }
@@ -352,26 +513,53 @@ inline fn first_leaf_by_codes(packed: [u8], count: Lane, window: Window) -> Lane
     turned_left_at[k] = if window.is_set(codes[k]) { no_left_turn } else { earliest[k] }
   }
 
-  join_runs(edit earliest, edit turned_left_at, 1)
-  join_runs(edit earliest, edit turned_left_at, 2)
-  join_runs(edit earliest, edit turned_left_at, 4)
-  join_runs(edit earliest, edit turned_left_at, 8)
-  join_runs(edit earliest, edit turned_left_at, 16)
-  join_runs(edit earliest, edit turned_left_at, 32)
+  prove sums_up(pass, earliest, turned_left_at, 1)
+  join_runs(edit earliest, edit turned_left_at, 1, proof_only(pass))
+  join_runs(edit earliest, edit turned_left_at, 2, proof_only(pass))
+  join_runs(edit earliest, edit turned_left_at, 4, proof_only(pass))
+  join_runs(edit earliest, edit turned_left_at, 8, proof_only(pass))
+  join_runs(edit earliest, edit turned_left_at, 16, proof_only(pass))
+  join_runs(edit earliest, edit turned_left_at, 32, proof_only(pass))
   turned_right = masks.bitmask_x64(k => turned_left_at[k] == no_left_turn)
-  (turned_right & ((u64(1) << count) - 1)).bit_width()
+  prove every k in 0..64 {
+    has_bit(turned_right, k) == (pass.left_turn(0, k + 1) == no_left_turn)
+  }
+
+  after_last_set_bit(turned_right, count)
+}
+
+// Returns the position after the last bit that's set before `end`, or 0 if none is.
+inline fn after_last_set_bit(mask: u64, end: Lane) -> Lane {
+  claim result <= end and (result == 0 or has_bit(mask, result - 1))
+  claim every k in 0..64 {
+    if result <= k < end { not has_bit(mask, k) }
+  }
+
+  (mask & ((u64(1) << end) - 1)).bit_width()
 }
 
 // Puts codes in the order of their bits. A test for a reference's end ties with that byte's top
 // bit, and far ones tie with each other. That does no harm, since such a test has only one leaf on
 // its left, so it always comes before the forks below it, and ties go to the fork that comes first.
 inline fn rank_of(code: u8) -> u8 {
+  claim result
+    == if code < first_end_code { Int(code) } else { 8 * min(code - first_end_code, near_bytes) }
+
   if code < first_end_code { code } else { min(code -% first_end_code, near_bytes) <<% 3 }
 }
 
 // In each group of twice `size` lanes, puts the first half's whole run before the second half's
 // runs.
-inline fn join_runs(edit earliest: [u8; 64], edit turned_left_at: [u8; 64], size: Lane) {
+inline fn join_runs(
+  edit earliest: [u8; 64],
+  edit turned_left_at: [u8; 64],
+  size: Lane,
+  pass: ProofOnly<Scan>,
+) {
+  proved require size is 1 | 2 | 4 | 8 | 16 | 32
+  proved require sums_up(pass, earliest, turned_left_at, size)
+  claim sums_up(pass, earliest, turned_left_at, 2 * size)
+
   var earliest_before = [u8(0); 64], turned_before = [u8(0); 64]
   for k in 0..64 { earliest_before[k] = earliest[lane_before(k, size)] }
   for k in 0..64 { turned_before[k] = turned_left_at[lane_before(k, size)] }
@@ -384,9 +572,28 @@ inline fn join_runs(edit earliest: [u8; 64], edit turned_left_at: [u8; 64], size
   }
 
   for k in 0..64 { earliest[k] = min(earliest[k], earliest_before[k]) }
+  prove every k in 0..64 {
+    earliest[k] == pass.earliest(k - k % (2 * size), k + 1)
+      and turned_left_at[k] == pass.left_turn(k - k % (2 * size), k + 1)
+  } by {
+    groups_join(k, size)
+    scan.joins(pass, k - k % (2 * size), k - k % size, k + 1)
+  }
 }
 
 // A lane in a first half is joined with itself, which changes nothing.
 inline fn lane_before(lane: Lane, size: Lane) -> Lane {
   if (lane & size) == 0 { lane } else { (lane & ~(size - 1)) - 1 }
+}
+
+proof fn groups_join(lane: Lane, size: Lane) {
+  spec before = lane_before(lane, size)
+
+  require size is 1 | 2 | 4 | 8 | 16 | 32
+
+  claim before - before % size == lane - lane % (2 * size)
+  claim before == lane or before + 1 == lane - lane % size
+  claim lane % size <= lane % (2 * size)
+
+  cases size
 }
