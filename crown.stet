@@ -7,7 +7,10 @@
 import masks
 import ./bits { Bit }
 import ./cutter { Span }
+import ./descent { are_later }
 import ./packing { Query, Window }
+
+part proofs/crown_forks
 
 const max_table_bits = 16
 
@@ -74,24 +77,50 @@ type Subtree { leaves: Span, forks: Span }
 
 // Grows a plain binary tree from left to right, and then makes tables of it.
 pub type CrownBuilder {
-  leaves: List<Size> = [],
+  pub readonly leaves: List<Size> = [],
   // Each fork comes after its left subtree's and then its right subtree's.
   forks: List<Fork> = [],
   // The forks from the root down to the last leaf, whose right subtrees may still grow.
   open_forks: List<Fork> = [],
+  // Item i is the bit of the fork after leaf i.
+  pub readonly in_order: ProofOnly<List<Int>> = proof_only([]),
+}
+  claim @in_order.size == @leaves.size and are_rising(@leaves)
+  claim are_open(@forks, @in_order, @open_forks)
+  claim split_of(@open_forks, @open_forks.size) == (Int(@leaves.size), Int(@forks.size))
+
+pub spec fn are_rising(leaves: [Size]) -> Bool {
+  every j in 0..leaves.size {
+    every i in 0..j { leaves[i] < leaves[j] }
+  }
 }
 
-pub fn CrownBuilder.new() -> CrownBuilder { CrownBuilder {} }
+pub fn CrownBuilder.new() -> CrownBuilder {
+  claim result.leaves.size == 0
+
+  CrownBuilder {}
+}
 
 // Adds a leaf and the fork after it, which is `end_of_tree` for the last one.
 pub fn CrownBuilder.add(edit self, leaf: Size, bit: Bit) {
+  proved require @leaves.is_empty() or @leaves[@leaves.size - 1] < leaf
+  claim @leaves == old @leaves + [leaf] and @in_order == old @in_order + [bit]
+
+  proof open_forks_stay(@forks, @in_order, @open_forks, @forks, @in_order + [bit])
   @leaves.push(leaf)
+  @in_order = proof_only(@in_order + [bit])
   while @open_forks.last() is some(fork) and fork.bit >= bit {
+    invariant are_open(@forks, @in_order, @open_forks)
+    invariant is_last_subtree(@forks, @in_order, @open_forks, bit)
+
+    proof closes_fork(@forks, @in_order, @open_forks, bit)
     @open_forks.pop()
     @forks.push(fork)
   }
 
-  @open_forks.push(Fork { bit, split: @leaves.size, fork_split: @forks.size })
+  fork = Fork { bit, split: @leaves.size, fork_split: @forks.size }
+  proof opens_fork(@forks, @in_order, @open_forks, fork)
+  @open_forks.push(fork)
 }
 
 pub fn CrownBuilder.finish(self) -> Crown {

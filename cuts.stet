@@ -117,6 +117,7 @@ pub proof fn real_above(cuts: Cuts) {
   prove every at in 0..cuts.above.size { descent.is_real(cuts.above, at) } by {
     subtree_at(cuts, at)
     if at > 0 { subtree_at(cuts, at - 1) }
+    starts_rise(cuts, at + 1, cuts.above.size)
     prove descent.is_real(cuts.forks, cuts.starts[at + 1] - 1)
   }
 }
