@@ -10,7 +10,7 @@ import ./cutter { Span }
 import ./descent { are_later }
 import ./packing { Query, Window }
 
-part proofs/crown_forks
+part proofs/crown_forks, proofs/crown_plans
 
 const max_table_bits = 16
 
@@ -151,28 +151,66 @@ fn CrownBuilder.target_for(self, subtree: Subtree, edit subtrees: List<Subtree>)
 }
 
 fn CrownBuilder.root_of(self, subtree: Subtree) -> Fork? {
+  proved require @has(subtree)
+  claim (result is none) == (subtree.fork_count() == 0)
+  claim if result is some(root) { root == @forks[subtree.forks.end - 1] }
+
   if subtree.forks.start == subtree.forks.end { none } else { @forks[subtree.forks.end - 1] }
 }
 
 // A table, the subtrees below it, and which of those each slot leads to.
-type Plan { table: Table, children: List<Subtree>, slots: List<Size> }
+type Plan {
+  table: Table,
+  children: List<Subtree>,
+  slots: List<Size>,
+  // The bits that the table's codes stand for.
+  tested: ProofOnly<List<Int>> = proof_only([]),
+}
 
 // Gives a table one bit after another, for as long as they fit and are worth their slots.
 fn CrownBuilder.plan_table(self, subtree: Subtree) -> Plan {
+  proved require @has(subtree) and subtree.fork_count() > 0 and descent.are_real(@in_order)
+  claim result.is_for(@in_order, subtree.leaves)
+  claim every child in result.children { @has(child) }
+  claim fork_total(result.children) < subtree.fork_count()
+
+  proof root_divides(self, subtree)
   base = bits.byte_of(@forks[subtree.forks.end - 1].bit)
   table = Table { codes: [0; code_lanes], mask: 0, base, first_slot: 0 }
   var plan = Plan { table, children: [subtree], slots: [0] }
+  proof plan_starts(@in_order, subtree.leaves, plan)
+  spec earliest = @forks[subtree.forks.end - 1].bit
   for lane in 0..max_table_bits {
+    invariant plan.is_for(@in_order, subtree.leaves) and plan.tested.size == lane
+    invariant plan.table.base == base and 0 < plan.children.size <= 1 << lane
+    invariant every child in plan.children { @has(child) and subtree.holds(child) }
+    invariant fork_total(plan.children) + plan.children.size == subtree.fork_count() + 1
+    invariant if lane == 0 { plan.children == [subtree] } else { plan.children.size > 1 }
+
     root_bits = plan.children.filter_map(child => @root_of(child)?.bit)
+    prove every each in root_bits {
+      any child in plan.children { @has_root(child, each) }
+    }
+
+    prove if lane == 0 { root_bits == [earliest] }
     bit = root_bits.min() else break
+    prove every child in plan.children {
+      if @has_root(child, bit) { bit >= earliest and bit % 16 >= 7 }
+    } by {
+      root_divides(self, child)
+    }
+
     code = packing.code_for(bit, base) else break
     child_count = plan.children.size + root_bits.count(each => each == bit)
     if 2 * plan.slots.size > child_count * min(child_count, max_slots_per_child) { break }
 
+    spec before = plan
     plan.table.codes[lane] = code
     plan.table.mask |= u32(1) << lane
     if_set = @split_children(edit plan.children, bit)
     plan.slots.append(plan.slots.map(child => if_set[child]))
+    plan.tested = proof_only(plan.tested + [bit])
+    proof plan_grows(@in_order, subtree.leaves, before, plan, if_set, bit, code)
   }
 
   plan
@@ -181,12 +219,35 @@ fn CrownBuilder.plan_table(self, subtree: Subtree) -> Plan {
 // Replaces each child whose root tests this bit by its left subtree, and appends its right one.
 // Returns which child each of the old ones leads to if the bit is set.
 fn CrownBuilder.split_children(self, edit children: List<Subtree>, bit: Bit) -> List<Size> {
+  proved require every child in children { @has(child) }
+  claim result.size == old children.size
+    and old children.size <= children.size <= 2 * old children.size
+  claim every at in 0..result.size { is_split(@in_order, old children, children, result, bit, at) }
+  claim every child in children {
+    @has(child) and any parent in old children { parent.holds(child) }
+  }
+
+  claim fork_total(children) + children.size == fork_total(old children) + old children.size
+  claim if any child in old children { @has_root(child, bit) } { children.size > old children.size }
+
   var if_set = List.filled_by(children.size, at => Size(at))
   for at in 0..if_set.size {
+    invariant if_set.size == old children.size and if_set.size <= children.size <= if_set.size + at
+    invariant every i in at..if_set.size { if_set[i] == i and children[i] == (old children)[i] }
+    invariant every i in 0..at { is_split(@in_order, old children, children, if_set, bit, i) }
+    invariant every child in children {
+      @has(child) and any parent in old children { parent.holds(child) }
+    }
+
+    invariant fork_total(children) + children.size == fork_total(old children) + old children.size
+    invariant children.size > if_set.size
+      or every i in 0..at { not @has_root((old children)[i], bit) }
+
     Subtree { leaves, forks } = children[at]
     root = @root_of(children[at]) else continue
     if root.bit != bit { continue }
 
+    proof root_divides(self, children[at])
     if_set[at] = children.size
     children[at] = Subtree {
       leaves: Span { ..leaves, end: root.split },
