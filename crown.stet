@@ -10,7 +10,7 @@ import ./cutter { Span }
 import ./descent { are_later }
 import ./packing { Query, Window }
 
-part proofs/crown_forks, proofs/crown_plans
+part proofs/crown_forks, proofs/crown_plans, proofs/crown_tables
 
 const max_table_bits = 16
 
@@ -28,43 +28,97 @@ type Target = Int
 type Table { codes: [u8; code_lanes], mask: u32, base: Size, first_slot: Size }
 
 pub type Crown {
-  root: Target = 0,
-  tables: List<Table> = [],
-  slots: List<Target> = [],
+  root: Target,
+  tables: List<Table>,
+  slots: List<Target>,
   // The first and the last leaf under each table.
-  extents: List<(Size, Size)> = [],
+  extents: List<(Size, Size)>,
+  source: ProofOnly<Source>,
+}
+  claim @source.is_whole(@root) and @source.made(@tables, @slots, @extents)
+  claim @tables.size == @source.subtrees.size
+
+// The numbers of its leaves, from left to right.
+pub spec fn Crown.leaves(self) -> [Size] { @source.leaves }
+
+// Item i is the bit of the fork after leaf i.
+pub spec fn Crown.forks(self) -> [Int] { @source.forks }
+
+// Which leaf has this number.
+pub spec fn Crown.position_of(self, number: Int) -> Int {
+  @leaves().find_where(leaf => leaf == number) else @leaves().size
 }
 
 // Returns the first leaf that the query leads to.
 pub inline fn Crown.first_leaf(self, query: Query) -> Int {
+  claim @position_of(result) < @leaves().size
+  claim descent.leads_to(@forks(), @position_of(result), query.partial())
+
   var target = @root
+  spec var leaves = @source.all_leaves()
   while target < 0 {
+    invariant @source.stands_for(target, leaves) and reaches(@forks(), leaves, query.partial())
+    decreases if target < 0 { @tables.size - ~target } else { 0 }
+
     table = @tables[~target]
     window = Window.new(query, table.base)
-    slot = masks.bitmask_x32(k => window.is_set(table.codes[k])) & table.mask
+    set = masks.bitmask_x32(k => window.is_set(table.codes[k]))
+    slot = set & table.mask
+    proof finds_slot(self, ~target, query.partial(), window, set)
+    proof takes_slot(self, ~target, query.partial(), false)
+    spec leaves = @source.leaves_for(~target, query.partial(), false)
     target = @slots[table.first_slot + slot]
   }
 
+  proof leaf_is_at(self, leaves.start)
   target
 }
 
 // Returns the first and the last leaf that it leads to.
 pub inline fn Crown.first_and_last_leaf(self, query: Query) -> (Size, Size) {
+  claim @position_of(result.0) <= @position_of(result.1) < @leaves().size
+  claim descent.leads_to_all(
+    @forks(),
+    @position_of(result.0),
+    @position_of(result.1),
+    query.partial(),
+  )
+
   var target = @root
+  spec var leaves = @source.all_leaves()
   while target < 0 {
+    invariant @source.stands_for(target, leaves) and reaches(@forks(), leaves, query.partial())
+    invariant stops_after(@forks(), leaves, query.partial())
+    decreases if target < 0 { @tables.size - ~target } else { 0 }
+
     table = @tables[~target]
     window = Window.new(query, table.base)
-    slot = masks.bitmask_x32(k => window.is_set(table.codes[k])) & table.mask
-    past_end = ~masks.bitmask_x32(k => window.is_within(table.codes[k])) & table.mask
+    set = masks.bitmask_x32(k => window.is_set(table.codes[k]))
+    within = masks.bitmask_x32(k => window.is_within(table.codes[k]))
+    (slot, past_end) = (set & table.mask, ~within & table.mask)
+    proof finds_slot(self, ~target, query.partial(), window, set)
+    proof finds_last_slot(self, ~target, query.partial(), window, set, within)
+    proof takes_slot(self, ~target, query.partial(), false)
+    proof takes_slot(self, ~target, query.partial(), true)
+    proof takes_both_slots(self, ~target, query.partial())
+    spec last_leaves = @source.leaves_for(~target, query.partial(), true)
+    spec leaves = @source.leaves_for(~target, query.partial(), false)
     target = @slots[table.first_slot + slot]
     last = @slots[table.first_slot + (slot | past_end)]
-    if last != target { return (@extent_of(target).0, @extent_of(last).1) }
+    if last != target {
+      proof extent_is_of(self, target, leaves)
+      proof extent_is_of(self, last, last_leaves)
+      return (@extent_of(target).0, @extent_of(last).1)
+    }
   }
 
+  proof leaf_is_at(self, leaves.start)
   (target, target)
 }
 
 fn Crown.extent_of(self, target: Target) -> (Size, Size) {
+  proved require ~target < @extents.size
+
   if target < 0 { @extents[~target] } else { (target, target) }
 }
 
@@ -124,6 +178,9 @@ pub fn CrownBuilder.add(edit self, leaf: Size, bit: Bit) {
 }
 
 pub fn CrownBuilder.finish(self) -> Crown {
+  proved require @in_order.last() == cutter.end_of_tree and descent.are_real(@in_order)
+  claim result.leaves() == @leaves and result.forks() == @in_order
+
   whole = Subtree {
     leaves: Span { start: 0, end: @leaves.size },
     forks: Span { start: 0, end: @forks.size },
@@ -131,23 +188,60 @@ pub fn CrownBuilder.finish(self) -> Crown {
 
   // Item i is the subtree of table i, which may not have been made yet.
   var subtrees = List<Subtree>()
-  var crown = Crown { root: @target_for(whole, edit subtrees) }
-  while crown.tables.size < subtrees.size {
-    subtree = subtrees[crown.tables.size]
+  proof is_one_tree(self, whole)
+  root = @targets_for([whole], edit subtrees)[0]
+  var tables = List<Table>(), slots = List<Target>(), extents = List<(Size, Size)>()
+  spec var source = Source { leaves: @leaves, forks: @in_order, subtrees, plans: [], targets: [] }
+  while tables.size < subtrees.size {
+    invariant source.leaves == @leaves and source.forks == @in_order and source.subtrees == subtrees
+    invariant source.is_whole(root) and source.made(tables, slots, extents)
+    invariant every each in subtrees { @has(each) and each.fork_count() > 0 }
+    decreases fork_total(subtrees[tables.size..])
+
+    subtree = subtrees[tables.size]
     plan = @plan_table(subtree)
-    targets = plan.children.map(child => @target_for(child, edit subtrees))
-    crown.tables.push(Table { ..plan.table, first_slot: crown.slots.size })
-    crown.extents.push((@leaves[subtree.leaves.start], @leaves[subtree.leaves.end - 1]))
-    for child in plan.slots { crown.slots.push(targets[child]) }
+    spec waiting = subtrees[tables.size + 1..]
+    prove subtrees[tables.size..] == [subtree] + waiting
+    targets = @targets_for(plan.children, edit subtrees)
+    prove subtrees[tables.size + 1..] == waiting + subtrees[source.subtrees.size..]
+    prove fork_total(subtrees[tables.size + 1..]) == fork_total(waiting) + fork_total(plan.children)
+    prove fork_total(waiting) >= 0
+    proof adds_table(source, tables, slots, extents, subtrees, plan, targets)
+    spec source = source.with_table(subtrees, plan, targets)
+    tables.push(Table { ..plan.table, first_slot: slots.size })
+    extents.push((@leaves[subtree.leaves.start], @leaves[subtree.leaves.end - 1]))
+    slots.append(plan.slots.map(child => targets[child]))
   }
 
-  crown
+  Crown { root, tables, slots, extents, source: proof_only(source) }
 }
 
-fn CrownBuilder.target_for(self, subtree: Subtree, edit subtrees: List<Subtree>) -> Target {
-  if @root_of(subtree) is none { return @leaves[subtree.leaves.start] }
-  subtrees.push(subtree)
-  ~(subtrees.size - 1)
+// Returns a target for each child. One that isn't a leaf is added to those that need a table.
+fn CrownBuilder.targets_for(
+  self,
+  children: [Subtree],
+  edit subtrees: List<Subtree>,
+) -> List<Target> {
+  proved require every child in children { @has(child) }
+  claim subtrees == old subtrees + children.filter(child => child.fork_count() > 0)
+  claim fork_total(subtrees[old subtrees.size..]) == fork_total(children)
+  claim are_new_targets(@leaves, subtrees, old subtrees.size, children, result)
+
+  var targets = List<Target>()
+  for at, child in children {
+    invariant subtrees == old subtrees + children[..at].filter(each => each.fork_count() > 0)
+    invariant fork_total(subtrees[old subtrees.size..]) == fork_total(children[..at])
+    invariant are_new_targets(@leaves, subtrees, old subtrees.size, children[..at], targets)
+
+    if @root_of(child) is none {
+      targets.push(@leaves[child.leaves.start])
+    } else {
+      targets.push(~subtrees.size)
+      subtrees.push(child)
+    }
+  }
+
+  targets
 }
 
 fn CrownBuilder.root_of(self, subtree: Subtree) -> Fork? {
