@@ -13,8 +13,12 @@
 
 import ./bits { Bit }
 import ./crown { Crown, CrownBuilder }
+import ./cuts { Cuts }
 import ./cutter { Cutter, end_of_tree, max_leaves }
+import ./descent
 import ./packing { Lane, Packing, Query, Window, padding, window_size }
+
+part proofs/tree_nodes
 
 pub type Span = cutter.Span
 
@@ -51,12 +55,21 @@ const header_size = 18
 const node_reach = header_size + 8 * (max_leaves - 1) + 2 * (max_leaves + 1)
 
 inline fn Header.write(self, edit out: List<u8>) {
+  proved require @first_leaf < 1 << 56 and @children_at < 1 << 56
+  claim out.size == old out.size + header_size and out[..old out.size] == old out
+  claim @is_in(out[old out.size..])
+
   out.put_le64((u64(@first_leaf) << 8) | u64(@fork_count))
   out.put_le64((u64(@children_at) << 8) | @packing.width)
   out.put_le16(@packing.base)
 }
 
-fn first_leaf_of(nodes: [u8], at: Size) -> Size { Int(nodes.load_le64(at) >> 8) }
+fn first_leaf_of(nodes: [u8], at: Size) -> Size {
+  proved require at + header_size <= nodes.size
+  claim result == nodes[at..at + header_size].load_le64(0) >> 8
+
+  Int(nodes.load_le64(at) >> 8)
+}
 
 // `rest` starts with what follows the header.
 type Node { header: Header, rest: [u8] } where rest.size == node_reach - header_size
@@ -187,21 +200,62 @@ type Children {
   cutter: Cutter = Cutter.new(),
   // Where each starts, and then where the last one ends, in the units that their nodes use.
   starts: List<Size> = [0],
+  // The same, including those that have been forgotten.
+  all_starts: ProofOnly<List<Int>> = proof_only([0]),
 }
+  claim @all_starts.size == @cutter.all.forks.size + 1 and @starts.size == @cutter.forks.size + 1
+  claim every at in 0..@starts.size { @starts[at] == @all_starts[@cutter.forgotten() + at] }
+  claim are_near(@all_starts)
 
 inline fn Children.add(edit self, end: Size, fork_after: Bit) {
+  proved require 0 < end - @all_starts[@all_starts.size - 1] <= node_reach
+  claim @cutter.all == (old @cutter).all.with_fork(fork_after)
+  claim @cutter.forgotten() == (old @cutter).forgotten()
+  claim @all_starts == old @all_starts + [Int(end)]
+
   @cutter.add(fork_after)
   @starts.push(end)
+  @all_starts = proof_only(@all_starts + [Int(end)])
 }
 
 inline fn Children.write_node(self, header: Header, children: Span, edit out: List<u8>) {
+  spec forks = @cutter.forks_between(children)
+  spec starts =
+    @all_starts[@cutter.forgotten() + children.start..@cutter.forgotten() + children.end + 1]
+
+  proved require children.start < children.end <= @cutter.forks.size
+  proved require header.first_leaf < 1 << 56 and header.children_at < 1 << 56
+  proved require header.packing.is_valid() and header.fork_count == forks.size
+  proved require every bit in forks { bit % 16 >= 7 and header.packing.fits(bit) }
+  claim out.size == old out.size + header.node_size() and out[..old out.size] == old out
+  claim is_node(out[old out.size..], header, forks, starts)
+
   header.write(edit out)
+  spec with_header = out
   header.packing.pack(@cutter, children, edit out)
+  spec with_forks = out
   first = @starts[children.start]
+  prove every at in 0..starts.size {
+    @starts[children.start + at] == starts[at] and 0 <= starts[at] - first < 1 << 16
+  } by {
+    stay_near(
+      @all_starts,
+      @cutter.forgotten() + children.start,
+      @cutter.forgotten() + children.start + at,
+    )
+  }
+
   out.put_le16s(@starts[children.start..children.end + 1], start => u16(start - first))
+  prove out[old out.size..old out.size + header_size] == with_header[old out.size..]
+  prove out[with_header.size..with_forks.size] == with_forks[with_header.size..]
+  proof makes_node(out[old out.size..], header, forks, starts)
 }
 
 fn Children.forget(edit self, count: Size) {
+  proved require @cutter.forgotten() + count <= @cutter.all.end()
+  claim @cutter.all == (old @cutter).all and @all_starts == old @all_starts
+  claim @cutter.forgotten() == (old @cutter).forgotten() + count
+
   @cutter.forget(count)
   @starts.remove_range(0, count)
 }
