@@ -173,6 +173,11 @@ proof fn turns_left_in_stages(cuts: Cuts, subtree: Int, leaf: Int, query: [u8], 
 // Every leaf is in a subtree.
 pub spec fn Cuts.is_complete(self) -> Bool { @is_valid() and @end() == @forks.size }
 
+// Too few leaves are left to be sure of another subtree, and none is left once the tree has ended.
+pub spec fn Cuts.is_cut_up(self) -> Bool {
+  @forks.size - @end() < 64 and (@forks.last() != 0 or @end() == @forks.size)
+}
+
 pub proof fn leads_in_stages(cuts: Cuts, subtree: Int, leaf: Int, query: [u8]) {
   require cuts.is_complete(), cuts.is_subtree(subtree)
   require leads_to(cuts.above, subtree, query), leads_to(cuts.inside(subtree), leaf, query)

@@ -96,9 +96,7 @@ pub inline fn Cutter.cut(edit self) -> Span? {
       and @all == (old @all).with_cut_after(@forgotten() + leaves.end - 1)
   }
 
-  // Few leaves are left waiting, and none once the tree has ended.
-  claim if result is none { @all.forks.size - @all.end() < max_leaves }
-  claim if result is none and @all.forks.last() == end_of_tree { @all.is_complete() }
+  claim if result is none { @all.is_cut_up() }
 
   start = @next_leaf
   reach = @forks.size - start

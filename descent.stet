@@ -54,10 +54,37 @@ pub spec fn are_real(forks: [Int]) -> Bool {
   every at in 0..forks.size { is_real(forks, at) }
 }
 
+pub proof fn stay_real(forks: [Int], bit: Int) {
+  require are_real(forks), forks.last() != 0, is_real(forks + [bit], forks.size)
+  claim are_real(forks + [bit])
+
+  prove every at in 0..forks.size { is_real(forks + [bit], at) } by { prove is_real(forks, at) }
+}
+
+// Forks from before the last one are real by themselves, and none of them ends the tree.
+pub proof fn part_is_real(forks: [Int], start: Int, end: Int) {
+  require are_real(forks), 0 <= start <= end < forks.size
+  claim are_real(forks[start..end]) and are_later(forks[start..end], 0, end - start, 0)
+  claim every bit in forks[start..end] { bit % 16 >= 7 }
+
+  prove every at in 0..end - start {
+    is_real(forks[start..end], at) and forks[start + at] % 16 >= 7
+  } by {
+    prove is_real(forks, start + at)
+  }
+}
+
 // These are the forks between each two neighbors of an archive.
 pub spec fn are_forks_of(forks: [Int], references: [List<u8>]) -> Bool {
   references.size == forks.size + 1
     and every at in 0..forks.size { bits.fork_at(references[at], references[at + 1], forks[at]) }
+}
+
+pub proof fn adds_fork(forks: [Int], references: [List<u8>], next: List<u8>, bit: Int) {
+  require are_forks_of(forks, references), bits.fork_at(references[forks.size], next, bit)
+  require next.size <= 1 << 56
+  claim are_forks_of(forks + [bit], references + [next])
+  claim bit != 0 and is_real(forks + [bit], forks.size)
 }
 
 // Two references agree on each bit that's earlier than all the forks between them.

@@ -5,6 +5,7 @@
 
 pub module
 
+import ./descent
 import ./latest { Latest }
 import ./tree { Tree, TreeBuilder }
 
@@ -22,12 +23,28 @@ Refusal is Shown {
 }
 
 // Builds an index in one pass over the archive, holding only the latest reference.
-pub type Builder { tree: TreeBuilder, pub readonly size: Size, latest: Latest, refusal: Refusal? }
+pub type Builder {
+  tree: TreeBuilder,
+  pub readonly size: Size,
+  latest: Latest,
+  refusal: Refusal?,
+  // The references that it has accepted. Only proofs see these, and they take no memory.
+  pub readonly accepted: ProofOnly<List<List<u8>>>,
+}
+  claim @tree.is_ready() and @accepted.size == @size and @tree.forks().size == max(@size - 1, 0)
+  claim @size == 0 or descent.are_forks_of(@tree.forks(), @accepted)
+  claim @size == 0 or @accepted[@size - 1] == @latest.reference()
 
 pub fn Builder.new() -> Builder {
   claim result.size == 0 and not result.has_refused()
 
-  Builder { tree: TreeBuilder.new(), size: 0, latest: Latest.new(), refusal: none }
+  Builder {
+    tree: TreeBuilder.new(),
+    size: 0,
+    latest: Latest.new(),
+    refusal: none,
+    accepted: proof_only([]),
+  }
 }
 
 // Adds the archive's next reference, which has to sort after the last one, byte by byte.
@@ -38,6 +55,7 @@ pub simd fn Builder.add(edit self, reference: [u8]) fails Refusal {
   claim succeeds == (old self).accepts(reference)
   claim succeeds == not @has_refused()
   claim if succeeds { @size == old @size + 1 and @ends_with(reference) }
+  claim if succeeds { @accepted == old @accepted + [reference] }
   claim if fails refusal { @has_refused_for(refusal) }
   claim if (old self).has_refused() { identical(self, old self) }
   claim if fails :repeated(at) and not (old self).has_refused() {
@@ -52,12 +70,14 @@ pub simd fn Builder.add(edit self, reference: [u8]) fails Refusal {
   if @size == 0 {
     @latest.set(reference)
   } else if @latest.advance(reference) is some(bit) {
+    proof descent.adds_fork(@tree.forks(), @accepted, reference, bit)
     @tree.add_leaf(bit)
   } else {
     @refuse(if @latest.reference() == reference { :repeated(@size) } else { :unsorted(@size) })
   }
 
   @size += 1
+  @accepted = proof_only(@accepted + [reference])
 }
 
 fn Builder.refuse(edit self, refusal: Refusal) -> never fails Refusal {
@@ -68,7 +88,7 @@ fn Builder.refuse(edit self, refusal: Refusal) -> never fails Refusal {
 pub fn Builder.finish(take self) -> Index fails Refusal {
   claim fails == (old self).has_refused()
   claim if fails refusal { (old self).has_refused_for(refusal) }
-  claim if succeeds { result.size == old @size }
+  claim if succeeds { result.size == old @size and result.is_for(old @accepted) }
 
   if @refusal is some(refusal) { fail refusal }
   Index { tree: @tree.finish(), size: @size }
@@ -86,6 +106,13 @@ pub spec fn Builder.accepts(self, reference: [u8]) -> Bool {
 
 // An index of the archive as it was when it was built. `size` is the number of its records.
 pub type Index { tree: Tree, pub readonly size: Size }
+  claim @size == 0 or @tree.forks().size == @size
+
+// The index was built from these references, or from others that differ at the same bits.
+pub spec fn Index.is_for(self, references: [List<u8>]) -> Bool {
+  references.size == @size
+    and (@size == 0 or descent.are_forks_of(@tree.forks()[..@size - 1], references))
+}
 
 // What the archive stores. Your own receipt type opts in by saying what its reference is.
 pub trait Record: Owned { reference(self) -> [u8] }

@@ -18,7 +18,7 @@ import ./cutter { Cutter, end_of_tree, max_leaves }
 import ./descent
 import ./packing { Lane, Packing, Query, Window, padding, window_size }
 
-part proofs/tree_nodes
+part proofs/tree_nodes, proofs/tree_layout
 
 pub type Span = cutter.Span
 
@@ -33,7 +33,13 @@ pub type Tree {
   branches: List<u8>,
   // The packed forks between each branch's leaves.
   twigs: List<u8>,
+  layout: ProofOnly<Layout>,
 }
+  claim @layout.is_complete() and @layout.is_padded_in(@limbs, @branches, @twigs)
+  claim @crown.forks() == @layout.branches.above and @crown.leaves() == @layout.limb_at
+
+// Item i is the bit of the fork after leaf i. The last is `end_of_tree`.
+pub spec fn Tree.forks(self) -> [Int] { @layout.leaves.forks }
 
 // A limb or a branch, which is stored as bytes so that it's all in one place. The header is
 // followed by the forks between the children, and then by two bytes for where each child starts,
@@ -270,20 +276,60 @@ pub type TreeBuilder {
   limbs: List<u8> = [],
   branches: List<u8> = [],
   twigs: List<u8> = [],
+  limb_headers: ProofOnly<List<Header>> = proof_only([]),
+  branch_headers: ProofOnly<List<Header>> = proof_only([]),
 }
 
-pub fn TreeBuilder.new() -> TreeBuilder { TreeBuilder {} }
+// Item i is the bit of the fork after leaf i. The last leaf has none yet.
+pub spec fn TreeBuilder.forks(self) -> [Int] { @leaves.all.forks }
+
+// It can take a leaf, or be finished.
+pub spec fn TreeBuilder.is_ready(self) -> Bool {
+  opaque
+
+  claim if result {
+    descent.are_real(@forks()) and @forks().last() != end_of_tree
+  }
+
+  @is_between_batches() and @leaves.forks.size < batch_size and @forks().last() != end_of_tree
+}
+
+pub fn TreeBuilder.new() -> TreeBuilder {
+  claim result.is_ready() and result.forks().size == 0
+
+  TreeBuilder {}
+}
 
 // Adds a leaf whose reference first differs from the last leaf's at this bit.
 pub inline fn TreeBuilder.add_leaf(edit self, bit: Bit) {
-  @leaves.add(bit)
+  proved require @is_ready()
+    and bit != end_of_tree
+    and descent.is_real(@forks() + [Int(bit)], @forks().size)
+  claim @is_ready() and @forks() == (old self).forks() + [Int(bit)]
+
+  @add_fork(bit)
   if @leaves.forks.size == batch_size { @store_batch() }
 }
 
+inline fn TreeBuilder.add_fork(edit self, bit: Bit) {
+  proved require @is_ready() and descent.is_real(@forks() + [Int(bit)], @forks().size)
+  claim @is_between_batches() and @forks() == (old self).forks() + [Int(bit)]
+  claim @leaves.forks.size <= batch_size
+
+  proof descent.stay_real(@forks(), bit)
+  @leaves.add(bit)
+  proof stays_stored((old self).layout(), @layout())
+}
+
 pub fn TreeBuilder.finish(take self) -> Tree {
+  proved require @is_ready()
+  claim result.forks() == @forks() + [end_of_tree]
+
   var builder = take self
-  builder.leaves.add(end_of_tree)
+  builder.add_fork(end_of_tree)
   builder.store_batch()
+  spec layout = builder.layout()
+  proof counts_fit(layout)
   leaf_count = builder.loose_twigs.starts[0]
   end = Header {
     first_leaf: leaf_count,
@@ -301,33 +347,119 @@ pub fn TreeBuilder.finish(take self) -> Tree {
     limbs: builder.limbs,
     branches: builder.branches,
     twigs: builder.twigs,
+    layout: proof_only(layout),
   }
 }
 
 // Stores each branch and limb that can't grow any more.
 simd fn TreeBuilder.store_batch(edit self) {
+  proved require @is_between_batches() and @leaves.forks.size <= batch_size
+  claim @is_between_batches() and @forks() == (old self).forks()
+  claim @leaves.forks.size < max_leaves * max_leaves
+  claim if @forks().last() == end_of_tree { @layout().is_complete() }
+
   leaves_before = @loose_twigs.starts[0]
-  while @leaves.cut() is some(twig) {
-    @loose_twigs.add(leaves_before + twig.end, @leaves.fork_after(twig.end - 1))
-  }
-
-  var twigs_stored = 0, branches_stored = 0
-  while @loose_twigs.cutter.cut() is some(twigs) {
-    @store_branch(twigs, leaves_before)
-    twigs_stored = twigs.end
-  }
-
-  while @loose_branches.cutter.cut() is some(branches) {
-    @store_limb(branches)
-    branches_stored = branches.end
-  }
+  @cut_twigs(leaves_before)
+  twigs_stored = @store_branches(leaves_before)
+  branches_stored = @store_limbs()
+  proof little_is_left(@layout())
+  spec layout = @layout()
 
   @leaves.forget(@loose_twigs.starts[twigs_stored] - leaves_before)
   @loose_twigs.forget(twigs_stored)
   @loose_branches.forget(branches_stored)
+  prove @layout() == layout
+}
+
+inline fn TreeBuilder.cut_twigs(edit self, leaves_before: Size) {
+  proved require @is_between_batches() and @leaves.forks.size <= batch_size
+  proved require leaves_before == @leaves.forgotten()
+  claim @is_between_batches() and @has_same_leaves(old self) and @leaves.all.is_cut_up()
+
+  proof counts_fit(@layout())
+  spec var before = @layout()
+  while @leaves.cut() is some(twig) {
+    invariant @is_between_batches() and @has_same_leaves(old self) and before == @layout()
+    decreases @forks().size - @leaves.all.end()
+
+    proof cuts.subtree_at(@leaves.all, before.leaves.above.size)
+    @loose_twigs.add(leaves_before + twig.end, @leaves.fork_after(twig.end - 1))
+    proof stays_stored(before, @layout())
+    spec before = @layout()
+  }
+}
+
+// Returns how many twigs are in the new branches.
+inline fn TreeBuilder.store_branches(edit self, leaves_before: Size) -> Size {
+  proved require @is_between_batches() and leaves_before == @leaves.forgotten()
+  claim @is_caught_up() and identical(@leaves, old @leaves) and @loose_twigs.cutter.all.is_cut_up()
+  claim @loose_twigs.cutter.forgotten() == (old @loose_twigs).cutter.forgotten()
+  claim @loose_twigs.cutter.forgotten() + result == @loose_twigs.cutter.all.end()
+  claim @loose_branches.cutter.forgotten() == @loose_branches.cutter.all.end()
+
+  var stored = 0
+  spec var before = @layout()
+  while @loose_twigs.cutter.cut() is some(twigs) {
+    invariant @is_caught_up() and identical(@leaves, old @leaves) and before == @layout()
+    invariant @loose_twigs.cutter.forgotten() == (old @loose_twigs).cutter.forgotten()
+    invariant 0 <= stored <= @loose_twigs.cutter.forks.size
+    invariant @loose_twigs.cutter.forgotten() + stored == @loose_twigs.cutter.all.end()
+    invariant @loose_branches.cutter.forgotten() == @loose_branches.cutter.all.end()
+    decreases @loose_twigs.cutter.forks.size - stored
+
+    proof stays_stored(before, @layout())
+    @store_branch(twigs, leaves_before)
+    stored = twigs.end
+    spec before = @layout()
+  }
+
+  stored
+}
+
+// Returns how many branches are in the new limbs.
+inline fn TreeBuilder.store_limbs(edit self) -> Size {
+  proved require @is_caught_up()
+    and @loose_branches.cutter.forgotten() == @loose_branches.cutter.all.end()
+  claim @is_caught_up() and @loose_branches.cutter.all.is_cut_up()
+  claim identical(@leaves, old @leaves) and identical(@loose_twigs, old @loose_twigs)
+  claim @loose_branches.cutter.forgotten() + result == @loose_branches.cutter.all.end()
+
+  var stored = 0
+  spec var before = @layout()
+  while @loose_branches.cutter.cut() is some(branches) {
+    invariant @is_caught_up() and before == @layout()
+    invariant identical(@leaves, old @leaves) and identical(@loose_twigs, old @loose_twigs)
+    invariant 0 <= stored <= @loose_branches.cutter.forks.size
+    invariant @loose_branches.cutter.forgotten() + stored == @loose_branches.cutter.all.end()
+    decreases @loose_branches.cutter.forks.size - stored
+
+    proof stays_stored(before, @layout())
+    @store_limb(branches)
+    stored = branches.end
+    spec before = @layout()
+  }
+
+  stored
 }
 
 inline fn TreeBuilder.store_branch(edit self, twigs: Span, leaves_before: Size) {
+  proved require @is_linked() and is_last_cut(@loose_twigs.cutter, twigs, @branch_headers.size)
+  proved require leaves_before == @leaves.forgotten() and leaves_before == @loose_twigs.starts[0]
+  claim @is_linked() and @branch_headers.size == old @branch_headers.size + 1
+  claim identical(@leaves, old @leaves) and identical(@loose_twigs, old @loose_twigs)
+  claim @limb_headers == old @limb_headers
+  claim @loose_branches.cutter.all.starts == (old @loose_branches).cutter.all.starts
+  claim @loose_branches.cutter.forgotten() == (old @loose_branches).cutter.forgotten()
+
+  spec before = @layout()
+  spec branch = @branch_headers.size
+  proof counts_fit(before)
+  proof branch_is_real(before, branch)
+  proof cuts.starts_rise(
+    before.leaves,
+    @loose_twigs.cutter.forgotten(),
+    before.twigs.starts[branch],
+  )
   first_leaf = @loose_twigs.starts[twigs.start]
   leaves = Span {
     start: first_leaf - leaves_before,
@@ -342,12 +474,28 @@ inline fn TreeBuilder.store_branch(edit self, twigs: Span, leaves_before: Size) 
     fork_count: twigs.end - twigs.start - 1,
   }
 
+  prove @leaves.forks_between(leaves) == before.forks_in_branch(branch)
+  prove @loose_twigs.cutter.forks_between(twigs) == before.twigs.inside(branch)
+  proof forks_fit(@leaves, leaves, packing)
+  proof branch_forks_fit(before, branch, packing)
   packing.pack(@leaves, leaves, edit @twigs)
   @loose_twigs.write_node(header, twigs, edit @branches)
   @loose_branches.add(@branches.size, @leaves.fork_after(leaves.end - 1))
+  @branch_headers = proof_only(@branch_headers + [header])
+  proof adds_branch(before, @layout(), header)
 }
 
 fn TreeBuilder.store_limb(edit self, branches: Span) {
+  proved require @is_linked() and is_last_cut(@loose_branches.cutter, branches, @limb_headers.size)
+  claim @is_linked() and @limb_headers.size == old @limb_headers.size + 1
+  claim identical(@leaves, old @leaves) and identical(@loose_twigs, old @loose_twigs)
+  claim identical(@loose_branches, old @loose_branches) and @branch_headers == old @branch_headers
+
+  spec before = @layout()
+  spec limb = @limb_headers.size
+  proof counts_fit(before)
+  proof limb_is_real(before, limb)
+  proof branch_starts_with_header(before, before.branches.starts[limb])
   forks = @loose_branches.cutter.forks[branches.start..branches.end - 1]
   children_at = @loose_branches.starts[branches.start]
   first_leaf = first_leaf_of(@branches, children_at)
@@ -358,6 +506,10 @@ fn TreeBuilder.store_limb(edit self, branches: Span) {
     fork_count: forks.size,
   }
 
+  prove @loose_branches.cutter.forks_between(branches) == before.branches.inside(limb)
+  proof forks_fit(@loose_branches.cutter, branches, header.packing)
   @crown.add(@limbs.size, @loose_branches.cutter.fork_after(branches.end - 1))
   @loose_branches.write_node(header, branches, edit @limbs)
+  @limb_headers = proof_only(@limb_headers + [header])
+  proof adds_limb(before, @layout(), header)
 }
