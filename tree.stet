@@ -18,7 +18,7 @@ import ./cutter { Cutter, end_of_tree, max_leaves }
 import ./descent
 import ./packing { Lane, Packing, Query, Window, padding, window_size }
 
-part proofs/tree_nodes, proofs/tree_layout
+part proofs/tree_nodes, proofs/tree_layout, proofs/tree_reading
 
 pub type Span = cutter.Span
 
@@ -40,6 +40,15 @@ pub type Tree {
 
 // Item i is the bit of the fork after leaf i. The last is `end_of_tree`.
 pub spec fn Tree.forks(self) -> [Int] { @layout.leaves.forks }
+
+pub spec fn Tree.leads_to(self, leaf: Int, partial: [u8]) -> Bool {
+  leaf < @forks().size and descent.leads_to(@forks(), leaf, partial)
+}
+
+pub spec fn Tree.leads_to_all(self, leaves: Span, partial: [u8]) -> Bool {
+  leaves.end <= @forks().size
+    and descent.leads_to_all(@forks(), leaves.start, leaves.end - 1, partial)
+}
 
 // A limb or a branch, which is stored as bytes so that it's all in one place. The header is
 // followed by the forks between the children, and then by two bytes for where each child starts,
@@ -77,10 +86,14 @@ fn first_leaf_of(nodes: [u8], at: Size) -> Size {
   Int(nodes.load_le64(at) >> 8)
 }
 
-// `rest` starts with what follows the header.
-type Node { header: Header, rest: [u8] } where rest.size == node_reach - header_size
+// `rest` starts with what follows the header. `position` says which limb or branch this is.
+type Node { header: Header, rest: [u8], position: ProofOnly<Int> }
+  where rest.size == node_reach - header_size
 
-inline fn Node.read(nodes: [u8], at: Int) -> Node {
+inline fn Node.read(nodes: [u8], at: Int, position: ProofOnly<Int>) -> Node {
+  proved require 0 <= at <= nodes.size - node_reach and nodes[at] < max_leaves
+  claim result.is_read_from(nodes, at) and result.position == position
+
   bytes = nodes[at..at + node_reach]
   header = Header {
     first_leaf: first_leaf_of(bytes, 0),
@@ -89,14 +102,20 @@ inline fn Node.read(nodes: [u8], at: Int) -> Node {
     fork_count: bytes[0],
   }
 
-  Node { header, rest: bytes[header_size..] }
+  Node { header, rest: bytes[header_size..], position }
 }
 
 inline fn Node.child_start(self, child: Size) -> Size {
+  proved require @header.packing.is_valid() and child <= @header.fork_count + 1
+  claim result == @header.start_in(@rest, child)
+
   @rest.load_le16(@header.fork_count * Int(@header.packing.width) + 2 * child)
 }
 
 inline fn Node.first_child(self, query: Query, window: Window) -> Lane {
+  proved require @can_descend() and window.shows(query.partial(), @header.packing.base)
+  claim descent.leads_to(@forks(), result, query.partial())
+
   // A small tree's limb and branch have one child each.
   if @header.fork_count == 0 { return 0 }
 
@@ -104,6 +123,10 @@ inline fn Node.first_child(self, query: Query, window: Window) -> Lane {
 }
 
 inline fn Node.last_child(self, first: Lane, query: Query, window: Window) -> Lane {
+  proved require @can_descend() and window.shows(query.partial(), @header.packing.base)
+  proved require first <= @header.fork_count
+  claim descent.runs_to(@forks(), first, result, query.partial())
+
   @header.packing.last_leaf(@rest, @header.fork_count, first, query, window)
 }
 
@@ -111,11 +134,15 @@ inline fn Node.last_child(self, first: Lane, query: Query, window: Window) -> La
 // still returns some leaves, since it can't see the bits that no fork tests. So either all the
 // leaves that it returns match or none do, and reading one of them settles which.
 pub fn Tree.descend(self, partial: [u8]) -> Span {
+  claim @leads_to_all(result, partial)
+
   with_query(partial, query => @leaves_for(query))
 }
 
 // Returns the first of those leaves, with less work.
 pub fn Tree.descend_to_first(self, partial: [u8]) -> Size {
+  claim @leads_to(result, partial)
+
   with_query(partial, query => @first_leaf_for(query))
 }
 
@@ -130,27 +157,42 @@ inline fn with_query<T: Plain>(partial: [u8], look_up: fn(Query) -> T) -> T {
 // The shorter this is, the more of the next lookup the processor can run while this one waits for
 // its twig. So it leaves the unusual nodes to the other descent.
 simd fn Tree.first_leaf_for(self, query: Query) -> Int {
-  limb = Node.read(@limbs, @crown.first_leaf(query))
+  claim @leads_to(result, query.partial())
+
+  limb = @limb_at(@crown.first_leaf(query))
   if limb.header.packing.width != 1 or limb.header.fork_count == 0 {
     return @first_leaf_slowly(query)
   }
 
-  branch = @branch_of(limb, limb.first_child(query, Window.new(query, limb.header.packing.base)))
+  child = limb.first_child(query, Window.new(query, limb.header.packing.base))
+  proof cuts.leads_in_stages(@layout.branches, limb.position, child, query.partial())
+  branch = @branch_of(limb, child)
   packing = branch.header.packing
   if packing.width != 1 { return @first_leaf_slowly(query) }
 
   window = Window.new(query, packing.base)
-  twig = @twig_of(branch, packing.first_leaf(branch.rest, branch.header.fork_count, query, window))
-  twig.first_leaf + packing.first_leaf(twig.forks, twig.fork_count, query, window)
+  first_twig = packing.first_leaf(branch.rest, branch.header.fork_count, query, window)
+  proof cuts.leads_in_stages(@layout.twigs, branch.position, first_twig, query.partial())
+  twig = @twig_of(branch, first_twig)
+  first = packing.first_leaf(twig.forks, twig.fork_count, query, window)
+  proof cuts.leads_in_stages(@layout.leaves, twig.position, first, query.partial())
+  twig.first_leaf + first
 }
 
-fn Tree.first_leaf_slowly(self, query: Query) -> Int { @leaves_for(query).start }
+fn Tree.first_leaf_slowly(self, query: Query) -> Int {
+  claim @leads_to(result, query.partial())
+
+  @leaves_for(query).start
+}
 
 simd fn Tree.leaves_for(self, query: Query) -> Span {
+  claim @leads_to_all(result, query.partial())
+
   (first_limb, last_limb) = @crown.first_and_last_leaf(query)
-  limb = Node.read(@limbs, first_limb)
+  limb = @limb_at(first_limb)
   if first_limb != last_limb {
-    last = Node.read(@limbs, last_limb)
+    last = @limb_at(last_limb)
+    proof leads_to_limbs(@layout, limb.position, last.position, query.partial())
     end = @branch_of(last, last.header.fork_count + 1).header.first_leaf
     return Span { start: limb.header.first_leaf, end }
   }
@@ -158,18 +200,43 @@ simd fn Tree.leaves_for(self, query: Query) -> Span {
   window = Window.new(query, limb.header.packing.base)
   first = limb.first_child(query, window)
   last = limb.last_child(first, query, window)
+  proof cuts.leads_within_subtree(@layout.branches, limb.position, first, last, query.partial())
   branch = @branch_of(limb, first)
   if first == last { return @leaves_in_branch(branch, query) }
+  proof leads_to_branches(@layout, branch.position, branch.position + last - first, query.partial())
   Span { start: branch.header.first_leaf, end: @branch_of(limb, last + 1).header.first_leaf }
 }
 
 inline fn Tree.leaves_in_branch(self, branch: Node, query: Query) -> Span {
+  proved require @layout.is_branch(branch)
+  proved require descent.leads_to_all(
+    @layout.twigs.above,
+    branch.position,
+    branch.position,
+    query.partial(),
+  )
+  claim @leads_to_all(result, query.partial())
+
   packing = branch.header.packing
   window = Window.new(query, packing.base)
   first_twig = branch.first_child(query, window)
   last_twig = branch.last_child(first_twig, query, window)
+  proof cuts.leads_within_subtree(
+    @layout.twigs,
+    branch.position,
+    first_twig,
+    last_twig,
+    query.partial(),
+  )
   twig = @twig_of(branch, first_twig)
   if first_twig != last_twig {
+    proof cuts.leads_to_whole_subtrees(
+      @layout.leaves,
+      twig.position,
+      twig.position + last_twig - first_twig,
+      query.partial(),
+    )
+
     return Span {
       start: twig.first_leaf,
       end: branch.header.first_leaf + branch.child_start(last_twig + 1),
@@ -178,26 +245,61 @@ inline fn Tree.leaves_in_branch(self, branch: Node, query: Query) -> Span {
 
   first = packing.first_leaf(twig.forks, twig.fork_count, query, window)
   last = packing.last_leaf(twig.forks, twig.fork_count, first, query, window)
+  proof cuts.leads_within_subtree(@layout.leaves, twig.position, first, last, query.partial())
   Span { start: twig.first_leaf + first, end: twig.first_leaf + last + 1 }
 }
 
+inline fn Tree.limb_at(self, at: Int) -> Node {
+  spec position = @crown.position_of(at)
+
+  proved require position < @crown.leaves().size
+  claim result.position == position and @layout.is_limb(result)
+
+  proof limb_can_be_read(self, position)
+  limb = Node.read(@limbs, at, proof_only(position))
+  proof reads_limb(self, limb)
+  limb
+}
+
+// The child after a limb's last is the next limb's first, or the header that says where leaves end.
 inline fn Tree.branch_of(self, limb: Node, child: Size) -> Node {
+  spec position = @layout.branches.starts[limb.position] + child
+
+  proved require @layout.is_limb(limb) and child <= limb.header.fork_count + 1
+  claim result.position == position and result.header.first_leaf == @layout.branch_start(position)
+  claim child > limb.header.fork_count or @layout.is_branch(result)
+
   at = limb.header.children_at + limb.child_start(child)
 
   // The whole node is fetched at once, or reading where a child starts would be another wait.
   for line in 1..4 { @branches.prefetch(at + 64 * line) }
-  Node.read(@branches, at)
+  proof branch_can_be_read(self, position)
+  branch = Node.read(@branches, at, proof_only(position))
+  proof reads_branch(self, branch)
+  branch
 }
 
 // A twig is packed as its branch is.
-type Twig { first_leaf: Int, forks: [u8], fork_count: Lane }
+type Twig { first_leaf: Int, forks: [u8], fork_count: Lane, position: ProofOnly<Int> }
 
 inline fn Tree.twig_of(self, branch: Node, child: Lane) -> Twig {
+  spec position = @layout.twigs.starts[branch.position] + child
+  spec packed_as = branch.header.packing
+
+  proved require @layout.is_branch(branch) and child <= branch.header.fork_count
+  claim result.position == position
+    and @layout.leaves.is_subtree(position)
+    and result.first_leaf == @layout.leaves.starts[position]
+    and packed_as.can_descend(result.forks, result.fork_count)
+    and packed_as.unpack(result.forks, result.fork_count) == @layout.leaves.inside(position)
+
+  proof twig_can_be_read(self, branch.position, position)
   start = branch.child_start(child)
   Twig {
     first_leaf: branch.header.first_leaf + start,
     forks: @twigs[branch.header.children_at + start * branch.header.packing.width..],
     fork_count: branch.child_start(child + 1) - start - 1,
+    position: proof_only(position),
   }
 }
 

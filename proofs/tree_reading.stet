@@ -1,0 +1,219 @@
+// Proves that a descent reads each node and twig as the builder stored it.
+part of tree
+
+spec fn Node.is_read_from(self, nodes: [u8], at: Int) -> Bool {
+  0 <= at <= nodes.size - node_reach
+    and @header.is_in(nodes[at..at + header_size])
+    and @rest == nodes[at + header_size..at + node_reach]
+}
+
+spec fn Node.forks(self) -> [Int] { @header.packing.unpack(@rest, @header.fork_count) }
+
+spec fn Node.can_descend(self) -> Bool { @header.packing.can_descend(@rest, @header.fork_count) }
+
+// The node has the forks of its subtree of `cuts`. `starts` says where each leaf of `cuts` starts.
+spec fn Node.is_for(self, cuts: Cuts, starts: [Int]) -> Bool {
+  if not cuts.is_subtree(@position) { return false }
+  first = cuts.starts[@position]
+  @can_descend()
+    and @forks() == cuts.inside(@position)
+    and first + @header.fork_count + 1 == cuts.starts[@position + 1] < starts.size
+    and every child in 0..@header.fork_count + 2 {
+      @header.start_in(@rest, child) == starts[first + child] - starts[first]
+    }
+}
+
+spec fn Layout.is_limb(self, node: Node) -> Bool {
+  node.is_for(@branches, @branch_at)
+    and node.header.children_at == @branch_at[@branches.starts[node.position]]
+    and node.header.first_leaf == @branch_start(@branches.starts[node.position])
+}
+
+spec fn Layout.is_branch(self, node: Node) -> Bool {
+  node.is_for(@twigs, @leaves.starts)
+    and node.position < @branch_headers.size
+    and node.header == @branch_headers[node.position]
+    and node.header.first_leaf == @branch_start(node.position)
+}
+
+proof fn node_can_be_read(
+  stored: [u8],
+  nodes: [u8],
+  at: Int,
+  header: Header,
+  cuts: Cuts,
+  subtree: Int,
+  starts: [Int],
+) {
+  require has_node(stored, at, header, cuts, subtree, starts), stored.is_prefix_of(nodes)
+  claim header.is_in(nodes[at..at + header_size])
+
+  prove stored[at..at + header.node_size()][..header_size] == nodes[at..at + header_size]
+}
+
+proof fn reads_node(
+  stored: [u8],
+  nodes: [u8],
+  at: Int,
+  header: Header,
+  cuts: Cuts,
+  starts: [Int],
+  node: Node,
+) {
+  require has_node(stored, at, header, cuts, node.position, starts), stored.is_prefix_of(nodes)
+  require cuts.is_subtree(node.position), descent.are_real(cuts.forks), node.is_read_from(nodes, at)
+  claim node.header == header and node.is_for(cuts, starts)
+
+  (first, end) = (cuts.starts[node.position], cuts.starts[node.position + 1])
+  rest = stored[at..at + header.node_size()][header_size..]
+  node_can_be_read(stored, nodes, at, header, cuts, node.position, starts)
+  prove node.header == header
+  prove header.is_followed_by(rest, cuts.inside(node.position), starts[first..end + 1])
+  prove rest.is_prefix_of(node.rest)
+  packing.unpacks_part(header.packing, rest, header.fork_count, node.rest, 0, header.fork_count)
+  descent.part_is_real(cuts.forks, first, end - 1)
+  prove every child in 0..header.fork_count + 2 {
+    header.start_in(node.rest, child) == starts[first + child] - starts[first]
+  } by {
+    prove header.start_in(node.rest, child) == header.start_in(rest, child)
+  }
+}
+
+proof fn limb_can_be_read(tree: Tree, limb: Int) {
+  spec layout = tree.layout
+  spec at = layout.limb_at[limb]
+
+  require 0 <= limb < layout.limb_at.size
+
+  claim at + node_reach <= tree.limbs.size and tree.limbs[at] < max_leaves
+
+  prove layout.has_limb(limb)
+  header = layout.limb_headers[limb]
+  node_can_be_read(
+    layout.limb_bytes, tree.limbs, at, header, layout.branches, limb, layout.branch_at,
+  )
+}
+
+proof fn reads_limb(tree: Tree, node: Node) {
+  spec layout = tree.layout
+  spec limb = node.position
+
+  require 0 <= limb < layout.limb_at.size, node.is_read_from(tree.limbs, layout.limb_at[limb])
+
+  claim layout.is_limb(node)
+
+  prove layout.has_limb(limb)
+  prove layout.has_branch(layout.branches.starts[limb])
+  all_are_real(layout)
+  cuts.subtree_at(layout.branches, limb)
+  (at, header) = (layout.limb_at[limb], layout.limb_headers[limb])
+  reads_node(layout.limb_bytes, tree.limbs, at, header, layout.branches, layout.branch_at, node)
+}
+
+proof fn branch_can_be_read(tree: Tree, branch: Int) {
+  spec layout = tree.layout
+  spec at = layout.branch_at[branch]
+
+  require 0 <= branch <= layout.branch_headers.size
+
+  claim 0 <= at <= tree.branches.size - node_reach and tree.branches[at] < max_leaves
+
+  if branch < layout.branch_headers.size {
+    prove layout.has_branch(branch)
+    header = layout.branch_headers[branch]
+    node_can_be_read(
+      layout.branch_bytes, tree.branches, at, header, layout.twigs, branch, layout.leaves.starts,
+    )
+  }
+}
+
+proof fn reads_branch(tree: Tree, node: Node) {
+  spec layout = tree.layout
+  spec branch = node.position
+
+  require 0 <= branch <= layout.branch_headers.size
+  require node.is_read_from(tree.branches, layout.branch_at[branch])
+
+  claim node.header.first_leaf == layout.branch_start(branch)
+  claim branch == layout.branch_headers.size or layout.is_branch(node)
+
+  if branch < layout.branch_headers.size {
+    prove layout.has_branch(branch)
+    all_are_real(layout)
+    cuts.subtree_at(layout.twigs, branch)
+    (at, header) = (layout.branch_at[branch], layout.branch_headers[branch])
+    reads_node(
+      layout.branch_bytes, tree.branches, at, header, layout.twigs, layout.leaves.starts, node,
+    )
+  }
+}
+
+// A twig's forks are part of those between its branch's leaves.
+proof fn twig_can_be_read(tree: Tree, branch: Int, twig: Int) {
+  spec layout = tree.layout
+  spec header = layout.branch_headers[branch]
+  spec skipped = layout.leaves.starts[twig] - layout.branch_start(branch)
+  spec at = header.children_at + header.packing.size_of(skipped)
+  spec count = layout.leaves.starts[twig + 1] - layout.leaves.starts[twig] - 1
+
+  require 0 <= branch < layout.branch_headers.size, layout.twigs.is_subtree(branch)
+  require layout.twigs.starts[branch] <= twig < layout.twigs.starts[branch + 1]
+  require header.packing.is_valid()
+
+  claim layout.leaves.is_subtree(twig)
+    and 0 <= skipped
+    and at <= tree.twigs.size
+    and header.packing.can_descend(tree.twigs[at..], count)
+    and header.packing.unpack(tree.twigs[at..], count) == layout.leaves.inside(twig)
+
+  prove layout.has_branch(branch)
+  cuts.subtree_at(layout.leaves, twig)
+  cuts.starts_rise(layout.leaves, 0, layout.twigs.starts[branch])
+  cuts.starts_rise(layout.leaves, layout.twigs.starts[branch], twig)
+  cuts.starts_rise(layout.leaves, twig + 1, layout.twigs.starts[branch + 1])
+  forks = layout.forks_in_branch(branch)
+  packed =
+    layout.twig_bytes[header.children_at..header.children_at + header.packing.size_of(forks.size)]
+  packing.unpacks_part(header.packing, packed, forks.size, tree.twigs[at..], skipped, count)
+  prove forks[skipped..skipped + count] == layout.leaves.inside(twig)
+  descent.part_is_real(
+    layout.leaves.forks,
+    layout.leaves.starts[twig],
+    layout.leaves.starts[twig + 1] - 1,
+  )
+}
+
+// A query that leads to several branches leads to all of their leaves.
+proof fn leads_to_branches(layout: Layout, first: Int, last: Int, query: [u8]) {
+  spec end = layout.branch_start(last + 1)
+
+  require layout.is_complete(), first < last < layout.branches.forks.size
+  require descent.leads_to_all(layout.branches.forks, first, last, query)
+
+  claim end <= layout.leaves.forks.size
+  claim descent.leads_to_all(layout.leaves.forks, layout.branch_start(first), end - 1, query)
+
+  prove layout.branches.forks == layout.twigs.above
+  cuts.leads_to_whole_subtrees(layout.twigs, first, last, query)
+  (first_twig, last_twig) = (layout.twigs.starts[first], layout.twigs.starts[last + 1] - 1)
+  cuts.leads_to_whole_subtrees(layout.leaves, first_twig, last_twig, query)
+}
+
+proof fn leads_to_limbs(layout: Layout, first: Int, last: Int, query: [u8]) {
+  spec start = layout.branch_start(layout.branches.starts[first])
+  spec end = layout.branch_start(layout.branches.starts[last + 1])
+
+  require layout.is_complete(), first < last < layout.branches.above.size
+  require descent.leads_to_all(layout.branches.above, first, last, query)
+
+  claim end <= layout.leaves.forks.size
+    and descent.leads_to_all(layout.leaves.forks, start, end - 1, query)
+
+  cuts.leads_to_whole_subtrees(layout.branches, first, last, query)
+  leads_to_branches(
+    layout,
+    layout.branches.starts[first],
+    layout.branches.starts[last + 1] - 1,
+    query,
+  )
+}
