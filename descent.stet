@@ -140,7 +140,7 @@ spec fn parting(forks: [Int], references: [List<u8>], first: Int, last: Int) -> 
 }
 
 // If any reference starts with the query, the descent ends at the first that does.
-pub proof fn leads_to_first_match(
+proof fn leads_to_first_match(
   forks: [Int],
   references: [List<u8>],
   leaf: Int,
@@ -171,7 +171,31 @@ pub proof fn leads_to_first_match(
   }
 }
 
-// If the first leaf that a query leads to matches it, they all do, and no other leaf does.
+// The archive has this reference nowhere else, if it has it at all.
+pub spec fn is_only_place(references: [List<u8>], position: Int, query: [u8]) -> Bool {
+  every at, reference in references { reference != query or at == position }
+}
+
+pub proof fn leads_to_the_reference(forks: [Int], references: [List<u8>], leaf: Int, query: [u8]) {
+  require are_forks_of(forks, references), leads_to(forks, leaf, query)
+  claim is_only_place(references, leaf, query)
+
+  prove every at in 0..references.size {
+    if references[at] == query { at == leaf }
+  } by {
+    leads_to_first_match(forks, references, leaf, query, at)
+  }
+}
+
+// If the first of these references matches the query, they're all its matches. Otherwise it has
+// none.
+pub spec fn settles(references: [List<u8>], first: Int, last: Int, query: [u8]) -> Bool {
+  0 <= first <= last < references.size and every at in 0..references.size {
+    references[at].starts_with(query)
+      == (first <= at <= last and references[first].starts_with(query))
+  }
+}
+
 pub proof fn leads_to_the_matches(
   forks: [Int],
   references: [List<u8>],
@@ -180,7 +204,9 @@ pub proof fn leads_to_the_matches(
   query: [u8],
 ) {
   require are_forks_of(forks, references), leads_to_all(forks, first, last, query)
-  claim every at in 0..references.size {
+  claim settles(references, first, last, query)
+
+  prove every at in 0..references.size {
     references[at].starts_with(query)
       == (first <= at <= last and references[first].starts_with(query))
   } by {
@@ -195,5 +221,22 @@ pub proof fn leads_to_the_matches(
         agree_before_forks(forks, references, first, at, bit)
       }
     }
+  }
+}
+
+// The fork that follows the last leaf makes no difference.
+pub proof fn leads_without_last(forks: [Int], leaf: Int, query: [u8]) {
+  spec between = forks[..forks.size - 1]
+
+  require leads_to(forks, leaf, query), leaf < forks.size
+
+  claim leads_to(between, leaf, query)
+
+  prove every at in 0..leaf {
+    if are_later(between, at + 1, leaf, forks[at]) { are_later(forks, at + 1, leaf, forks[at]) }
+  }
+
+  prove every at in leaf..between.size {
+    if are_later(between, leaf, at, forks[at]) { are_later(forks, leaf, at, forks[at]) }
   }
 }

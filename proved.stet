@@ -34,11 +34,11 @@ spec fn is_first_fault(references: [List<u8>], refusal: Refusal) -> Bool {
 pub fn build(references: [List<u8>]) -> Index fails Refusal {
   claim succeeds == is_in_order(references)
   claim if fails refusal { is_first_fault(references, refusal) }
-  claim if succeeds { result.size == references.size }
+  claim if succeeds { result.size == references.size and result.is_for(references) }
 
   var builder = Builder.new()
   for at, reference in references {
-    invariant builder.size == at and not builder.has_refused()
+    invariant builder.accepted == references[..at] and not builder.has_refused()
     invariant at == 0 or builder.ends_with(references[at - 1])
 
     builder.add(reference)
@@ -67,8 +67,16 @@ pub fn build_regardless(references: [List<u8>]) -> Index fails Refusal {
   builder.finish()
 }
 
+// Each read so far brought back a receipt with the reference that the archive has at that position.
+spec fn storage_holds(references: [List<u8>]) -> Bool {
+  every Storage.read(at) returned stored {
+    at < references.size and stored.reference == references[at]
+  }
+}
+
 pub fn find(index: Index, reference: [u8]) -> Receipt? {
   claim Storage.read.calls.size <= 1
+  claim before Storage.read(at) { at < index.size }
   claim fails == (Storage.read failed _)
 
   // What's handed out came from storage, and is nobody else's.
@@ -81,11 +89,20 @@ pub fn find(index: Index, reference: [u8]) -> Receipt? {
     every Storage.read(_) returned stored { stored.reference != reference or result == stored }
   }
 
+  // If the index is for the archive that's stored, it finds every receipt that's there.
+  claim every references: List<List<u8>> {
+    if succeeds and index.is_for(references) and storage_holds(references) {
+      (result is not none) == references.has(reference)
+    }
+  }
+
   index.find(reference, at => Storage.read(at))
 }
 
 pub fn find_partial(index: Index, partial: [u8]) -> Matches<Receipt> {
   claim Storage.read.calls.size <= 1
+  claim before Storage.read(at) { at < index.size }
+  claim if succeeds { result.start + result.count <= index.size }
   claim fails == (Storage.read failed _)
   claim if succeeds and result.first is some(first) { first.reference.starts_with(partial) }
 
@@ -96,20 +113,61 @@ pub fn find_partial(index: Index, partial: [u8]) -> Matches<Receipt> {
     }
   }
 
+  // `first` is what was read at `start`. With no matches there's no `first`, and `start` is 0.
+  claim if succeeds {
+    if result.first is some(first) {
+      result.count > 0
+        and any Storage.read(at) returned stored { at == result.start and stored == first }
+    } else {
+      result.count == 0 and result.start == 0
+    }
+  }
+
+  // If the index is for the archive that's stored, the range has every match and nothing else.
+  claim every references: List<List<u8>> {
+    if succeeds and index.is_for(references) and storage_holds(references) {
+      every at, reference in references {
+        reference.starts_with(partial) == (result.start <= at < result.start + result.count)
+      }
+    }
+  }
+
   index.find_partial(partial, at => Storage.read(at))
 }
 
-// That the tree leads to the right records isn't proved yet. This says what that proof has to show.
+// The same from end to end, with nothing supposed about the index or the storage.
 pub fn build_and_look_up(references: [List<u8>], query: [u8]) -> (Receipt?, Matches<Receipt>) {
-  tested claim if succeeds {
+  claim succeeds == is_in_order(references)
+  claim if succeeds {
     (result.0 is not none) == references.any(each => each == query)
   }
 
-  tested claim if succeeds {
+  claim if succeeds {
     result.1.count == references.count(each => each.starts_with(query))
+  }
+
+  claim if succeeds and result.1.first is some(first) {
+    first.reference == references[result.1.start]
+      and references.find_where(each => each.starts_with(query)) == result.1.start
   }
 
   index = build(references)
   found = index.find(query, at => Receipt { reference: references[at], contents: [] })
-  (found, index.find_partial(query, at => Receipt { reference: references[at], contents: [] }))
+  matches = index.find_partial(query, at => Receipt { reference: references[at], contents: [] })
+  proof counts_a_range(references, query, matches.start, matches.start + matches.count)
+  (found, matches)
+}
+
+proof fn counts_a_range(references: [List<u8>], partial: [u8], start: Int, end: Int) {
+  require 0 <= start <= end <= references.size
+  require every at, reference in references {
+    reference.starts_with(partial) == (start <= at < end)
+  }
+
+  claim references.count(each => each.starts_with(partial)) == end - start
+
+  prove references == references[..start] + references[start..end] + references[end..]
+  prove references[..start].count(each => each.starts_with(partial)) == 0
+  prove references[start..end].count(each => each.starts_with(partial)) == end - start
+  prove references[end..].count(each => each.starts_with(partial)) == 0
 }

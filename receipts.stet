@@ -7,7 +7,7 @@ pub module
 
 import ./descent
 import ./latest { Latest }
-import ./tree { Tree, TreeBuilder }
+import ./tree { Span, Tree, TreeBuilder }
 
 // Why an archive can't be indexed. It holds the position of the first reference that's at fault,
 // which is the same as the one before it, or sorts before it.
@@ -126,9 +126,29 @@ pub fn Index.find<R: Record, E>(self, reference: [u8], read: fn(Size) -> R fails
 
   if @size == 0 { return none }
 
-  // A reference sorts before all the longer ones that start with it.
-  record = read(@tree.descend_to_first(reference))
+  record = read(@position_for(reference))
   if record.reference() == reference { record } else { none }
+}
+
+// Returns the only position at which the archive could have this reference.
+inline fn Index.position_for(self, reference: [u8]) -> Size {
+  proved require @size > 0
+  claim result < @size
+  claim every references: List<List<u8>> {
+    if @is_for(references) { descent.is_only_place(references, result, reference) }
+  }
+
+  // A reference sorts before all the longer ones that start with it.
+  position = @tree.descend_to_first(reference)
+  spec forks = @tree.forks()[..@size - 1]
+  proof descent.leads_without_last(@tree.forks(), position, reference)
+  prove every references: List<List<u8>> {
+    if @is_for(references) { descent.is_only_place(references, position, reference) }
+  } by {
+    descent.leads_to_the_reference(forks, references, position, reference)
+  }
+
+  position
 }
 
 // The records that match a partial reference are the `count` that begin at position `start`.
@@ -143,7 +163,7 @@ pub fn Index.find_partial<R: Record, E>(
   read: fn(Size) -> R fails E,
 ) -> Matches<R> fails E {
   if @size > 0 {
-    span = @tree.descend(partial)
+    span = @span_for(partial)
     first = read(span.start)
     if first.reference().starts_with(partial) {
       return Matches { start: span.start, count: span.end - span.start, first }
@@ -151,4 +171,29 @@ pub fn Index.find_partial<R: Record, E>(
   }
 
   Matches { start: 0, count: 0, first: none }
+}
+
+// Returns some positions. If the first of them matches, they're all the matches. Otherwise there
+// are none.
+inline fn Index.span_for(self, partial: [u8]) -> Span {
+  proved require @size > 0
+  claim result.start < result.end <= @size
+  claim every references: List<List<u8>> {
+    if @is_for(references) {
+      descent.settles(references, result.start, result.end - 1, partial)
+    }
+  }
+
+  span = @tree.descend(partial)
+  spec forks = @tree.forks()[..@size - 1]
+  proof descent.leads_without_last(@tree.forks(), span.start, partial)
+  prove every references: List<List<u8>> {
+    if @is_for(references) {
+      descent.settles(references, span.start, span.end - 1, partial)
+    }
+  } by {
+    descent.leads_to_the_matches(forks, references, span.start, span.end - 1, partial)
+  }
+
+  span
 }
