@@ -117,7 +117,7 @@ pub inline fn Crown.first_and_last_leaf(self, query: Query) -> (Size, Size) {
 }
 
 fn Crown.extent_of(self, target: Target) -> (Size, Size) {
-  proved require ~target < @extents.size
+  proved require ~target < @extents.size and target <= 1 << 56
 
   if target < 0 { @extents[~target] } else { (target, target) }
 }

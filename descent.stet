@@ -45,7 +45,7 @@ pub spec fn leads_to_all(forks: [Int], first: Int, last: Int, query: [u8]) -> Bo
 // before it.
 pub spec fn is_real(forks: [Int], at: Int) -> Bool {
   0 <= at < forks.size
-    and 0 <= forks[at] < 1 << 61
+    and 0 <= forks[at] < 1 << 60
     and (forks[at] % 16 >= 7 or (forks[at] == 0 and at == forks.size - 1))
     and (at == 0 or forks[at] % 16 != 7 or forks[at - 1] < forks[at])
 }

@@ -363,7 +363,7 @@ proof fn code_at(
 
 fn Packing.bit_at(self, packed: [u8], at: Lane) -> Bit {
   proved require (@width == 2 or @width == 8) and @size_of(at + 1) <= packed.size
-  proved require @fork_at(packed, at) < 1 << 61
+  proved require @fork_at(packed, at) < 1 << 60
   claim result == @fork_at(packed, at)
 
   proof if @width == 2 { loads_16(packed, 2 * at) } else { loads_64(packed, 8 * at) }
@@ -413,7 +413,7 @@ fn Packing.last_leaf_by_bits(self, packed: [u8], count: Lane, first: Lane, query
   claim descent.runs_to(forks, first, result, query.partial())
 
   proof unpacked_forks(self, packed, count)
-  prove every at in 0..count { forks[at] < 1 << 61 and forks[at] % 16 >= 7 } by {
+  prove every at in 0..count { forks[at] < 1 << 60 and forks[at] % 16 >= 7 } by {
     prove descent.is_real(forks, at)
   }
 

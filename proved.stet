@@ -32,6 +32,8 @@ spec fn is_first_fault(references: [List<u8>], refusal: Refusal) -> Bool {
 }
 
 pub fn build(references: [List<u8>]) -> Index fails Refusal {
+  claim never panics
+  claim terminates
   claim succeeds == is_in_order(references)
   claim if fails refusal { is_first_fault(references, refusal) }
   claim if succeeds { result.size == references.size and result.is_for(references) }
@@ -49,6 +51,8 @@ pub fn build(references: [List<u8>]) -> Index fails Refusal {
 
 // A caller that ignores each refusal still gets no index, and is told of the first fault.
 pub fn build_regardless(references: [List<u8>]) -> Index fails Refusal {
+  claim never panics
+  claim terminates
   claim succeeds == is_in_order(references)
   claim if fails refusal { is_first_fault(references, refusal) }
 
@@ -75,6 +79,8 @@ spec fn storage_holds(references: [List<u8>]) -> Bool {
 }
 
 pub fn find(index: Index, reference: [u8]) -> Receipt? {
+  claim never panics
+  claim terminates
   claim Storage.read.calls.size <= 1
   claim before Storage.read(at) { at < index.size }
   claim fails == (Storage.read failed _)
@@ -100,6 +106,8 @@ pub fn find(index: Index, reference: [u8]) -> Receipt? {
 }
 
 pub fn find_partial(index: Index, partial: [u8]) -> Matches<Receipt> {
+  claim never panics
+  claim terminates
   claim Storage.read.calls.size <= 1
   claim before Storage.read(at) { at < index.size }
   claim if succeeds { result.start + result.count <= index.size }

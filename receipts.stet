@@ -5,9 +5,13 @@
 
 pub module
 
+// A release has to prove each index and sum. `must not panic` would ask that of a caller's `read`
+// too.
+must only panic explicitly
+
 import ./descent
 import ./latest { Latest }
-import ./tree { Span, Tree, TreeBuilder }
+import ./tree { Tree, TreeBuilder }
 
 // Why an archive can't be indexed. It holds the position of the first reference that's at fault,
 // which is the same as the one before it, or sorts before it.
@@ -67,6 +71,7 @@ pub simd fn Builder.add(edit self, reference: [u8]) fails Refusal {
   }
 
   if @refusal is some(refusal) { fail refusal }
+  proof tree.count_fits(@tree)
   if @size == 0 {
     @latest.set(reference)
   } else if @latest.advance(reference) is some(bit) {
@@ -163,24 +168,25 @@ pub fn Index.find_partial<R: Record, E>(
   read: fn(Size) -> R fails E,
 ) -> Matches<R> fails E {
   if @size > 0 {
-    span = @span_for(partial)
-    first = read(span.start)
-    if first.reference().starts_with(partial) {
-      return Matches { start: span.start, count: span.end - span.start, first }
-    }
+    (start, count) = @range_for(partial)
+    first = read(start)
+    if first.reference().starts_with(partial) { return Matches { start, count, first } }
   }
 
   Matches { start: 0, count: 0, first: none }
 }
 
-// Returns some positions. If the first of them matches, they're all the matches. Otherwise there
-// are none.
-inline fn Index.span_for(self, partial: [u8]) -> Span {
+// Returns the start and the count of some positions. If the first of them matches, they're all the
+// matches. Otherwise there are none.
+//
+// The count is worked out here because `find_partial` is generic. An importer would have to prove a
+// guard there again, without this package's claims.
+fn Index.range_for(self, partial: [u8]) -> (Size, Size) {
   proved require @size > 0
-  claim result.start < result.end <= @size
+  claim result.1 > 0 and result.0 + result.1 <= @size
   claim every references: List<List<u8>> {
     if @is_for(references) {
-      descent.settles(references, result.start, result.end - 1, partial)
+      descent.settles(references, result.0, result.0 + result.1 - 1, partial)
     }
   }
 
@@ -195,5 +201,5 @@ inline fn Index.span_for(self, partial: [u8]) -> Span {
     descent.leads_to_the_matches(forks, references, span.start, span.end - 1, partial)
   }
 
-  span
+  (span.start, span.end - span.start)
 }

@@ -293,6 +293,13 @@ proof fn counts_fit(layout: Layout) {
   cuts.starts_rise(layout.leaves, 0, layout.twigs.starts[layout.branch_headers.size])
 }
 
+pub proof fn count_fits(builder: TreeBuilder) {
+  require builder.is_ready()
+  claim builder.forks().size + 2 < 1 << 56
+
+  counts_fit(builder.layout())
+}
+
 proof fn branch_is_real(layout: Layout, branch: Int) {
   spec start = layout.branch_start(branch)
   spec end = layout.branch_start(branch + 1)
