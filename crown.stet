@@ -156,7 +156,7 @@ pub fn CrownBuilder.new() -> CrownBuilder {
 }
 
 // Adds a leaf and the fork after it, which is `end_of_tree` for the last one.
-pub fn CrownBuilder.add(edit self, leaf: Size, bit: Bit) {
+internal fn CrownBuilder.add(edit self, leaf: Size, bit: Bit) {
   proved require @leaves.is_empty() or @leaves[@leaves.size - 1] < leaf
   claim @leaves == old @leaves + [leaf] and @in_order == old @in_order + [bit]
 
@@ -177,7 +177,7 @@ pub fn CrownBuilder.add(edit self, leaf: Size, bit: Bit) {
   @open_forks.push(fork)
 }
 
-pub fn CrownBuilder.finish(self) -> Crown {
+internal fn CrownBuilder.finish(self) -> Crown {
   proved require @in_order.last() == cutter.end_of_tree and descent.are_real(@in_order)
   claim result.leaves() == @leaves and result.forks() == @in_order
 

@@ -75,7 +75,7 @@ pub fn Cutter.add(edit self, bit: Bit) {
   @all = proof_only(@all.with_fork(bit))
 }
 
-pub fn Cutter.fork_after(self, leaf: Size) -> Bit {
+internal fn Cutter.fork_after(self, leaf: Size) -> Bit {
   proved require leaf < @forks.size
   claim result == @all.forks[@forgotten() + leaf]
   claim @forks[leaf] == min(result, late_bit)
@@ -173,7 +173,7 @@ inline fn Cutter.last_leaf_quickly(self) -> Size? {
 }
 
 // Forgets this many leaves, which have to be in subtrees already.
-pub fn Cutter.forget(edit self, count: Size) {
+internal fn Cutter.forget(edit self, count: Size) {
   proved require @forgotten() + count <= @all.end()
   claim @all == old @all and @forks.size == old @forks.size - count
 

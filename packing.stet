@@ -120,7 +120,7 @@ pub inline fn Packing.for_forks(forks: [u16]) -> Packing {
 }
 
 // Appends the forks between these leaves.
-pub inline fn Packing.pack(self, cutter: Cutter, leaves: Span, edit out: List<u8>) {
+internal inline fn Packing.pack(self, cutter: Cutter, leaves: Span, edit out: List<u8>) {
   spec between = cutter.forks_between(leaves)
 
   proved require leaves.start < leaves.end <= cutter.forks.size and @is_valid()
@@ -155,7 +155,7 @@ pub inline fn Packing.pack(self, cutter: Cutter, leaves: Span, edit out: List<u8
 }
 
 // Returns a bit's code, if it has one for this base, which is no later than the bit's byte.
-pub fn code_for(bit: Bit, base: Size) -> u8? {
+internal fn code_for(bit: Bit, base: Size) -> u8? {
   proved require base <= bit / 16
   claim (result is not none) == has_code_for(bit, base)
   claim if result is some(code) and bit % 16 >= 7 { bit_of(code, base) == bit }
@@ -285,7 +285,7 @@ pub spec fn Packing.can_descend(self, packed: [u8], count: Int) -> Bool {
 
 // Returns the first leaf that the query leads to, among the `count` forks that `packed` starts
 // with.
-pub inline fn Packing.first_leaf(
+internal inline fn Packing.first_leaf(
   self,
   packed: [u8],
   count: Lane,
@@ -305,7 +305,7 @@ pub inline fn Packing.first_leaf(
 }
 
 // Returns the last leaf that it leads to. Those between only differ after the query's end.
-pub inline fn Packing.last_leaf(
+internal inline fn Packing.last_leaf(
   self,
   packed: [u8],
   count: Lane,

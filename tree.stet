@@ -403,7 +403,7 @@ pub fn TreeBuilder.new() -> TreeBuilder {
 }
 
 // Adds a leaf whose reference first differs from the last leaf's at this bit.
-pub inline fn TreeBuilder.add_leaf(edit self, bit: Bit) {
+internal inline fn TreeBuilder.add_leaf(edit self, bit: Bit) {
   proved require @is_ready()
     and bit != end_of_tree
     and descent.is_real(@forks() + [Int(bit)], @forks().size)
@@ -423,7 +423,7 @@ inline fn TreeBuilder.add_fork(edit self, bit: Bit) {
   proof stays_stored((old self).layout(), @layout())
 }
 
-pub fn TreeBuilder.finish(take self) -> Tree {
+internal fn TreeBuilder.finish(take self) -> Tree {
   proved require @is_ready()
   claim result.forks() == @forks() + [end_of_tree]
 
