@@ -1,5 +1,6 @@
 // This file is only here for its proofs, and the package's users can't import it. Each function
 // calls the package as a user would, and its claims say what that user gets.
+import ./bits
 import ./receipts { Builder, Index, Matches, Record, Refusal }
 
 pub data Receipt { reference: List<u8>, contents: List<u8> }
@@ -69,6 +70,32 @@ pub fn build_regardless(references: [List<u8>]) -> Index fails Refusal {
   }
 
   builder.finish()
+}
+
+// Each two neighbors first differ at the same bit in one archive as in the other.
+spec fn differ_alike(some_references: [List<u8>], others: [List<u8>]) -> Bool {
+  some_references.size == others.size and every at in 1..others.size {
+    bits.first_difference(some_references[at - 1], some_references[at])
+      == bits.first_difference(others[at - 1], others[at])
+  }
+}
+
+// An index knows nothing about the references but where neighbors differ. So two archives that are
+// alike in that get the very same index, whatever else their references hold.
+pub fn build_both(references: [List<u8>], others: [List<u8>]) -> (Index, Index) fails Refusal {
+  require references.size == others.size
+  claim if succeeds and differ_alike(references, others) { identical(result.0, result.1) }
+
+  var builder = Builder.new(), other_builder = Builder.new()
+  for at in 0..references.size {
+    invariant builder.accepted == references[..at] and other_builder.accepted == others[..at]
+    invariant if differ_alike(references, others) { builder.has_same_tree(other_builder) }
+
+    builder.add(references[at])
+    other_builder.add(others[at])
+  }
+
+  (builder.finish(), other_builder.finish())
 }
 
 // Each read so far brought back a receipt with the reference that the archive has at that position.

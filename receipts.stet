@@ -105,6 +105,8 @@ pub spec fn Builder.has_refused_for(self, refusal: Refusal) -> Bool { @refusal =
 
 pub spec fn Builder.ends_with(self, reference: [u8]) -> Bool { @latest.reference() == reference }
 
+pub spec fn Builder.has_same_tree(self, other: Builder) -> Bool { identical(@tree, other.tree) }
+
 pub spec fn Builder.accepts(self, reference: [u8]) -> Bool {
   not @has_refused() and (@size == 0 or @latest.reference().less(reference))
 }
