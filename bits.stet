@@ -89,16 +89,6 @@ pub proof fn fork_within_byte(before: [u8], after: [u8], at: Size) {
   claim fork_at(before, after, first_in_byte(at, before[at] ^ after[at]))
 }
 
-pub proof fn fork_at_end(before: [u8], after: [u8]) {
-  require before.size < after.size, every i in 0..before.size { before[i] == after[i] }
-  claim fork_at(before, after, before.size * symbol_width + 7)
-}
-
-pub proof fn only_one_fork(before: [u8], after: [u8], bit: Int, other: Int) {
-  require fork_at(before, after, bit), fork_at(before, after, other)
-  claim bit == other
-}
-
 // A reference starts with a partial one exactly when they agree on all the bits of that.
 pub proof fn prefix_by_bits(reference: [u8], partial: [u8]) {
   claim reference.starts_with(partial)

@@ -65,12 +65,10 @@ pub inline fn Crown.first_leaf(self, query: Query) -> Int {
     set = masks.bitmask_x32(k => window.is_set(table.codes[k]))
     slot = set & table.mask
     proof finds_slot(self, ~target, query.partial(), window, set)
-    proof takes_slot(self, ~target, query.partial(), false)
     spec leaves = @source.leaves_for(~target, query.partial(), false)
     target = @slots[table.first_slot + slot]
   }
 
-  proof leaf_is_at(self, leaves.start)
   target
 }
 
@@ -112,7 +110,6 @@ pub inline fn Crown.first_and_last_leaf(self, query: Query) -> (Size, Size) {
     }
   }
 
-  proof leaf_is_at(self, leaves.start)
   (target, target)
 }
 
@@ -164,6 +161,7 @@ internal fn CrownBuilder.add(edit self, leaf: Size, bit: Bit) {
   @leaves.push(leaf)
   @in_order = proof_only(@in_order + [bit])
   while @open_forks.last() is some(fork) and fork.bit >= bit {
+    // The newest subtree grows upward, by taking each open fork that belongs below the new one.
     invariant are_open(@forks, @in_order, @open_forks)
     invariant is_last_subtree(@forks, @in_order, @open_forks, bit)
 
@@ -173,7 +171,6 @@ internal fn CrownBuilder.add(edit self, leaf: Size, bit: Bit) {
   }
 
   fork = Fork { bit, split: @leaves.size, fork_split: @forks.size }
-  proof opens_fork(@forks, @in_order, @open_forks, fork)
   @open_forks.push(fork)
 }
 
@@ -231,7 +228,6 @@ fn CrownBuilder.targets_for(
   for at, child in children {
     invariant subtrees == old subtrees + children[..at].filter(each => each.fork_count() > 0)
     invariant fork_total(subtrees[old subtrees.size..]) == fork_total(children[..at])
-    invariant are_new_targets(@leaves, subtrees, old subtrees.size, children[..at], targets)
 
     if @root_of(child) is none {
       targets.push(@leaves[child.leaves.start])
@@ -329,19 +325,13 @@ fn CrownBuilder.split_children(self, edit children: List<Subtree>, bit: Bit) -> 
     invariant if_set.size == old children.size and if_set.size <= children.size <= if_set.size + at
     invariant every i in at..if_set.size { if_set[i] == i and children[i] == (old children)[i] }
     invariant every i in 0..at { is_split(@in_order, old children, children, if_set, bit, i) }
-    invariant every child in children {
-      @has(child) and any parent in old children { parent.holds(child) }
-    }
 
     invariant fork_total(children) + children.size == fork_total(old children) + old children.size
-    invariant children.size > if_set.size
-      or every i in 0..at { not @has_root((old children)[i], bit) }
 
     Subtree { leaves, forks } = children[at]
     root = @root_of(children[at]) else continue
     if root.bit != bit { continue }
 
-    proof root_divides(self, children[at])
     if_set[at] = children.size
     children[at] = Subtree {
       leaves: Span { ..leaves, end: root.split },

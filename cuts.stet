@@ -53,37 +53,12 @@ pub proof fn subtree_at(cuts: Cuts, at: Int) {
   claim cuts.is_subtree(at)
 }
 
-pub proof fn fork_keeps_cuts(cuts: Cuts, bit: Int) {
-  require cuts.is_valid()
-  claim cuts.with_fork(bit).is_valid()
-
-  prove every at in 0..cuts.above.size { cuts.with_fork(bit).is_subtree(at) } by {
-    subtree_at(cuts, at)
-  }
-}
-
-pub proof fn cut_keeps_cuts(cuts: Cuts, last: Int) {
-  require cuts.is_valid(), cuts.end() <= last < min(cuts.end() + 64, cuts.forks.size)
-  require are_later(cuts.forks, cuts.end(), last, cuts.forks[last])
-  require are_later(cuts.forks, cuts.end(), last, cuts.above.last() else 0)
-  claim cuts.with_cut_after(last).is_valid()
-
-  prove every at in 0..cuts.above.size { cuts.with_cut_after(last).is_subtree(at) } by {
-    subtree_at(cuts, at)
-  }
-
-  prove cuts.with_cut_after(last).is_subtree(cuts.above.size)
-}
-
 pub proof fn starts_rise(cuts: Cuts, first: Int, end: Int) {
   require cuts.is_valid(), 0 <= first <= end <= cuts.above.size
   decreases end - first
   claim end - first <= cuts.starts[end] - cuts.starts[first] <= 64 * (end - first)
 
-  if first < end {
-    starts_rise(cuts, first, end - 1)
-    subtree_at(cuts, end - 1)
-  }
+  if first < end { starts_rise(cuts, first, end - 1) }
 }
 
 // Returns the subtree that has this leaf, among those from `first` up to `end`.
@@ -101,25 +76,12 @@ pub proof fn later_within(cuts: Cuts, first: Int, last: Int, bit: Int) {
   require cuts.is_valid(), 0 <= first < last < cuts.above.size
   require are_later(cuts.above, first, last, bit)
   claim are_later(cuts.forks, cuts.starts[first], cuts.starts[last + 1] - 1, bit)
-
-  prove every leaf in cuts.starts[first]..cuts.starts[last + 1] - 1 {
-    0 <= leaf < cuts.forks.size and cuts.forks[leaf] > bit
-  } by {
-    subtree_at(cuts, subtree_of(cuts, first, last + 1, leaf))
-  }
 }
 
 // A test for a reference's end has only one leaf on its left, among the subtrees too.
 pub proof fn real_above(cuts: Cuts) {
   require cuts.is_valid(), are_real(cuts.forks)
   claim are_real(cuts.above)
-
-  prove every at in 0..cuts.above.size { descent.is_real(cuts.above, at) } by {
-    subtree_at(cuts, at)
-    if at > 0 { subtree_at(cuts, at - 1) }
-    starts_rise(cuts, at + 1, cuts.above.size)
-    prove descent.is_real(cuts.forks, cuts.starts[at + 1] - 1)
-  }
 }
 
 // A fork to the left of a subtree can only be above one of its leaves if it's between two subtrees.
@@ -136,13 +98,9 @@ proof fn turns_right_in_stages(cuts: Cuts, subtree: Int, leaf: Int, query: [u8],
       and cuts.starts[other + 1] <= cuts.starts[at + 1] <= cuts.starts[subtree]
       and (at == other or cuts.starts[other + 1] < cuts.starts[at + 1])
   } by {
-    subtree_at(cuts, at)
     starts_rise(cuts, other + 1, at + 1)
     starts_rise(cuts, at + 1, subtree)
   }
-
-  prove fork == cuts.starts[other + 1] - 1 by { subtree_at(cuts, other) }
-  prove are_later(cuts.above, other + 1, subtree, cuts.above[other])
 }
 
 proof fn turns_left_in_stages(cuts: Cuts, subtree: Int, leaf: Int, query: [u8], fork: Int) {
@@ -152,22 +110,11 @@ proof fn turns_left_in_stages(cuts: Cuts, subtree: Int, leaf: Int, query: [u8], 
   require are_later(cuts.forks, leaf, fork, cuts.forks[fork])
   claim not bits.has(query, cuts.forks[fork])
 
-  subtree_at(cuts, subtree)
   other = subtree_of(cuts, subtree, cuts.above.size, fork)
   subtree_at(cuts, other)
   prove every at in subtree..other {
     cuts.is_subtree(at) and cuts.starts[subtree + 1] <= cuts.starts[at + 1] <= cuts.starts[other]
-  } by {
-    subtree_at(cuts, at)
-    starts_rise(cuts, subtree + 1, at + 1)
-    starts_rise(cuts, at + 1, other)
   }
-
-  prove fork == cuts.starts[other + 1] - 1 by {
-    if other > subtree { subtree_at(cuts, other - 1) }
-  }
-
-  prove are_later(cuts.above, subtree, other, cuts.above[other])
 }
 
 // Every leaf is in a subtree.
@@ -192,8 +139,6 @@ pub proof fn leads_in_stages(cuts: Cuts, subtree: Int, leaf: Int, query: [u8]) {
   } by {
     if fork < start {
       turns_right_in_stages(cuts, subtree, start + leaf, query, fork)
-    } else {
-      prove are_later(inside, fork - start + 1, leaf, inside[fork - start])
     }
   }
 
@@ -204,8 +149,6 @@ pub proof fn leads_in_stages(cuts: Cuts, subtree: Int, leaf: Int, query: [u8]) {
   } by {
     if fork >= start + inside.size {
       turns_left_in_stages(cuts, subtree, start + leaf, query, fork)
-    } else {
-      prove are_later(inside, leaf, fork - start, inside[fork - start])
     }
   }
 }
@@ -218,10 +161,6 @@ pub proof fn leads_within_subtree(cuts: Cuts, subtree: Int, first: Int, last: In
   claim leads_to_all(cuts.forks, cuts.starts[subtree] + first, cuts.starts[subtree] + last, query)
 
   leads_in_stages(cuts, subtree, first, query)
-  start = cuts.starts[subtree]
-  prove every at in start + first..start + last {
-    cuts.forks[at] == cuts.inside(subtree)[at - start]
-  }
 }
 
 // A query that leads to several subtrees leads to all of their leaves.
@@ -231,10 +170,7 @@ pub proof fn leads_to_whole_subtrees(cuts: Cuts, first: Int, last: Int, query: [
   claim leads_to_all(cuts.forks, cuts.starts[first], cuts.starts[last + 1] - 1, query)
   claim 0 <= cuts.starts[first] < cuts.starts[last + 1] - 1 < cuts.forks.size
 
-  subtree_at(cuts, first)
-  subtree_at(cuts, last)
   starts_rise(cuts, first + 1, last)
   later_within(cuts, first, last, bits.end(query))
-  prove leads_to(cuts.inside(first), 0, query)
   leads_in_stages(cuts, first, 0, query)
 }

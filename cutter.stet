@@ -65,7 +65,6 @@ pub fn Cutter.new() -> Cutter {
 pub fn Cutter.add(edit self, bit: Bit) {
   claim @all == (old @all).with_fork(bit) and @forks.size == old @forks.size + 1
 
-  proof cuts.fork_keeps_cuts(@all, bit)
   if bit >= late_bit {
     @late_forks.grow_to(@forks.size, 0)
     @late_forks.push(bit)
@@ -104,7 +103,6 @@ pub inline fn Cutter.cut(edit self) -> Span? {
 
   last = @last_leaf_quickly() else @last_leaf()
   spec cut_after = @forgotten() + last
-  proof cuts.cut_keeps_cuts(@all, cut_after)
   (@next_leaf, @fork_before) = (last + 1, @fork_after(last))
   @all = proof_only(@all.with_cut_after(cut_after))
   Span { start, end: last + 1 }
@@ -127,7 +125,6 @@ fn Cutter.last_leaf(self) -> Size {
 
   var last = @next_leaf
   for leaf in @next_leaf..min(@next_leaf + max_leaves, @forks.size) {
-    invariant @may_end_at(last) and last <= leaf
     invariant every at in @all.end()..@forgotten() + leaf {
       max(@all.forks[at], @fork_before) >= max(@all.forks[@forgotten() + last], @fork_before)
     }
@@ -158,18 +155,7 @@ inline fn Cutter.last_leaf_quickly(self) -> Size? {
   if earliest == late_bit { return none }
 
   ending = max(earliest, u16(@fork_before))
-  endings = masks.bitmask_x64(k => ahead[k] <= ending)
-  last = masks.first_set_bit(endings)
-  prove has_bit(endings, earliest_at)
-  prove last < max_leaves and ahead[last] <= ending
-  prove every k in 0..last { ahead[k] > ending } by { prove not has_bit(endings, k) }
-  prove every at in @all.end()..@all.end() + last { @all.forks[at] > ending } by {
-    prove ahead[at - @all.end()] > ending
-    prove is_kept(@forks, @late_forks, at - @forgotten(), @all.forks[at])
-  }
-
-  prove @all.forks[@all.end() + last] <= ending
-  @next_leaf + last
+  @next_leaf + masks.first_set_bit(masks.bitmask_x64(k => ahead[k] <= ending))
 }
 
 // Forgets this many leaves, which have to be in subtrees already.

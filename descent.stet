@@ -54,26 +54,6 @@ pub spec fn are_real(forks: [Int]) -> Bool {
   every at in 0..forks.size { is_real(forks, at) }
 }
 
-pub proof fn stay_real(forks: [Int], bit: Int) {
-  require are_real(forks), forks.last() != 0, is_real(forks + [bit], forks.size)
-  claim are_real(forks + [bit])
-
-  prove every at in 0..forks.size { is_real(forks + [bit], at) } by { prove is_real(forks, at) }
-}
-
-// Forks from before the last one are real by themselves, and none of them ends the tree.
-pub proof fn part_is_real(forks: [Int], start: Int, end: Int) {
-  require are_real(forks), 0 <= start <= end < forks.size
-  claim are_real(forks[start..end]) and are_later(forks[start..end], 0, end - start, 0)
-  claim every bit in forks[start..end] { bit % 16 >= 7 }
-
-  prove every at in 0..end - start {
-    is_real(forks[start..end], at) and forks[start + at] % 16 >= 7
-  } by {
-    prove is_real(forks, start + at)
-  }
-}
-
 // These are the forks between each two neighbors of an archive.
 pub spec fn are_forks_of(forks: [Int], references: [List<u8>]) -> Bool {
   references.size == forks.size + 1
@@ -120,6 +100,8 @@ proof fn root_has_no_tie(forks: [Int], references: [List<u8>], root: Int, end: I
 
   if root + 1 < end {
     root_has_no_tie(forks, references, root, end - 1)
+
+    // The leaf before the last fork still has the root's bit, so that fork can't test it.
     agree_before_forks(forks, references, root + 1, end - 1, forks[root])
   }
 }
@@ -213,13 +195,7 @@ pub proof fn leads_to_the_matches(
     if references[at].starts_with(query) {
       leads_to_first_match(forks, references, first, query, at)
     } else if first <= at <= last {
-      bits.prefix_by_bits(references[first], query)
       bits.prefix_by_bits(references[at], query)
-      prove every bit in 0..bits.end(query) {
-        bits.has(references[first], bit) == bits.has(references[at], bit)
-      } by {
-        agree_before_forks(forks, references, first, at, bit)
-      }
     }
   }
 }
@@ -231,12 +207,4 @@ pub proof fn leads_without_last(forks: [Int], leaf: Int, query: [u8]) {
   require leads_to(forks, leaf, query), leaf < forks.size
 
   claim leads_to(between, leaf, query)
-
-  prove every at in 0..leaf {
-    if are_later(between, at + 1, leaf, forks[at]) { are_later(forks, at + 1, leaf, forks[at]) }
-  }
-
-  prove every at in leaf..between.size {
-    if are_later(between, leaf, at, forks[at]) { are_later(forks, leaf, at, forks[at]) }
-  }
 }

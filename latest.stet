@@ -64,7 +64,6 @@ inline fn Latest.advance_by_rows(edit self, next: [u8]) -> Bit? {
     bits.first_in_byte(at, @bytes[at] ^ next[at])
   } else if at >= @size and @size < next.size {
     prove @reference().common_prefix(next).size == @size
-    proof bits.fork_at_end(@reference(), next)
     bits.marker_of(@size)
   } else {
     return none

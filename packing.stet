@@ -100,11 +100,9 @@ internal inline fn Packing.pack(self, cutter: Cutter, leaves: Span, edit out: Li
 
   spec start = out.size
   forks = cutter.forks[leaves.start..leaves.end - 1]
-  prove every at in 0..forks.size { forks[at] == min(between[at], late_bit) }
   match @width {
     1 => for done, bit in forks {
       invariant out.size == start + done and out[..start] == old out
-      invariant every at in 0..done { bit_of(out[start + at], @base) == between[at] }
 
       out.push(code_of(bit, @base))
     }
@@ -116,12 +114,10 @@ internal inline fn Packing.pack(self, cutter: Cutter, leaves: Span, edit out: Li
       }
 
       out.put_le64(u64(cutter.fork_after(leaf)))
-      proof loads_64(out, out.size - 8)
     }
   }
 
   prove every at in 0..between.size { @fork_at(out[start..], at) == between[at] }
-  proof unpacked_forks(self, out[start..], between.size)
 }
 
 // Returns a bit's code, if it has one for this base, which is no later than the bit's byte.
@@ -280,8 +276,6 @@ internal inline fn Packing.last_leaf(
   spec forks = @unpack(packed, count)
   prove every at in 0..count {
     has_bit(within, at) == (forks[at] <= bits.end(query.partial()))
-  } by {
-    code_at(self, packed, count, query.partial(), window, at)
   }
 
   next_set_bit(within, first, count)
@@ -303,7 +297,6 @@ fn Packing.bit_at(self, packed: [u8], at: Lane) -> Bit {
   proved require @fork_at(packed, at) < 1 << 60
   claim result == @fork_at(packed, at)
 
-  proof if @width == 2 { loads_16(packed, 2 * at) } else { loads_64(packed, 8 * at) }
   if @width == 2 { packed.load_le16(2 * at) } else { Int(packed.load_le64(8 * at)) }
 }
 
@@ -320,7 +313,6 @@ fn Packing.first_leaf_by_bits(self, packed: [u8], count: Lane, query: Query) -> 
   }
 
   proof unpacked_forks(self, packed, count)
-  prove every at in 0..count { pass.rank(at) == forks[at] } by { prove descent.is_real(forks, at) }
 
   // `first` is where a descent would end if there were only the leaves seen so far. Once it has
   // turned left at a fork, the later bits that follow are in the right subtree that it passed by.
@@ -330,7 +322,6 @@ fn Packing.first_leaf_by_bits(self, packed: [u8], count: Lane, query: Query) -> 
   for at in 0..count {
     invariant turned_left_at == pass.left_turn(0, at) and pass.ends_at(first, at)
 
-    prove descent.is_real(forks, at)
     bit = @bit_at(packed, at)
 
     // These are choices between values, since branches here would be mispredicted.
@@ -350,15 +341,9 @@ fn Packing.last_leaf_by_bits(self, packed: [u8], count: Lane, first: Lane, query
   claim descent.runs_to(forks, first, result, query.partial())
 
   proof unpacked_forks(self, packed, count)
-  prove every at in 0..count { forks[at] < 1 << 60 and forks[at] % 16 >= 7 } by {
-    prove descent.is_real(forks, at)
-  }
 
   var last = first
   while last < count and @bit_at(packed, last) >= bits.end_of(query.bytes[..query.size]) {
-    invariant first <= last <= count
-      and descent.are_later(forks, first, last, bits.end(query.partial()))
-
     last += 1
   }
 
@@ -386,7 +371,6 @@ inline fn first_leaf_by_codes(packed: [u8], count: Lane, window: Window) -> Lane
     turned_left_at[k] = if window.is_set(codes[k]) { no_left_turn } else { earliest[k] }
   }
 
-  prove sums_up(pass, earliest, turned_left_at, 1)
   join_runs(edit earliest, edit turned_left_at, 1, proof_only(pass))
   join_runs(edit earliest, edit turned_left_at, 2, proof_only(pass))
   join_runs(edit earliest, edit turned_left_at, 4, proof_only(pass))
@@ -394,9 +378,6 @@ inline fn first_leaf_by_codes(packed: [u8], count: Lane, window: Window) -> Lane
   join_runs(edit earliest, edit turned_left_at, 16, proof_only(pass))
   join_runs(edit earliest, edit turned_left_at, 32, proof_only(pass))
   turned_right = masks.bitmask_x64(k => turned_left_at[k] == no_left_turn)
-  prove every k in 0..64 {
-    has_bit(turned_right, k) == (pass.left_turn(0, k + 1) == no_left_turn)
-  }
 
   after_last_set_bit(turned_right, count)
 }

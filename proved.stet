@@ -42,7 +42,6 @@ pub fn build(references: [List<u8>]) -> Index fails Refusal {
   var builder = Builder.new()
   for at, reference in references {
     invariant builder.accepted == references[..at] and not builder.has_refused()
-    invariant at == 0 or builder.ends_with(references[at - 1])
 
     builder.add(reference)
   }
@@ -200,9 +199,4 @@ proof fn counts_a_range(references: [List<u8>], partial: [u8], start: Int, end: 
   }
 
   claim references.count(each => each.starts_with(partial)) == end - start
-
-  prove references == references[..start] + references[start..end] + references[end..]
-  prove references[..start].count(each => each.starts_with(partial)) == 0
-  prove references[start..end].count(each => each.starts_with(partial)) == end - start
-  prove references[end..].count(each => each.starts_with(partial)) == 0
 }

@@ -148,7 +148,6 @@ inline fn Index.position_for(self, reference: [u8]) -> Size {
   // A reference sorts before all the longer ones that start with it.
   position = @tree.descend_to_first(reference)
   spec forks = @tree.forks()[..@size - 1]
-  proof descent.leads_without_last(@tree.forks(), position, reference)
   prove every references: List<List<u8>> {
     if @is_for(references) { descent.is_only_place(references, position, reference) }
   } by {

@@ -99,8 +99,6 @@ pub proof fn finds_the_leaf(scan: Scan, forks: [Int], query: [u8], leaf: Int) {
   prove every at in leaf..forks.size {
     if are_later(forks, leaf, at, forks[at]) { not bits.has(query, forks[at]) }
   } by {
-    prove descent.is_real(forks, at)
-    prove at == leaf or forks[at] % 16 != 7
     earliest_is_later(scan, leaf, at, scan.rank(at))
     joins(scan, 0, leaf, at)
     prove scan.left_turn(0, at + 1) == scan.turn(at)

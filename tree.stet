@@ -255,7 +255,6 @@ inline fn Tree.limb_at(self, at: Int) -> Node {
   proved require position < @crown.leaves().size
   claim result.position == position and @layout.is_limb(result)
 
-  proof limb_can_be_read(self, position)
   limb = Node.read(@limbs, at, proof_only(position))
   proof reads_limb(self, limb)
   limb
@@ -339,23 +338,10 @@ inline fn Children.write_node(self, header: Header, children: Span, edit out: Li
   claim is_node(out[old out.size..], header, forks, starts)
 
   header.write(edit out)
-  spec with_header = out
   header.packing.pack(@cutter, children, edit out)
-  spec with_forks = out
   first = @starts[children.start]
-  prove every at in 0..starts.size {
-    @starts[children.start + at] == starts[at] and 0 <= starts[at] - first < 1 << 16
-  } by {
-    stay_near(
-      @all_starts,
-      @cutter.forgotten() + children.start,
-      @cutter.forgotten() + children.start + at,
-    )
-  }
 
   out.put_le16s(@starts[children.start..children.end + 1], start => u16(start - first))
-  prove out[old out.size..old out.size + header_size] == with_header[old out.size..]
-  prove out[with_header.size..with_forks.size] == with_forks[with_header.size..]
   proof makes_node(out[old out.size..], header, forks, starts)
 }
 
@@ -418,7 +404,6 @@ inline fn TreeBuilder.add_fork(edit self, bit: Bit) {
   claim @is_between_batches() and @forks() == (old self).forks() + [Int(bit)]
   claim @leaves.forks.size <= batch_size
 
-  proof descent.stay_real(@forks(), bit)
   @leaves.add(bit)
   proof stays_stored((old self).layout(), @layout())
 }
@@ -465,12 +450,10 @@ simd fn TreeBuilder.store_batch(edit self) {
   twigs_stored = @store_branches(leaves_before)
   branches_stored = @store_limbs()
   proof little_is_left(@layout())
-  spec layout = @layout()
 
   @leaves.forget(@loose_twigs.starts[twigs_stored] - leaves_before)
   @loose_twigs.forget(twigs_stored)
   @loose_branches.forget(branches_stored)
-  prove @layout() == layout
 }
 
 inline fn TreeBuilder.cut_twigs(edit self, leaves_before: Size) {
@@ -503,10 +486,6 @@ inline fn TreeBuilder.store_branches(edit self, leaves_before: Size) -> Size {
   spec var before = @layout()
   while @loose_twigs.cutter.cut() is some(twigs) {
     invariant @is_caught_up() and identical(@leaves, old @leaves) and before == @layout()
-    invariant @loose_twigs.cutter.forgotten() == (old @loose_twigs).cutter.forgotten()
-    invariant 0 <= stored <= @loose_twigs.cutter.forks.size
-    invariant @loose_twigs.cutter.forgotten() + stored == @loose_twigs.cutter.all.end()
-    invariant @loose_branches.cutter.forgotten() == @loose_branches.cutter.all.end()
     decreases @loose_twigs.cutter.forks.size - stored
 
     proof stays_stored(before, @layout())
@@ -530,9 +509,6 @@ inline fn TreeBuilder.store_limbs(edit self) -> Size {
   spec var before = @layout()
   while @loose_branches.cutter.cut() is some(branches) {
     invariant @is_caught_up() and before == @layout()
-    invariant identical(@leaves, old @leaves) and identical(@loose_twigs, old @loose_twigs)
-    invariant 0 <= stored <= @loose_branches.cutter.forks.size
-    invariant @loose_branches.cutter.forgotten() + stored == @loose_branches.cutter.all.end()
     decreases @loose_branches.cutter.forks.size - stored
 
     proof stays_stored(before, @layout())
@@ -555,7 +531,6 @@ inline fn TreeBuilder.store_branch(edit self, twigs: Span, leaves_before: Size) 
 
   spec before = @layout()
   spec branch = @branch_headers.size
-  proof counts_fit(before)
   proof branch_is_real(before, branch)
   proof cuts.starts_rise(
     before.leaves,
@@ -578,7 +553,6 @@ inline fn TreeBuilder.store_branch(edit self, twigs: Span, leaves_before: Size) 
 
   prove @leaves.forks_between(leaves) == before.forks_in_branch(branch)
   prove @loose_twigs.cutter.forks_between(twigs) == before.twigs.inside(branch)
-  proof forks_fit(@leaves, leaves, packing)
   proof branch_forks_fit(before, branch, packing)
   packing.pack(@leaves, leaves, edit @twigs)
   @loose_twigs.write_node(header, twigs, edit @branches)

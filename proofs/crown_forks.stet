@@ -78,7 +78,6 @@ proof fn open_forks_stay(
   require are_open(forks, in_order, open)
   claim every at in 0..open.size { is_open(more_forks, more_in_order, open, at) } by {
     (start, first_fork) = split_of(open, at)
-    prove is_open(forks, in_order, open, at)
     tree_stays(forks, in_order, more_forks, more_in_order, start, open[at].split, first_fork)
   }
 }
@@ -102,27 +101,7 @@ proof fn closes_fork(forks: [Fork], in_order: [Int], open: [Fork], bit: Int) {
   claim is_last_subtree(forks + [open[last]], in_order, open[..last], bit)
 
   root = open[last]
-  (start, first_fork) = split_of(open, last)
   open_forks_stay(forks, in_order, open, forks + [root], in_order)
-  prove every at in 0..last { is_open(forks + [root], in_order, open[..last], at) } by {
-    prove is_open(forks + [root], in_order, open, at)
-  }
 
-  prove is_open(forks + [root], in_order, open, last)
   tree_stays(forks, in_order, forks + [root], in_order, root.split, in_order.size, root.fork_split)
-  prove is_tree(forks + [root], in_order, start, in_order.size, first_fork)
-}
-
-proof fn opens_fork(forks: [Fork], in_order: [Int], open: [Fork], fork: Fork) {
-  require are_open(forks, in_order, open), is_last_subtree(forks, in_order, open, fork.bit)
-  require fork.split == in_order.size, fork.fork_split == forks.size
-  require fork.bit == in_order[in_order.size - 1],
-    open.size == 0 or open[open.size - 1].bit < fork.bit
-  claim are_open(forks, in_order, open + [fork])
-
-  prove every at in 0..open.size { is_open(forks, in_order, open + [fork], at) } by {
-    prove is_open(forks, in_order, open, at)
-  }
-
-  prove is_open(forks, in_order, open + [fork], open.size)
 }

@@ -37,8 +37,6 @@ proof fn root_divides(builder: CrownBuilder, subtree: Subtree) {
   claim root.fork_split == forks.start + root.split - leaves.start - 1
   claim is_tree(builder.forks, builder.in_order, leaves.start, root.split, forks.start)
   claim is_tree(builder.forks, builder.in_order, root.split, leaves.end, root.fork_split)
-
-  prove if descent.are_real(builder.in_order) { descent.is_real(builder.in_order, root.split - 1) }
 }
 
 // The child at this position was either left alone, or split at a fork that tests the bit.
@@ -75,27 +73,6 @@ spec fn stops_after(forks: [Int], leaves: Span, query: [u8]) -> Bool {
 // The query ends before every fork from the first of these subtrees to the last.
 spec fn spreads_over(forks: [Int], first: Span, last: Span, query: [u8]) -> Bool {
   first.end <= last.start and are_later(forks, first.start, last.end - 1, bits.end(query))
-}
-
-proof fn takes_a_turn(forks: [Int], leaves: Span, split: Size, bit: Int, query: [u8]) {
-  require divides(forks, leaves, split, bit), reaches(forks, leaves, query)
-  claim if bits.has(query, bit) {
-    reaches(forks, Span { ..leaves, start: split }, query)
-  } else {
-    reaches(forks, Span { ..leaves, end: split }, query)
-  }
-
-  prove every at in 0..leaves.start {
-    if are_later(forks, at + 1, split, forks[at]) {
-      are_later(forks, at + 1, leaves.start, forks[at])
-    }
-  }
-
-  prove every at in leaves.end - 1..forks.size {
-    if are_later(forks, split - 1, at, forks[at]) {
-      are_later(forks, leaves.end - 1, at, forks[at])
-    }
-  }
 }
 
 // The slot for the query's values of these bits. Those past its end count as `past_end`.
@@ -176,14 +153,9 @@ proof fn plan_grows(
 
   claim after.is_for(forks, leaves)
 
-  prove after.table.mask == 2 * before.slots.size - 1 by { cases lane }
-  prove every child in after.slots { child < after.children.size }
-  prove after.is_well_formed()
   prove every query: List<u8> { after.guides(forks, leaves, query) } by {
     prove before.guides(forks, leaves, query)
-    child_moves(before, after, if_set, bit, query, false)
     child_moves(before, after, if_set, bit, query, true)
-    still_guides(forks, leaves, before, after, if_set, bit, query)
   }
 }
 
@@ -214,44 +186,4 @@ proof fn child_moves(
   require if_set.size == before.children.size
   require after.slots == before.slots + before.slots.map(child => if_set[child])
   claim moves(before, after, if_set, bit, query, past_end)
-
-  prove after.tested[..before.tested.size] == before.tested
-}
-
-proof fn still_guides(
-  forks: [Int],
-  leaves: Span,
-  before: Plan,
-  after: Plan,
-  if_set: [Size],
-  bit: Int,
-  query: [u8],
-) {
-  require moves(before, after, if_set, bit, query, false),
-    moves(before, after, if_set, bit, query, true)
-  require before.guides(forks, leaves, query)
-  require is_split(
-    forks,
-    before.children,
-    after.children,
-    if_set,
-    bit,
-    before.child_for(query, false),
-  )
-  require is_split(
-    forks,
-    before.children,
-    after.children,
-    if_set,
-    bit,
-    before.child_for(query, true),
-  )
-  claim after.guides(forks, leaves, query)
-
-  first = before.child_for(query, false)
-  if reaches(forks, leaves, query) and if_set[first] != first {
-    takes_a_turn(forks, before.children[first].leaves, after.children[first].leaves.end, bit, query)
-  }
-
-  prove if bits.has(query, bit) { bit < bits.end(query) }
 }

@@ -88,8 +88,6 @@ proof fn is_one_tree(builder: CrownBuilder, whole: Subtree) {
   require whole.leaves.start == 0, whole.leaves.end == builder.leaves.size
   require whole.forks.start == 0, whole.forks.end == builder.forks.size
   claim builder.has(whole)
-
-  prove is_open(builder.forks, builder.in_order, builder.open_forks, builder.open_forks.size - 1)
 }
 
 proof fn adds_table(
@@ -115,12 +113,6 @@ proof fn adds_table(
   require are_new_targets(source.leaves, subtrees, source.subtrees.size, plan.children, targets)
 
   claim next.made(tables + [table], more_slots, extents + [extent])
-
-  prove every at in 0..tables.size { next.made_table(at, tables[at], more_slots, extents[at]) } by {
-    prove source.made_table(at, tables[at], slots, extents[at])
-  }
-
-  prove next.made_table(tables.size, table, more_slots, extent)
 }
 
 proof fn table_is_made(crown: Crown, at: Int) {
@@ -157,7 +149,6 @@ proof fn finds_slot(crown: Crown, at: Int, query: [u8], window: Window, set: u32
 
   claim set & table.mask == slot_of(crown.source.plans[at].tested, query, false)
 
-  table_is_made(crown, at)
   mask_is_slot(crown.source.plans[at].tested, query, false, set)
 }
 
@@ -179,11 +170,7 @@ proof fn finds_last_slot(
     == slot_of(crown.source.plans[at].tested, query, true)
 
   table_is_made(crown, at)
-  prove every k in 0..32 {
-    has_bit(set | ~within, k) == (has_bit(set, k) or not has_bit(within, k))
-  } by bits
 
-  prove (set & table.mask) | (~within & table.mask) == (set | ~within) & table.mask by bits
   mask_is_slot(crown.source.plans[at].tested, query, true, set | ~within)
 }
 
@@ -213,9 +200,6 @@ proof fn takes_slot(crown: Crown, at: Int, query: List<u8>, past_end: Bool) {
     and source.stands_for(crown.slots[slot], source.leaves_for(at, query, past_end))
     and (crown.slots[slot] >= 0 or ~crown.slots[slot] > at)
     and reaches(source.forks, source.leaves_for(at, query, false), query)
-
-  table_is_made(crown, at)
-  prove source.plans[at].guides(source.forks, source.subtrees[at].leaves, query)
 }
 
 // If the two slots differ, the descent ends among their leaves. Otherwise it goes on.
@@ -239,22 +223,6 @@ proof fn takes_both_slots(crown: Crown, at: Int, query: List<u8>) {
 
   table_is_made(crown, at)
   takes_slot(crown, at, query, false)
-  takes_slot(crown, at, query, true)
-  prove source.plans[at].guides(source.forks, source.subtrees[at].leaves, query)
-  if spreads_over(source.forks, first, last, query) {
-    prove every fork in first.end - 1..source.forks.size {
-      if are_later(source.forks, first.start, fork, source.forks[fork]) {
-        are_later(source.forks, first.end - 1, fork, source.forks[fork])
-      }
-    }
-
-    prove descent.turns_left_after(source.forks, first.start, query)
-  }
-}
-
-proof fn leaf_is_at(crown: Crown, at: Int) {
-  require 0 <= at < crown.leaves().size
-  claim crown.position_of(crown.leaves()[at]) == at
 }
 
 proof fn extent_is_of(crown: Crown, target: Target, leaves: Span) {
@@ -263,8 +231,4 @@ proof fn extent_is_of(crown: Crown, target: Target, leaves: Span) {
     == leaves.start
   claim crown.position_of(if target < 0 { crown.extents[~target].1 } else { target })
     == leaves.end - 1
-
-  if target < 0 { table_is_made(crown, ~target) }
-  leaf_is_at(crown, leaves.start)
-  leaf_is_at(crown, leaves.end - 1)
 }

@@ -21,16 +21,6 @@ pub proof fn unpacks_part(
   require part[..packing.size_of(count)]
     == whole[packing.size_of(from)..packing.size_of(from + count)]
   claim packing.unpack(part, count) == packing.unpack(whole, total)[from..from + count]
-
-  unpacked_forks(packing, whole, total)
-  unpacked_forks(packing, part, count)
-  prove every at in 0..count {
-    packing.fork_at(part, at) == packing.fork_at(whole, from + at)
-  } by {
-    if packing.width != 1 and packing.width != 2 {
-      prove part[8 * at..8 * at + 8] == whole[8 * (from + at)..8 * (from + at) + 8]
-    }
-  }
 }
 
 // A code's bit is set if it's within the query, unless it's a bit of a byte that doesn't have it.
@@ -43,27 +33,6 @@ proof fn finds_code(partial: [u8], base: Size, code: u8, loaded: u8, within: u8)
 
   claim bits.has(partial, bit_of(code, base))
     == has_bit(if code < first_end_code { loaded & within } else { within }, bit)
-
-  prove has_bit(loaded & within, bit) == (has_bit(loaded, bit) and has_bit(within, bit)) by bits
-}
-
-proof fn code_at(
-  packing: Packing,
-  packed: [u8],
-  count: Int,
-  partial: [u8],
-  window: Window,
-  at: Int,
-) {
-  spec bit = packing.unpack(packed, count)[at]
-
-  require packing.width == 1, window.shows(partial, packing.base), 0 <= at < count <= packed.size
-
-  claim bit == bit_of(packed[at], packing.base)
-  claim window.is_set(packed[at]) == bits.has(partial, bit)
-  claim window.is_within(packed[at]) == (bit <= bits.end(partial))
-
-  unpacked_forks(packing, packed, count)
 }
 
 spec fn scan_of_codes(packed: [u8], window: Window) -> Scan {
@@ -100,8 +69,6 @@ proof fn codes_find_the_leaf(
   prove every at in 0..count {
     forks[at] == bit_of(packed[at], packing.base)
       and (pass.turn(at) == no_left_turn) == bits.has(partial, forks[at])
-  } by {
-    code_at(packing, packed, count, partial, window, at)
   }
 
   prove every a in 0..count {
@@ -138,6 +105,4 @@ proof fn groups_join(lane: Lane, size: Lane) {
   claim before - before % size == lane - lane % (2 * size)
   claim before == lane or before + 1 == lane - lane % size
   claim lane % size <= lane % (2 * size)
-
-  cases size
 }

@@ -191,44 +191,6 @@ proof fn stays_stored(before: Layout, after: Layout) {
   require before.has_nodes(before.branch_headers.size, before.limb_headers.size)
   require before.grows_to(after)
   claim after.has_nodes(before.branch_headers.size, before.limb_headers.size)
-
-  prove every branch in 0..before.branch_headers.size { after.has_branch(branch) } by {
-    branch_stays(before, after, branch)
-  }
-
-  prove every limb in 0..before.limb_headers.size { after.has_limb(limb) } by {
-    limb_stays(before, after, limb)
-  }
-}
-
-proof fn slice_stays<T: Exact>(before: [T], after: [T], start: Int, end: Int) {
-  require before.is_prefix_of(after), 0 <= start <= end <= before.size
-  claim identical(after[start..end], before[start..end])
-}
-
-proof fn branch_stays(before: Layout, after: Layout, branch: Int) {
-  require before.has_branch(branch), before.grows_to(after)
-  claim after.has_branch(branch)
-
-  (at, header) = (before.branch_at[branch], before.branch_headers[branch])
-  (first, end) = (before.twigs.starts[branch], before.twigs.starts[branch + 1])
-  slice_stays(before.branch_bytes, after.branch_bytes, at, at + header.node_size())
-  slice_stays(before.twigs.forks, after.twigs.forks, first, end - 1)
-  slice_stays(before.leaves.starts, after.leaves.starts, first, end + 1)
-  prove after.forks_in_branch(branch) == before.forks_in_branch(branch)
-  twigs_end = header.children_at + header.packing.size_of(before.forks_in_branch(branch).size)
-  slice_stays(before.twig_bytes, after.twig_bytes, header.children_at, twigs_end)
-}
-
-proof fn limb_stays(before: Layout, after: Layout, limb: Int) {
-  require before.has_limb(limb), before.grows_to(after)
-  claim after.has_limb(limb)
-
-  (at, header) = (before.limb_at[limb], before.limb_headers[limb])
-  (first, end) = (before.branches.starts[limb], before.branches.starts[limb + 1])
-  slice_stays(before.limb_bytes, after.limb_bytes, at, at + header.node_size())
-  slice_stays(before.branches.forks, after.branches.forks, first, end - 1)
-  slice_stays(before.branch_at, after.branch_at, first, end + 1)
 }
 
 proof fn adds_branch(before: Layout, after: Layout, header: Header) {
@@ -255,7 +217,6 @@ proof fn adds_branch(before: Layout, after: Layout, header: Header) {
 
   stays_stored(before, after)
   branch_is_real(before, branch)
-  prove after.has_branch(branch)
 }
 
 proof fn adds_limb(before: Layout, after: Layout, header: Header) {
@@ -279,7 +240,6 @@ proof fn adds_limb(before: Layout, after: Layout, header: Header) {
   claim after.has_nodes(before.branch_headers.size, limb + 1)
 
   stays_stored(before, after)
-  prove after.has_limb(limb)
 }
 
 // A branch has at most 4,096 leaves and takes some bytes, so memory runs out before counts
@@ -289,7 +249,6 @@ proof fn counts_fit(layout: Layout) {
   claim 0 <= layout.branch_start(layout.branch_headers.size) <= (1 << 56) / 10 * 9
 
   cuts.starts_rise(layout.twigs, 0, layout.branch_headers.size)
-  cuts.starts_rise(layout.twigs, layout.branch_headers.size, layout.twigs.above.size)
   cuts.starts_rise(layout.leaves, 0, layout.twigs.starts[layout.branch_headers.size])
 }
 
@@ -311,13 +270,6 @@ proof fn branch_is_real(layout: Layout, branch: Int) {
     and layout.twigs.above[branch] == layout.leaves.forks[end - 1]
 
   claim every bit in layout.forks_in_branch(branch) { bit % 16 >= 7 }
-
-  cuts.subtree_at(layout.twigs, branch)
-  (first_twig, end_twig) = (layout.twigs.starts[branch], layout.twigs.starts[branch + 1])
-  cuts.subtree_at(layout.leaves, first_twig)
-  cuts.subtree_at(layout.leaves, end_twig - 1)
-  cuts.starts_rise(layout.leaves, first_twig, end_twig)
-  descent.part_is_real(layout.leaves.forks, start, end - 1)
 }
 
 // The forks between a branch's twigs are among those between its leaves.
@@ -326,16 +278,12 @@ proof fn branch_forks_fit(layout: Layout, branch: Int, packing: Packing) {
   require every bit in layout.forks_in_branch(branch) { packing.fits(bit) }
   claim every bit in layout.twigs.inside(branch) { bit % 16 >= 7 and packing.fits(bit) }
 
-  branch_is_real(layout, branch)
   (first, end) = (layout.twigs.starts[branch], layout.twigs.starts[branch + 1])
   prove every twig in first..end - 1 {
     layout.twigs.forks[twig] % 16 >= 7 and packing.fits(layout.twigs.forks[twig])
   } by {
-    cuts.subtree_at(layout.leaves, twig)
     cuts.starts_rise(layout.leaves, first, twig + 1)
     cuts.starts_rise(layout.leaves, twig + 1, end)
-    at = layout.leaves.starts[twig + 1] - 1 - layout.branch_start(branch)
-    prove layout.twigs.forks[twig] == layout.forks_in_branch(branch)[at]
   }
 }
 
@@ -354,12 +302,6 @@ proof fn all_are_real(layout: Layout) {
   claim descent.are_real(layout.branches.above)
 
   cuts.real_above(layout.leaves)
-  cuts.real_above(layout.twigs)
-  if layout.branch_headers.size < layout.twigs.above.size {
-    descent.part_is_real(layout.twigs.above, 0, layout.branch_headers.size)
-  }
-
-  cuts.real_above(layout.branches)
 }
 
 proof fn limb_is_real(layout: Layout, limb: Int) {
@@ -367,13 +309,7 @@ proof fn limb_is_real(layout: Layout, limb: Int) {
   claim layout.branches.is_subtree(limb)
     and every bit in layout.branches.inside(limb) { bit % 16 >= 7 }
 
-  cuts.subtree_at(layout.branches, limb)
   all_are_real(layout)
-  descent.part_is_real(
-    layout.branches.forks,
-    layout.branches.starts[limb],
-    layout.branches.starts[limb + 1] - 1,
-  )
 }
 
 proof fn branch_starts_with_header(layout: Layout, branch: Int) {
@@ -384,10 +320,6 @@ proof fn branch_starts_with_header(layout: Layout, branch: Int) {
 
   claim 0 <= at <= layout.branch_bytes.size - header_size
     and header.is_in(layout.branch_bytes[at..at + header_size])
-
-  prove layout.has_branch(branch)
-  prove layout.branch_bytes[at..at + header.node_size()][..header_size]
-    == layout.branch_bytes[at..at + header_size]
 }
 
 // Once all that can be cut is stored, few leaves are outside the branches, and none if the tree has
@@ -404,9 +336,4 @@ proof fn little_is_left(layout: Layout) {
 
   cuts.starts_rise(layout.leaves, layout.twigs.end(), layout.leaves.above.size)
   all_are_real(layout)
-  if layout.leaves.forks.last() == end_of_tree {
-    cuts.subtree_at(layout.leaves, layout.leaves.above.size - 1)
-    cuts.subtree_at(layout.twigs, layout.twigs.above.size - 1)
-    cuts.subtree_at(layout.branches, layout.branches.above.size - 1)
-  }
 }

@@ -50,19 +50,9 @@ proof fn makes_node(bytes: [u8], header: Header, forks: [Int], starts: [Int]) {
   }
 
   claim is_node(bytes, header, forks, starts)
-
-  packing.unpacks_part(header.packing, packed, forks.size, bytes[header_size..], 0, forks.size)
 }
 
 // No child is larger than a node can be, so where 64 of them start fits in two bytes.
 spec fn are_near(starts: [Int]) -> Bool {
   every at in 1..starts.size { 0 < starts[at] - starts[at - 1] <= node_reach }
-}
-
-proof fn stay_near(starts: [Int], first: Int, last: Int) {
-  require are_near(starts), 0 <= first <= last < starts.size
-  decreases last - first
-  claim 0 <= starts[last] - starts[first] <= node_reach * (last - first)
-
-  if first < last { stay_near(starts, first, last - 1) }
 }

@@ -36,21 +36,6 @@ spec fn Layout.is_branch(self, node: Node) -> Bool {
     and node.header.first_leaf == @branch_start(node.position)
 }
 
-proof fn node_can_be_read(
-  stored: [u8],
-  nodes: [u8],
-  at: Int,
-  header: Header,
-  cuts: Cuts,
-  subtree: Int,
-  starts: [Int],
-) {
-  require has_node(stored, at, header, cuts, subtree, starts), stored.is_prefix_of(nodes)
-  claim header.is_in(nodes[at..at + header_size])
-
-  prove stored[at..at + header.node_size()][..header_size] == nodes[at..at + header_size]
-}
-
 proof fn reads_node(
   stored: [u8],
   nodes: [u8],
@@ -64,34 +49,8 @@ proof fn reads_node(
   require cuts.is_subtree(node.position), descent.are_real(cuts.forks), node.is_read_from(nodes, at)
   claim node.header == header and node.is_for(cuts, starts)
 
-  (first, end) = (cuts.starts[node.position], cuts.starts[node.position + 1])
   rest = stored[at..at + header.node_size()][header_size..]
-  node_can_be_read(stored, nodes, at, header, cuts, node.position, starts)
-  prove node.header == header
-  prove header.is_followed_by(rest, cuts.inside(node.position), starts[first..end + 1])
-  prove rest.is_prefix_of(node.rest)
   packing.unpacks_part(header.packing, rest, header.fork_count, node.rest, 0, header.fork_count)
-  descent.part_is_real(cuts.forks, first, end - 1)
-  prove every child in 0..header.fork_count + 2 {
-    header.start_in(node.rest, child) == starts[first + child] - starts[first]
-  } by {
-    prove header.start_in(node.rest, child) == header.start_in(rest, child)
-  }
-}
-
-proof fn limb_can_be_read(tree: Tree, limb: Int) {
-  spec layout = tree.layout
-  spec at = layout.limb_at[limb]
-
-  require 0 <= limb < layout.limb_at.size
-
-  claim at + node_reach <= tree.limbs.size and tree.limbs[at] < max_leaves
-
-  prove layout.has_limb(limb)
-  header = layout.limb_headers[limb]
-  node_can_be_read(
-    layout.limb_bytes, tree.limbs, at, header, layout.branches, limb, layout.branch_at,
-  )
 }
 
 proof fn reads_limb(tree: Tree, node: Node) {
@@ -102,10 +61,7 @@ proof fn reads_limb(tree: Tree, node: Node) {
 
   claim layout.is_limb(node)
 
-  prove layout.has_limb(limb)
-  prove layout.has_branch(layout.branches.starts[limb])
   all_are_real(layout)
-  cuts.subtree_at(layout.branches, limb)
   (at, header) = (layout.limb_at[limb], layout.limb_headers[limb])
   reads_node(layout.limb_bytes, tree.limbs, at, header, layout.branches, layout.branch_at, node)
 }
@@ -117,14 +73,6 @@ proof fn branch_can_be_read(tree: Tree, branch: Int) {
   require 0 <= branch <= layout.branch_headers.size
 
   claim 0 <= at <= tree.branches.size - node_reach and tree.branches[at] < max_leaves
-
-  if branch < layout.branch_headers.size {
-    prove layout.has_branch(branch)
-    header = layout.branch_headers[branch]
-    node_can_be_read(
-      layout.branch_bytes, tree.branches, at, header, layout.twigs, branch, layout.leaves.starts,
-    )
-  }
 }
 
 proof fn reads_branch(tree: Tree, node: Node) {
@@ -138,9 +86,7 @@ proof fn reads_branch(tree: Tree, node: Node) {
   claim branch == layout.branch_headers.size or layout.is_branch(node)
 
   if branch < layout.branch_headers.size {
-    prove layout.has_branch(branch)
     all_are_real(layout)
-    cuts.subtree_at(layout.twigs, branch)
     (at, header) = (layout.branch_at[branch], layout.branch_headers[branch])
     reads_node(
       layout.branch_bytes, tree.branches, at, header, layout.twigs, layout.leaves.starts, node,
@@ -170,17 +116,11 @@ proof fn twig_can_be_read(tree: Tree, branch: Int, twig: Int) {
   cuts.subtree_at(layout.leaves, twig)
   cuts.starts_rise(layout.leaves, 0, layout.twigs.starts[branch])
   cuts.starts_rise(layout.leaves, layout.twigs.starts[branch], twig)
-  cuts.starts_rise(layout.leaves, twig + 1, layout.twigs.starts[branch + 1])
   forks = layout.forks_in_branch(branch)
   packed =
     layout.twig_bytes[header.children_at..header.children_at + header.packing.size_of(forks.size)]
   packing.unpacks_part(header.packing, packed, forks.size, tree.twigs[at..], skipped, count)
   prove forks[skipped..skipped + count] == layout.leaves.inside(twig)
-  descent.part_is_real(
-    layout.leaves.forks,
-    layout.leaves.starts[twig],
-    layout.leaves.starts[twig + 1] - 1,
-  )
 }
 
 // A query that leads to several branches leads to all of their leaves.
@@ -193,7 +133,6 @@ proof fn leads_to_branches(layout: Layout, first: Int, last: Int, query: [u8]) {
   claim end <= layout.leaves.forks.size
   claim descent.leads_to_all(layout.leaves.forks, layout.branch_start(first), end - 1, query)
 
-  prove layout.branches.forks == layout.twigs.above
   cuts.leads_to_whole_subtrees(layout.twigs, first, last, query)
   (first_twig, last_twig) = (layout.twigs.starts[first], layout.twigs.starts[last + 1] - 1)
   cuts.leads_to_whole_subtrees(layout.leaves, first_twig, last_twig, query)
