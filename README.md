@@ -79,20 +79,54 @@ An index takes at least 1.4 KB, and some archives take more than a byte a receip
 - About 110 bytes, if the tree is one long branch, as it is for "a", "aa", "aaa" and so on.
 
 ## What's proved
-These hold whatever the storage returns. They're proved for the receipt type in proved.stet.
+The claims are in proved.stet, and cover the tuned code, for archives and references of any size.
+
+Building:
+- An archive gets an index exactly when each reference sorts after the one before it, even if you
+  ignore a refusal. A refusal gives the first position that's at fault, and the right reason.
+- An index depends only on the bits at which neighbors first differ. Two archives that are alike in
+  that get the very same index, so it holds nothing else about their references.
+
+Lookups, whatever the storage returns:
 - A lookup of either kind reads at most one record, and fails exactly when that read does.
+- That read is inside the archive, even for a reference that matches nothing. So is a range.
 - `find` never returns somebody else's receipt. That's checked on every call: the record that was
   read is returned if it has the reference that you asked for, and otherwise you get none.
-- In the same way, `find_partial` counts nothing unless the record that it read is a match.
-- An archive gets an index exactly when each reference sorts after the one before it.
+- In the same way, `find_partial` counts nothing unless the record that it read is a match. Its
+  `first` is that record, and `start` is where it was read.
+
+Lookups, if the storage has the archive that the index was built from:
+- `find` finds every receipt that's there.
+- The range from `find_partial` has every match and nothing else, so its count is exact.
+
+Neither building nor a lookup panics or loops forever. `stet add` doesn't use claims, so it still
+reports one guard, on the builder's count, and five loops. `stet prove deps` proves those too.
+
+### Where the proofs stop
+- Lookups are proved for the receipt type in proved.stet. They say nothing of a `read` or a
+  `reference` of yours that panics or never returns.
+- Nothing detects that an archive has changed since its index was built.
+- They say nothing of how much time or memory anything takes, and suppose that memory doesn't run out.
+- They're about the source, and not the vector instructions that it's compiled to.
+
+### How they fit together
+| File | What it shows |
+|-|-|
+| descent.stet | Where a descent of a list of forks ends, and that those leaves are the matches |
+| cuts.stet | That a tree can be descended among its subtrees first, and then within one |
+| scan.stet | That one pass over a subtree's forks, in any pieces, does what a descent would |
+| proofs/ | That the packed forks, the crown's tables and the nodes' bytes hold those forks |
+
+Fields of type `ProofOnly` are only for these proofs, and take no memory. To read a module without
+its proofs, run `stet doc tree.stet --code`.
 
 ## What's only tested
-- That the tree leads to the right place, so that every archived receipt is found and a partial
-  reference's count and range are exact. The tests compare it with a search of the whole archive,
-  on every small archive of two byte values, on random ones, and on very deep trees and very long
-  references. They also compare the packed tree with a plain descent, on generated trees of up to
-  150,000 leaves. A script checks two million lookups in each of two archives of 20 million.
-- That the builder gives the tree the first bit at which each two neighbors differ.
-- That reads stay inside the archive, and that a refusal has the right reason and position.
+- Memory. tests/memory.tests checks the sizes above on samples of up to 100,000 receipts, leaving out
+  the lists' spare room. It also checks that building allocates a few bytes a receipt however long
+  the references are, so that the builder doesn't keep them either.
+- The compiled code. A script checks two million lookups in each of two archives of 20 million, with
+  and without AVX-512 for one of them. Another releases the example above in a new project.
+- The wording of a refusal, and the demo.
 
-The tree's own indexes are checked at run time. Its memory was measured by hand.
+The tests also compare lookups with a search of the whole archive, and the packed tree with a plain
+descent. The times above were measured by hand.
