@@ -99,14 +99,14 @@ Lookups, if the storage has the archive that the index was built from:
 - `find` finds every receipt that's there.
 - The range from `find_partial` has every match and nothing else, so its count is exact.
 
-Neither building nor a lookup panics or loops forever. `stet add` doesn't use claims, so it still
-reports one guard, on the builder's count, and five loops. `stet prove deps` proves those too.
+Neither building nor a lookup panics or loops forever. `stet add` doesn't try those claims, so it
+still reports one guard, on the builder's count, and five loops. `stet prove deps` proves them.
 
 ### Where the proofs stop
 - Lookups are proved for the receipt type in proved.stet. They say nothing of a `read` or a
   `reference` of yours that panics or never returns.
 - Nothing detects that an archive has changed since its index was built.
-- They say nothing of how much time or memory anything takes, and suppose that memory doesn't run out.
+- They say nothing of time or memory, and suppose that memory doesn't run out.
 - They're about the source, and not the vector instructions that it's compiled to.
 
 ### How they fit together
@@ -121,9 +121,9 @@ Fields of type `ProofOnly` are only for these proofs, and take no memory. To rea
 its proofs, run `stet doc tree.stet --code`.
 
 ## What's only tested
-- Memory. tests/memory.tests checks the sizes above on samples of up to 100,000 receipts, leaving out
-  the lists' spare room. It also checks that building allocates a few bytes a receipt however long
-  the references are, so that the builder doesn't keep them either.
+- Memory. tests/memory.tests checks the sizes above on samples of up to 100,000 receipts, leaving
+  out the lists' spare room. It also checks that building allocates a few bytes a receipt however
+  long the references are, so that the builder doesn't keep them either.
 - The compiled code. A script checks two million lookups in each of two archives of 20 million, with
   and without AVX-512 for one of them. Another releases the example above in a new project.
 - The wording of a refusal, and the demo.
