@@ -83,11 +83,13 @@ spec fn differ_alike(some_references: [List<u8>], others: [List<u8>]) -> Bool {
 // alike in that get the very same index, whatever else their references hold.
 pub fn build_both(references: [List<u8>], others: [List<u8>]) -> (Index, Index) fails Refusal {
   require references.size == others.size
+  claim succeeds == (is_in_order(references) and is_in_order(others))
   claim if succeeds and differ_alike(references, others) { identical(result.0, result.1) }
 
   var builder = Builder.new(), other_builder = Builder.new()
   for at in 0..references.size {
     invariant builder.accepted == references[..at] and other_builder.accepted == others[..at]
+    invariant is_in_order(references[..at]) and is_in_order(others[..at])
     invariant if differ_alike(references, others) { builder.has_same_tree(other_builder) }
 
     builder.add(references[at])
