@@ -125,7 +125,8 @@ its proofs, run `stet doc tree.stet --code`.
   out the lists' spare room. It also checks that building allocates a few bytes a receipt however
   long the references are, so that the builder doesn't keep them either.
 - The compiled code. A script checks two million lookups in each of two archives of 20 million, with
-  and without AVX-512 for one of them. Another releases the example above in a new project.
+  and without AVX-512 for one of them. Another runs the tests of oddly shaped archives on this
+  processor's vector instructions, and a third releases the example above in a new project.
 - The wording of a refusal, and the demo.
 
 The tests also compare lookups with a search of the whole archive, and the packed tree with a plain
