@@ -5,6 +5,9 @@
   starts with it. An archive that's sorted another way, such as ignoring case, is refused.
 - What is a "partial reference"? We take it to be the start of a reference, since only those yield
   a range of a sorted archive. The middle or the end of one isn't searched for.
+- Can outsiders choose the references? We take it that they can't. Ones that are made to form long
+  branches, such as 65 bytes with a single bit set, get right answers but an index that's larger
+  than they are, against rule 6. The alternative is to store long branches in another way.
 
 ## Rules that must always hold
 1. I'm never handed somebody else's receipt.

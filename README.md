@@ -76,7 +76,8 @@ An index takes at least 1.4 KB, and some archives take more than a byte a receip
 - About 2 bytes, if a few thousand neighbors differ at places that are more than 24 bytes apart. A
   reference that only adds an ending to another, as a refund's does, can be up to 64 apart.
 - About 8 bytes, if they differ after their first 4,096 bytes.
-- About 110 bytes, if the tree is one long branch, as it is for "a", "aa", "aaa" and so on.
+- From 110 to 130 bytes, if the tree is one long branch, as it is for "a", "aa", "aaa" and so on.
+  Many branches of a few hundred forks take nearly as much, which can be more than the references.
 
 ## What's proved
 The claims are in proved.stet, and cover the tuned code, for archives and references of any size.
@@ -122,8 +123,8 @@ its proofs, run `stet doc tree.stet --code`.
 
 ## What's only tested
 - Memory. tests/memory.tests checks the sizes above on samples of up to 100,000 receipts, leaving
-  out the lists' spare room. It also checks that building allocates a few bytes a receipt however
-  long the references are, so that the builder doesn't keep them either.
+  out the lists' spare room. It also checks that building a usual tree allocates a few bytes a
+  receipt however long the references are, so that the builder doesn't keep them either.
 - The compiled code. A script checks two million lookups in each of two archives of 20 million, with
   and without AVX-512 for one of them. Another runs the tests of oddly shaped archives on this
   processor's vector instructions, and a third releases the example above in a new project.

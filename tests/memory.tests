@@ -73,3 +73,23 @@ test "references that differ after 4,096 bytes take about 8 bytes each" {
 test "one long branch takes about 110 bytes a receipt" {
   expect 100.0 <= bytes_each(10_000, n => "a".repeat(n)) < 115.0
 }
+
+test "one long branch whose forks are far apart takes about 130 bytes a receipt" {
+  expect 120.0 <= bytes_each(4000, n => "{"a".repeat(25 * (4000 - n))}b") < 135.0
+}
+
+// Each reference sets one bit of 64 bytes, so every 512 of them make a long branch.
+test "long branches of short references take more than the references do" {
+  var builder = Builder.new()
+  for group in 0..20 {
+    for bit in reverse 0..512 {
+      var reference = [u8(0); 65]
+      reference[0] = u8(group)
+      reference[1 + bit / 8] = u8(0x80) >> (bit % 8)
+      builder.add(reference)
+    }
+  }
+
+  index = builder.finish()
+  expect 75 <= size_of(index) / index.size < 80
+}
