@@ -1,6 +1,10 @@
 # Notes
 
 ## Open questions about the spec
+- Can the archive change while an index is in use? We take it that it can't, and rules 2 and 4 rely
+  on that. After a change, lookups miss receipts with no warning, and a range can hold somebody
+  else's. One read can't show that, so the alternative is for storage to have a version number,
+  which the index keeps and each lookup checks.
 - What does "sorted" mean? We take it to be byte order, with a reference before any longer one that
   starts with it. An archive that's sorted another way, such as ignoring case, is refused.
 - What is a "partial reference"? We take it to be the start of a reference, since only those yield

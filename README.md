@@ -47,7 +47,11 @@ fn main() {
 | `index.find_partial(partial, read)` | Returns the `count` of the records whose references start with `partial`, the position where they `start`, and the `first` of them. |
 
 The index lives in memory, and describes the archive as it was. Build a new one when the archive
-changes: an old one still won't return the wrong receipt, but it may miss some or miscount.
+changes, since nothing warns you. With an old one:
+- `find` and `first` still won't give the wrong receipt, but they may miss ones that are there.
+- A count may be wrong, and **a range may hold other people's receipts**. If you read the rest of a
+  range, check each record's reference before you show it.
+- If records were removed, `read` may be asked for a position past the end.
 
 ## The demo
 It indexes five years of receipts on simulated storage, and shows the reads that each lookup takes.
@@ -90,7 +94,8 @@ Building:
 
 Lookups, whatever the storage returns:
 - A lookup of either kind reads at most one record, and fails exactly when that read does.
-- That read is inside the archive, even for a reference that matches nothing. So is a range.
+- That read is at a position below `index.size`, even for a reference that matches nothing. So is
+  all of a range.
 - `find` never returns somebody else's receipt. That's checked on every call: the record that was
   read is returned if it has the reference that you asked for, and otherwise you get none.
 - In the same way, `find_partial` counts nothing unless the record that it read is a match. Its

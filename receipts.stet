@@ -159,6 +159,8 @@ inline fn Index.position_for(self, reference: [u8]) -> Size {
 
 // The records that match a partial reference are the `count` that begin at position `start`.
 // `first` is the one at `start`, which was read anyway. With no matches it's none, and start is 0.
+//
+// Only `first` was checked. If the archive has changed, the rest may be somebody else's.
 pub data Matches<R: Record> { start: Size, count: Size, first: R? }
 
 // Finds all the records whose references start with `partial`, and counts them without reading
