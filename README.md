@@ -107,6 +107,8 @@ Lookups, if the storage has the archive that the index was built from:
 
 Neither building nor a lookup panics or loops forever. `stet add` doesn't try those claims, so it
 still reports one guard, on the builder's count, and five loops. `stet prove deps` proves them.
+A release rejects calls of this package from a file that says `must not panic`. Write
+`must only panic explicitly` there, and `claim never panics` in the function that makes the calls.
 
 ### Where the proofs stop
 - Lookups are proved for the receipt type in proved.stet. They say nothing of a `read` or a
