@@ -120,6 +120,17 @@ internal inline fn Packing.pack(self, cutter: Cutter, leaves: Span, edit out: Li
   prove every at in 0..between.size { @fork_at(out[start..], at) == between[at] }
 }
 
+// Returns the first `count` forks that `packed` starts with.
+internal fn Packing.read_forks(self, packed: [u8], count: Size) -> List<Bit> {
+  if @width != 1 { return List.filled_by(count, at => @bit_at(packed, at)) }
+  packed[..count].map(code => bit_for(code, @base))
+}
+
+inline fn bit_for(code: u8, base: u16) -> Bit {
+  if code >= first_end_code { return bits.marker_of(Int(base) + (code - first_end_code)) }
+  bits.first_in_byte(Int(base) + code / 8, bit_masks[code % 8])
+}
+
 // Returns a bit's code, if it has one for this base, which is no later than the bit's byte.
 internal fn code_for(bit: Bit, base: Size) -> u8? {
   proved require base <= bit / 16
@@ -292,7 +303,7 @@ inline fn next_set_bit(mask: u64, first: Lane, end: Lane) -> Int {
   first + masks.first_set_bit((mask | (u64(1) << end)) >> first)
 }
 
-fn Packing.bit_at(self, packed: [u8], at: Lane) -> Bit {
+fn Packing.bit_at(self, packed: [u8], at: Size) -> Bit {
   proved require (@width == 2 or @width == 8) and @size_of(at + 1) <= packed.size
   proved require @fork_at(packed, at) < 1 << 60
   claim result == @fork_at(packed, at)

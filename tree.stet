@@ -11,6 +11,7 @@
 // A large tree mostly waits for memory. The crown and the limbs are small enough to stay in the
 // cache, so a descent only waits for one branch and one twig.
 
+import leb128
 import ./bits { Bit }
 import ./crown { Crown, CrownBuilder }
 import ./cuts { Cuts }
@@ -31,7 +32,8 @@ pub type Tree {
   limbs: List<u8>,
   // A node for each branch, and then one that only says where the leaves end.
   branches: List<u8>,
-  // The packed forks between each branch's leaves.
+  // The packed forks between each branch's leaves, and then the fork after the branch as a varint.
+  // Only a `Walk` reads that one, which it couldn't easily get from the crown's tables.
   twigs: List<u8>,
   layout: ProofOnly<Layout>,
 }
@@ -302,6 +304,33 @@ inline fn Tree.twig_of(self, branch: Node, child: Lane) -> Twig {
   }
 }
 
+// Reads a tree's forks back from left to right. It gives a branch's at a time, since a list of them
+// all would be several times the size of the tree.
+pub type Walk {
+  tree: read Tree,
+  // Where the next branch's node is.
+  at: Size = 0,
+  has_ended: Bool = false,
+}
+
+pub fn Tree.walk(self) -> Walk { Walk { tree: self } }
+
+// Returns the next few forks, or none once it has given all those that are between two leaves.
+pub fn Walk.next(edit self) -> List<Bit>? {
+  if @has_ended { return none }
+
+  branch = Node.read(@tree.branches, @at, proof_only(0))
+  Header { children_at, packing, fork_count, .. } = branch.header
+  count = branch.child_start(fork_count + 1) - 1
+  var forks = packing.read_forks(@tree.twigs[children_at..], count)
+  var end = children_at + count * packing.width
+  fork_after = Int(leb128.read(@tree.twigs, edit end) else panic("a fork follows each branch"))
+  @at += header_size + fork_count * Int(packing.width) + 2 * (fork_count + 2)
+  @has_ended = fork_after == end_of_tree
+  if not @has_ended { forks.push(fork_after) }
+  forks
+}
+
 // The twigs or the branches that don't have a node above them yet.
 type Children {
   cutter: Cutter = Cutter.new(),
@@ -554,9 +583,11 @@ inline fn TreeBuilder.store_branch(edit self, twigs: Span, leaves_before: Size) 
   prove @leaves.forks_between(leaves) == before.forks_in_branch(branch)
   prove @loose_twigs.cutter.forks_between(twigs) == before.twigs.inside(branch)
   proof branch_forks_fit(before, branch, packing)
+  fork_after = @leaves.fork_after(leaves.end - 1)
   packing.pack(@leaves, leaves, edit @twigs)
+  leb128.put(edit @twigs, u64(fork_after))
   @loose_twigs.write_node(header, twigs, edit @branches)
-  @loose_branches.add(@branches.size, @leaves.fork_after(leaves.end - 1))
+  @loose_branches.add(@branches.size, fork_after)
   @branch_headers = proof_only(@branch_headers + [header])
   proof adds_branch(before, @layout(), header)
 }

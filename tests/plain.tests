@@ -1,5 +1,5 @@
 // Compares the tree with the plainest way to descend one. They have to agree on every query, even
-// on which leaves a query that matches nothing is led to.
+// on which leaves a query that matches nothing is led to. The tree also has to give its forks back.
 import random
 import /bits { Bit }
 import /tree { Span, TreeBuilder }
@@ -24,6 +24,11 @@ fn check_against_plain(forks: [Bit], queries: [List<u8>]) {
   var builder = TreeBuilder.new()
   for bit in forks { builder.add_leaf(bit) }
   tree = builder.finish()
+
+  var walk = tree.walk(), read_back = List<Bit>()
+  while walk.next() is some(more) { read_back.append(more) }
+  expect read_back == forks
+
   for query in queries {
     leaves = plain_descend(forks, query)
     expect tree.descend(query) == leaves
