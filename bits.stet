@@ -54,6 +54,14 @@ pub fn first_in_byte(at: Size, mask: u8) -> Bit { at * symbol_width + 8 + mask.l
 // Returns the first bit past the end of a reference.
 pub fn end_of(reference: [u8]) -> Bit { reference.size * symbol_width }
 
+// Returns whether a tree can have a fork that tests this bit just after one that tests `previous`.
+// It has to be a bit that a reference can have. If it tests for a reference's end, then that
+// reference is between the two forks, and has to be long enough for the first.
+pub fn can_follow(previous: Bit, bit: Int) -> Bool {
+  place = bit % symbol_width
+  0 <= bit < 1 << 60 and (place > 7 or (place == 7 and previous < bit))
+}
+
 // Returns the first bit at which two references differ, or none if they're the same.
 pub fn first_difference(a: [u8], b: [u8]) -> Bit? {
   claim (result is none) == (a == b)

@@ -9,6 +9,7 @@ pub module
 // too.
 must only panic explicitly
 
+import ./bits { Bit }
 import ./descent
 import ./latest { Latest }
 import ./tree { Tree, TreeBuilder }
@@ -24,6 +25,11 @@ Refusal is Shown {
       :unsorted(at) => "the reference at position {at} sorts before the one before it"
     }
   }
+}
+
+// Says why a reference can't follow the latest one.
+fn refusal_of(reference: [u8], position: Size, latest: Latest) -> Refusal {
+  if latest.reference() == reference { :repeated(position) } else { :unsorted(position) }
 }
 
 // Builds an index in one pass over the archive, holding only the latest reference.
@@ -78,7 +84,7 @@ pub simd fn Builder.add(edit self, reference: [u8]) fails Refusal {
     proof descent.adds_fork(@tree.forks(), @accepted, reference, bit)
     @tree.add_leaf(bit)
   } else {
-    @refuse(if @latest.reference() == reference { :repeated(@size) } else { :unsorted(@size) })
+    @refuse(refusal_of(reference, @size, @latest))
   }
 
   @size += 1
@@ -111,9 +117,9 @@ pub spec fn Builder.accepts(self, reference: [u8]) -> Bool {
   not @has_refused() and (@size == 0 or @latest.reference().less(reference))
 }
 
-// An index of the archive as it was when it was built. `size` is the number of its records.
+// An index of the archive's first `size` records. It knows nothing of any that were added since.
 pub type Index { tree: Tree, pub readonly size: Size }
-  claim @size == 0 or @tree.forks().size == @size
+  claim @tree.forks().size == max(@size, 1)
 
 // The index was built from these references, or from others that differ at the same bits.
 pub spec fn Index.is_for(self, references: [List<u8>]) -> Bool {
@@ -206,3 +212,83 @@ fn Index.range_for(self, partial: [u8]) -> (Size, Size) {
 
   (span.start, span.end - span.start)
 }
+
+// Why an index can't be used for the archive as it is now. Build a new one instead.
+pub type Unusable =
+  // The archive has fewer records than the index covers.
+  | shrunk
+  // The records that were read can't be those of the index's archive.
+  | mismatched
+
+Unusable is Shown {
+  fn text(self) -> Text {
+    match self {
+      :shrunk => "the archive has fewer records than the index covers"
+      :mismatched => "the index doesn't match the archive's records"
+    }
+  }
+}
+
+// Returns an index of the whole archive, which now has `size` records. Those that this index covers
+// have to be unchanged, which isn't checked.
+//
+// If there are new records, `read` is called for the last covered one and then for each new one, in
+// order. Its failure is passed on.
+pub fn Index.catch_up<R: Record, E>(self, size: Size, read: fn(Size) -> R fails E) -> Index
+    fails Refusal | Unusable | E {
+  if size < @size { fail Unusable.shrunk }
+  if size == @size { return self }
+  Extension.of_index(self).extend_to(size, read)
+}
+
+// A tree that's grown again from an index's forks, so that new records can be added to it.
+type Extension {
+  tree: TreeBuilder,
+  size: Size,
+  // This is 0 if there's none yet.
+  last_fork: Bit,
+  // This is only known once a record has been read.
+  latest: Latest = Latest.new(),
+}
+
+fn Extension.of_index(index: Index) -> Extension {
+  var tree = TreeBuilder.new(), last_fork: Bit = 0, walk = index.tree.walk()
+  while walk.next() is some(forks) {
+    for bit in forks {
+      tree.add_leaf(bit)
+      last_fork = bit
+    }
+  }
+
+  Extension { tree, size: index.size, last_fork }
+}
+
+fn Extension.extend_to<R: Record, E>(take self, size: Size, read: fn(Size) -> R fails E) -> Index
+    fails Refusal | Unusable | E {
+  var extension = take self
+  if extension.size < size {
+    extension.start_from(read(extension.last_position()).reference())
+    for at in extension.size..size { extension.add(read(at).reference()) }
+  }
+
+  extension.finish()
+}
+
+// A tree always has one leaf, so the first record of an empty index's archive counts as its last.
+fn Extension.last_position(self) -> Size { max(@size - 1, 0) }
+
+// Takes the reference at that position.
+fn Extension.start_from(edit self, reference: [u8]) {
+  @latest.set(reference)
+  @size = max(@size, 1)
+}
+
+simd fn Extension.add(edit self, reference: [u8]) fails Refusal | Unusable {
+  bit = @latest.advance(reference) else fail refusal_of(reference, @size, @latest)
+  if not bits.can_follow(@last_fork, bit) { fail Unusable.mismatched }
+  @tree.add_leaf(bit)
+  @last_fork = bit
+  @size += 1
+}
+
+fn Extension.finish(take self) -> Index { Index { tree: @tree.finish(), size: @size } }

@@ -99,6 +99,25 @@ test "larger archives of overlapping references" (seed: u32) {
   }
 }
 
+test "an index that has caught up in steps answers as a new one does" (seed: u32) {
+  var rng = random.new(seed), grown: List<List<u8>> = [[]]
+  for _ in 0..rng.below(300) {
+    grown.push(grown_from(grown[rng.below(grown.size)], edit rng))
+  }
+
+  references = sorted_without_repeats(grown[1..])
+  var index = index_of([]), reads = 0
+  while index.size < references.size {
+    size = index.size + 1 + rng.below(references.size - index.size)
+    index = index.catch_up(size, at => counted_read(references, at, edit reads))
+    for _ in 0..10 {
+      reference = grown[rng.below(grown.size)]
+      check_lookups(index, references[..size], reference)
+      check_lookups(index, references[..size], grown_from(reference, edit rng))
+    }
+  }
+}
+
 test "a tree that's one long branch, to the left or the right" {
   ending: List<u8> = each([], ['b'])
   references = List.filled_by(200, n => List.filled(n, u8('a')) + ending).sorted()

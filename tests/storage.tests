@@ -1,0 +1,50 @@
+// An archive that notes each read, for the tests of catching up and of opening.
+import receipts { Builder, Index, Record }
+
+pub data Receipt { reference: List<u8>, position: Size }
+
+pub Receipt is Record {
+  fn reference(self) -> [u8] { @reference }
+}
+
+pub data Offline { position: Size }
+
+pub data Storage { references: List<List<u8>>, failing_at: Size? = none, reads: List<Size> = [] }
+
+// Returns the ticket's archive, with these references added to it.
+pub fn Storage.with_added(added: [Str]) -> Storage {
+  Storage.of(["ABJ-1", "LAG-1", "LAG-2"] + added)
+}
+
+pub fn Storage.of(references: [Str]) -> Storage {
+  Storage { references: references.map(reference => copy reference.bytes) }
+}
+
+pub fn Storage.read(edit self, position: Size) -> Receipt {
+  @reads.push(position)
+  if position == @failing_at { fail Offline { position } }
+  Receipt { reference: @references[position], position }
+}
+
+// Returns the positions that were read since this was last called.
+pub fn Storage.take_reads(edit self) -> List<Size> { replace(edit @reads, []) }
+
+// Builds an index of the first few records, which doesn't count as reading them.
+pub fn Storage.index_of_first(self, count: Size) -> Index {
+  var builder = Builder.new()
+  for reference in @references[..count] { builder.add(reference) }
+  builder.finish()
+}
+
+pub fn Storage.catch_up(edit self, index: Index) -> Index {
+  index.catch_up(@references.size, at => @read(at))
+}
+
+pub fn Storage.position_of(edit self, index: Index, reference: [u8]) -> Size? {
+  index.find(reference, at => @read(at))?.position
+}
+
+pub fn Storage.start_and_count(edit self, index: Index, partial: [u8]) -> (Size, Size) {
+  matches = index.find_partial(partial, at => @read(at))
+  (matches.start, matches.count)
+}
