@@ -12,6 +12,7 @@ must only panic explicitly
 import ./bits { Bit }
 import ./descent
 import ./latest { Latest }
+import ./saved
 import ./tree { Tree, TreeBuilder }
 
 // Why an archive can't be indexed. It holds the position of the first reference that's at fault,
@@ -212,6 +213,10 @@ fn Index.range_for(self, partial: [u8]) -> (Size, Size) {
 
   (span.start, span.end - span.start)
 }
+
+// Returns bytes for you to store, which hold none of the references. `edition` has to be the one
+// that the archive had when its records were read for this index.
+pub fn Index.save(self, edition: u64) -> List<u8> { saved.encode(edition, @size, @tree) }
 
 // Why an index can't be used for the archive as it is now. Build a new one instead.
 pub type Unusable =

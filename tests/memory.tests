@@ -44,14 +44,15 @@ test "a tiny index takes about 1.4 KB" {
   expect 1350 <= size_of(index_of(each(0, 1, 6), n => "NG-{n}")) < 1450
 }
 
-test "usual references take about 1.1 bytes each" {
+test "usual references take about 1.1 bytes each, and no more when they're saved" {
   var rng = random.new(1)
-  size = bytes_each(100_000, n => {
+  index = index_of(100_000, n => {
     id = n % 500 * 1_000_000 + rng.below(1_000_000)
     "NGPAY-2024-{(n / 500).zero_pad(3)}-LAG-{id.hex(12)}{rng.below(1 << 60).hex(16)}"
   })
 
-  expect 1.05 <= size < 1.15
+  expect 105_000 <= size_of(index) < 115_000
+  expect index.save(7).size < 115_000
 }
 
 test "a refund that adds an ending to a long reference takes no more" {
