@@ -82,6 +82,11 @@ internal fn Cutter.fork_after(self, leaf: Size) -> Bit {
   if @forks[leaf] == late_bit { @late_forks[leaf] } else { @forks[leaf] }
 }
 
+// Returns the bit that was added last, or `end_of_tree` if none has been.
+pub fn Cutter.last_fork(self) -> Bit {
+  if @forks.is_empty() { @fork_before } else { @fork_after(@forks.size - 1) }
+}
+
 // Returns the next subtree's leaves, or none if it could still grow.
 //
 // The subtree ends at the first fork that's above the one before it. If there's none within reach,

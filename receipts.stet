@@ -9,7 +9,6 @@ pub module
 // too.
 must only panic explicitly
 
-import ./bits { Bit }
 import ./descent
 import ./latest { Latest }
 import ./saved
@@ -243,29 +242,15 @@ pub fn Index.catch_up<R: Record, E>(self, size: Size, read: fn(Size) -> R fails 
     fails Refusal | Unusable | E {
   if size < @size { fail Unusable.shrunk }
   if size == @size { return self }
-  Extension.of_index(self).extend_to(size, read)
+  Extension { tree: TreeBuilder.from_tree(@tree), size: @size }.extend_to(size, read)
 }
 
 // A tree that's grown again from an index's forks, so that new records can be added to it.
 type Extension {
   tree: TreeBuilder,
   size: Size,
-  // This is 0 if there's none yet.
-  last_fork: Bit,
   // This is only known once a record has been read.
   latest: Latest = Latest.new(),
-}
-
-fn Extension.of_index(index: Index) -> Extension {
-  var tree = TreeBuilder.new(), last_fork: Bit = 0, walk = index.tree.walk()
-  while walk.next() is some(forks) {
-    for bit in forks {
-      tree.add_leaf(bit)
-      last_fork = bit
-    }
-  }
-
-  Extension { tree, size: index.size, last_fork }
 }
 
 fn Extension.extend_to<R: Record, E>(take self, size: Size, read: fn(Size) -> R fails E) -> Index
@@ -290,9 +275,8 @@ fn Extension.start_from(edit self, reference: [u8]) {
 
 simd fn Extension.add(edit self, reference: [u8]) fails Refusal | Unusable {
   bit = @latest.advance(reference) else fail refusal_of(reference, @size, @latest)
-  if not bits.can_follow(@last_fork, bit) { fail Unusable.mismatched }
+  if not @tree.can_add(bit) { fail Unusable.mismatched }
   @tree.add_leaf(bit)
-  @last_fork = bit
   @size += 1
 }
 

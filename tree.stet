@@ -417,6 +417,19 @@ pub fn TreeBuilder.new() -> TreeBuilder {
   TreeBuilder {}
 }
 
+// Returns a builder that has this tree's leaves, and can take more.
+pub fn TreeBuilder.from_tree(tree: Tree) -> TreeBuilder {
+  var builder = TreeBuilder.new(), walk = tree.walk()
+  while walk.next() is some(forks) {
+    for bit in forks { builder.add_leaf(bit) }
+  }
+
+  builder
+}
+
+// Returns whether `add_leaf` can take this bit. It always can if all the bits are from one archive.
+pub fn TreeBuilder.can_add(self, bit: Bit) -> Bool { bits.can_follow(@leaves.last_fork(), bit) }
+
 // Adds a leaf whose reference first differs from the last leaf's at this bit.
 internal inline fn TreeBuilder.add_leaf(edit self, bit: Bit) {
   proved require @is_ready()
