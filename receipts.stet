@@ -219,6 +219,10 @@ pub fn Index.save(self, edition: u64) -> List<u8> { saved.encode(edition, @size,
 
 // Why an index can't be used for the archive as it is now. Build a new one instead.
 pub type Unusable =
+  // The bytes aren't one whole saved index.
+  | damaged
+  // They were saved under another edition of the archive.
+  | another_edition
   // The archive has fewer records than the index covers.
   | shrunk
   // The records that were read can't be those of the index's archive.
@@ -227,10 +231,24 @@ pub type Unusable =
 Unusable is Shown {
   fn text(self) -> Text {
     match self {
+      :damaged => "the saved index is damaged"
+      :another_edition => "the index was saved under another edition of the archive"
       :shrunk => "the archive has fewer records than the index covers"
       :mismatched => "the index doesn't match the archive's records"
     }
   }
+}
+
+// Opens what `save` returned, and catches up with the archive, which now has this edition and
+// `size` records. Bytes that are damaged, of another edition or for more records are refused before
+// any read.
+pub fn Index.open<R: Record, E>(
+  bytes: [u8],
+  edition: u64,
+  size: Size,
+  read: fn(Size) -> R fails E,
+) -> Index fails Refusal | Unusable | E {
+  Extension.of_saved(bytes, edition, size).extend_to(size, read)
 }
 
 // Returns an index of the whole archive, which now has `size` records. Those that this index covers
@@ -251,6 +269,13 @@ type Extension {
   size: Size,
   // This is only known once a record has been read.
   latest: Latest = Latest.new(),
+}
+
+fn Extension.of_saved(bytes: [u8], edition: u64, size: Size) -> Extension fails Unusable {
+  contents = saved.decode(bytes) else fail :damaged
+  if contents.edition != edition { fail :another_edition }
+  if size < contents.size { fail :shrunk }
+  Extension { tree: contents.tree(), size: contents.size }
 }
 
 fn Extension.extend_to<R: Record, E>(take self, size: Size, read: fn(Size) -> R fails E) -> Index

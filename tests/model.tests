@@ -99,7 +99,7 @@ test "larger archives of overlapping references" (seed: u32) {
   }
 }
 
-test "an index that has caught up in steps answers as a new one does" (seed: u32) {
+test "an index that's opened or caught up in steps is just like a new one" (seed: u32) {
   var rng = random.new(seed), grown: List<List<u8>> = [[]]
   for _ in 0..rng.below(300) {
     grown.push(grown_from(grown[rng.below(grown.size)], edit rng))
@@ -109,7 +109,13 @@ test "an index that has caught up in steps answers as a new one does" (seed: u32
   var index = index_of([]), reads = 0
   while index.size < references.size {
     size = index.size + 1 + rng.below(references.size - index.size)
-    index = index.catch_up(size, at => counted_read(references, at, edit reads))
+    index = if rng.below(2) == 0 {
+      index.catch_up(size, at => counted_read(references, at, edit reads))
+    } else {
+      Index.open(index.save(7), 7, size, at => counted_read(references, at, edit reads))
+    }
+
+    expect index.save(7) == index_of(references[..size]).save(7)
     for _ in 0..10 {
       reference = grown[rng.below(grown.size)]
       check_lookups(index, references[..size], reference)

@@ -1,8 +1,10 @@
 // Compares the tree with the plainest way to descend one. They have to agree on every query, even
-// on which leaves a query that matches nothing is led to. The tree also has to give its forks back.
+// on which leaves a query that matches nothing is led to. The tree also has to give its forks back,
+// and so do its saved bytes.
 import random
 import /bits { Bit }
-import /tree { Span, TreeBuilder }
+import /saved
+import /tree { Span, Tree, TreeBuilder }
 
 // Item i of `forks` is the bit between leaves i and i + 1, so a subtree's root is its earliest.
 fn plain_descend(forks: [Bit], partial: [u8]) -> Span {
@@ -20,15 +22,19 @@ fn plain_descend(forks: [Bit], partial: [u8]) -> Span {
   Span { start, end }
 }
 
+fn forks_of(tree: Tree) -> List<Bit> {
+  var walk = tree.walk(), forks = List<Bit>()
+  while walk.next() is some(more) { forks.append(more) }
+  forks
+}
+
 fn check_against_plain(forks: [Bit], queries: [List<u8>]) {
   var builder = TreeBuilder.new()
   for bit in forks { builder.add_leaf(bit) }
   tree = builder.finish()
-
-  var walk = tree.walk(), read_back = List<Bit>()
-  while walk.next() is some(more) { read_back.append(more) }
-  expect read_back == forks
-
+  bytes = saved.encode(7, forks.size + 1, tree)
+  contents = saved.decode(bytes) else panic("damaged")
+  expect forks_of(tree) == forks and forks_of(contents.tree().finish()) == forks
   for query in queries {
     leaves = plain_descend(forks, query)
     expect tree.descend(query) == leaves

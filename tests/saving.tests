@@ -16,6 +16,17 @@ test "an index is saved in format 1" {
   expect storage.index_of_first(0).save(0) == bytes_of(no_records)
 }
 
+test "format 1 can be opened" {
+  var storage = Storage.with_added(["LAG-2-R", "PHC-1"]), empty = Storage.of([])
+  index = storage.open(bytes_of(five_records), 0x0102_0304_0506_0708)
+  expect storage.reads == []
+  for at, reference in copy storage.references {
+    expect storage.position_of(index, reference) == at
+  }
+
+  expect empty.open(bytes_of(no_records), 0).size == 0
+}
+
 test "an index can still be used once it's saved" {
   var storage = Storage.with_added([])
   index = storage.index_of_first(3)

@@ -40,6 +40,10 @@ pub fn Storage.catch_up(edit self, index: Index) -> Index {
   index.catch_up(@references.size, at => @read(at))
 }
 
+pub fn Storage.open(edit self, saved: [u8], edition: u64) -> Index {
+  Index.open(saved, edition, @references.size, at => @read(at))
+}
+
 pub fn Storage.position_of(edit self, index: Index, reference: [u8]) -> Size? {
   index.find(reference, at => @read(at))?.position
 }
