@@ -4,3 +4,5 @@
 set -e
 stet test tests/model.tests --optimized
 stet test tests/plain.tests --optimized
+stet test tests/forged.tests --optimized
+stet test tests/saving.tests --optimized
