@@ -13,9 +13,20 @@ pub Receipt is Record {
   fn reference(self) -> [u8] { @reference }
 }
 
-pub type Archive { pub readonly size: Size, pub readonly reads: Int }
+pub type Archive {
+  // Records are only ever added at the end, so this never changes.
+  pub readonly edition: u64 = 7,
+  pub readonly size: Size,
+  // Receipts come in batches, one for each day and city, and their random ids rise within each.
+  batch_size: Size,
+  pub readonly reads: Int = 0,
+}
 
-pub fn Archive.new(size: Size) -> Archive { Archive { size, reads: 0 } }
+pub fn Archive.new(size: Size) -> Archive {
+  Archive { size, batch_size: size.ceil_div(day_count * cities.size) }
+}
+
+pub fn Archive.add_day(edit self) { @size += @batch_size * cities.size }
 
 // Reads one record, slowly.
 pub fn Archive.read(edit self, position: Size) -> Receipt {
@@ -28,14 +39,12 @@ pub fn Archive.read(edit self, position: Size) -> Receipt {
 pub fn Archive.receipt_at(self, position: Size) -> Receipt {
   require position < @size
 
-  // Receipts come in batches, one for each day and city, and their random ids rise within each.
-  batch_size = @size.ceil_div(day_count * cities.size)
-  batch = position / batch_size
+  batch = position / @batch_size
   day = batch / cities.size
   date = (first_year + day / (12 * 28)) * 10_000 + (day / 28 % 12 + 1) * 100 + day % 28 + 1
-  id_spacing = u64.max_value() / u64(batch_size)
+  id_spacing = u64.max_value() / u64(@batch_size)
   noise = scramble(u64(position))
-  id = u64(position % batch_size) * id_spacing + noise % id_spacing
+  id = u64(position % @batch_size) * id_spacing + noise % id_spacing
   city = cities[batch % cities.size]
   reference = "NGPAY-{date}-{city}-{id.hex(16)}{scramble(noise).hex(16)}"
   Receipt { reference, naira: Int(noise % 50_000) + 100 }

@@ -1,5 +1,5 @@
 // A support desk. It indexes a simulated archive, and looks up each reference on its command line,
-// or a few examples if there are none. A reference that ends with * is partial.
+// where one that ends with * is partial. With none, it shows a few examples and then a restart.
 import receipts { Builder, Index }
 import ./archive { Archive, Receipt }
 
@@ -11,12 +11,30 @@ fn main() {
 
   var queries = Env.args().map(argument => "{argument}")
   if queries.is_empty() { queries = examples(archive) }
-  for query in queries {
-    reads_before = archive.reads
-    answer = look_up(index, edit archive, query)
-    reads = (archive.reads - reads_before).with_noun("read", "reads")
-    Console.print("\n{query}\n  {answer}\n  {reads}")
-  }
+  for query in queries { show_lookup(index, edit archive, query) }
+  if Env.args().is_empty() { restart_next_day(index.save(archive.edition), edit archive) }
+}
+
+// The saved bytes and the archive are all that a restart has.
+fn restart_next_day(saved: [u8], edit archive: Archive) {
+  Console.print("\nSaved the index as {saved.size.with_commas()} bytes.")
+  archive.add_day()
+
+  reads_before = archive.reads
+  index = Index.open(saved, archive.edition, archive.size, at => archive.read(at))
+  Console.print("\nRestarted the next day, and opened it for {index.size.with_commas()} receipts.")
+  Console.print("  {reads_since(reads_before, archive)}")
+  show_lookup(index, edit archive, "NGPAY-20270101*")
+}
+
+fn show_lookup(index: Index, edit archive: Archive, query: Str) {
+  reads_before = archive.reads
+  answer = look_up(index, edit archive, query)
+  Console.print("\n{query}\n  {answer}\n  {reads_since(reads_before, archive)}")
+}
+
+fn reads_since(before: Int, archive: Archive) -> Text {
+  (archive.reads - before).with_noun("read", "reads")
 }
 
 fn look_up(index: Index, edit archive: Archive, query: Str) -> Text {

@@ -1,6 +1,6 @@
 import system { FakeEnv, FakeStdout }
 
-test "each example is answered with one read" {
+test "each example is answered with one read, and a restart only reads a day's receipts" {
   var stdout = FakeStdout.new()
   _ = with Console = edit stdout, Env = FakeEnv.new() { main() }
   expect stdout.out.utf8_lossy() == """
@@ -24,6 +24,15 @@ test "each example is answered with one read" {
 
     NGPAY-2034*
       no matches
+      1 read
+
+    Saved the index as 183,573 bytes.
+
+    Restarted the next day, and opened it for 168,100 receipts.
+      101 reads
+
+    NGPAY-20270101*
+      100 matches, starting with NGPAY-20270101-ABJ-03d25315bd38104b1f42d02f125b5311 for ₦16,843
       1 read
 
     """
