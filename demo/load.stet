@@ -1,6 +1,8 @@
 // Times the index on a payment company's load, and checks each answer. It indexes about as many
 // receipts as it's asked to, and then makes a lookup for one in ten of them, in no order. The times
 // leave out the storage, and the work of making up the receipts.
+//
+// With `restart`, it makes far fewer lookups, and times saving, opening and catching up.
 import random
 import receipts { Builder, Index, Record }
 
@@ -16,6 +18,9 @@ const code_characters = "0123456789ABCDEFGHIJKLMNOPQRSTUVWXYZ"
 
 // The digits that every id has. Some have up to 20 more.
 const id_digits = 12
+
+// How many receipts are added before a restart.
+const added_count = 100_000
 
 data WrongAnswer { query: Text }
 
@@ -47,31 +52,44 @@ data Lookup { kind: Kind, query: Stub, stored: Stub, start: Size, count: Size }
 // `share` is the merchant's fraction of all the payments.
 data Merchant { code: Text, share: F64 }
 
+type Job = look_up | only_build | restart
+
 type Run {
   rng: random.Rng,
   builder: Builder,
   chunk: List<Stub> = [],
   size: Size = 0,
   building: Duration = 0s,
-  wants_lookups: Bool,
+  job: Job,
+  last: Stub = Stub {},
   lookups: List<Lookup> = [],
 }
 
 fn main() -> u8 {
   size = Size.of(Env.args().first()?.to_int() else 0) else 0
   if size == 0 {
-    Log.line("usage: load RECEIPT_COUNT [only-build]")
+    Log.line("usage: load RECEIPT_COUNT [only-build | restart]")
     return 2
   }
 
-  var run = Run { rng: random.new(1), builder: Builder.new(), wants_lookups: Env.args().size == 1 }
+  job: Job = match Env.args().get(1) {
+    none => :look_up
+    some(word) => if word == "restart" { :restart } else { :only_build }
+  }
+
+  var run = Run { rng: random.new(1), builder: Builder.new(), job }
   run.add_archive(size)
   began = Clock.monotonic()
   index = (take run.builder).finish()
   report("build", run.building + (Clock.monotonic() - began), index.size)
 
   run.rng.shuffle(edit run.lookups)
-  time_lookups(index, run.lookups)
+  if job is :restart {
+    time_restart(index, run.last, run.lookups)
+  } else {
+    time_lookups(index, run.lookups)
+  }
+
   0
 }
 
@@ -159,7 +177,7 @@ fn Run.add_receipt(edit self, stub: Stub, id_start: Size) {
   if @chunk.size == chunk_size { @index_chunk() }
   if @rng.below(10) == 0 {
     lookup = any_lookup(Stub { ..stub, position: @size }, id_start, edit @rng)
-    if @wants_lookups { @lookups.push(lookup) }
+    if @job is :look_up or (@job is :restart and @size % 100 == 0) { @lookups.push(lookup) }
   }
 
   @size += 1
@@ -169,6 +187,7 @@ fn Run.index_chunk(edit self) {
   began = Clock.monotonic()
   for stub in @chunk { @builder.add(stub.reference()) }
   @building += Clock.monotonic() - began
+  if @chunk.last() is some(stub) { @last = Stub { ..stub, position: @builder.size - 1 } }
   @chunk.clear()
 }
 
@@ -211,13 +230,54 @@ fn Run.settle(edit self, kind: Kind, began: Mark) {
 
 fn time_lookups(index: Index, lookups: [Lookup]) {
   began = Clock.monotonic()
+  check_lookups(index, lookups)
+  report("lookup", Clock.monotonic() - began, lookups.size)
+}
+
+fn check_lookups(index: Index, lookups: [Lookup]) {
   for lookup in lookups {
     if not is_answered(index, lookup) {
       fail WrongAnswer { query: lookup.query.reference().utf8_lossy() }
     }
   }
+}
 
-  report("lookup", Clock.monotonic() - began, lookups.size)
+data SavedTooLarge { bytes: Size }
+
+// The old index, its saved bytes and both new indexes are all in memory at once.
+fn time_restart(index: Index, last: Stub, lookups: [Lookup]) {
+  var began = Clock.monotonic()
+  saved = index.save(7)
+  report("save", Clock.monotonic() - began, index.size)
+  Console.print("saved: {saved.size.with_commas()} bytes")
+  if saved.size > 2 * index.size { fail SavedTooLarge { bytes: saved.size } }
+
+  size = index.size + added_count
+  began = Clock.monotonic()
+  opened = Index.open(saved, 7, size, at => stub_from(last, at))
+  report("open", Clock.monotonic() - began, size)
+
+  began = Clock.monotonic()
+  caught_up = index.catch_up(size, at => stub_from(last, at))
+  report("catch up", Clock.monotonic() - began, size)
+
+  all_lookups = lookups + List.filled_by(added_count, n => {
+    stub = stub_from(last, index.size + n)
+    Lookup { kind: :full, query: stub, stored: stub, start: stub.position, count: 1 }
+  })
+
+  check_lookups(opened, all_lookups)
+  check_lookups(caught_up, all_lookups)
+}
+
+// Returns the archive's last receipt, or one of those that were added after it.
+fn stub_from(last: Stub, position: Size) -> Stub {
+  if position == last.position { return last }
+
+  var stub = Stub { position }
+  stub.add("NGPAY-RCPT-2027-01-01-NEWCO-")
+  stub.add_hex((position - last.position) * 7919, id_digits)
+  stub
 }
 
 fn is_answered(index: Index, lookup: Lookup) -> Bool {
