@@ -84,6 +84,8 @@ internal fn Cutter.fork_after(self, leaf: Size) -> Bit {
 
 // Returns the bit that was added last, or `end_of_tree` if none has been.
 pub fn Cutter.last_fork(self) -> Bit {
+  claim result == (@all.forks.last() else end_of_tree)
+
   if @forks.is_empty() { @fork_before } else { @fork_after(@forks.size - 1) }
 }
 

@@ -122,11 +122,18 @@ internal inline fn Packing.pack(self, cutter: Cutter, leaves: Span, edit out: Li
 
 // Returns the first `count` forks that `packed` starts with.
 internal fn Packing.read_forks(self, packed: [u8], count: Size) -> List<Bit> {
+  proved require @is_valid() and @size_of(count) <= packed.size
+  proved require every bit in @unpack(packed, count) { bit < 1 << 60 }
+  claim result == @unpack(packed, count)
+
+  proof unpacked_forks(self, packed, count)
   if @width != 1 { return List.filled_by(count, at => @bit_at(packed, at)) }
   packed[..count].map(code => bit_for(code, @base))
 }
 
 inline fn bit_for(code: u8, base: u16) -> Bit {
+  claim result == bit_of(code, base)
+
   if code >= first_end_code { return bits.marker_of(Int(base) + (code - first_end_code)) }
   bits.first_in_byte(Int(base) + code / 8, bit_masks[code % 8])
 }

@@ -264,12 +264,9 @@ pub fn Index.catch_up<R: Record, E>(self, size: Size, read: fn(Size) -> R fails 
 }
 
 // A tree that's grown again from an index's forks, so that new records can be added to it.
-type Extension {
-  tree: TreeBuilder,
-  size: Size,
-  // This is only known once a record has been read.
-  latest: Latest = Latest.new(),
-}
+type Extension { tree: TreeBuilder, size: Size, latest: Latest? = none }
+  claim @tree.is_ready() and @tree.forks().size == max(@size - 1, 0)
+  claim @latest is none or @size > 0
 
 fn Extension.of_saved(bytes: [u8], edition: u64, size: Size) -> Extension fails Unusable {
   contents = saved.decode(bytes) else fail :damaged
@@ -282,27 +279,32 @@ fn Extension.extend_to<R: Record, E>(take self, size: Size, read: fn(Size) -> R 
     fails Refusal | Unusable | E {
   var extension = take self
   if extension.size < size {
-    extension.start_from(read(extension.last_position()).reference())
-    for at in extension.size..size { extension.add(read(at).reference()) }
+    for at in extension.next_position()..size { extension.add(read(at).reference()) }
   }
 
   extension.finish()
 }
 
-// A tree always has one leaf, so the first record of an empty index's archive counts as its last.
-fn Extension.last_position(self) -> Size { max(@size - 1, 0) }
-
-// Takes the reference at that position.
-fn Extension.start_from(edit self, reference: [u8]) {
-  @latest.set(reference)
-  @size = max(@size, 1)
+// An index keeps no reference to compare the first new one with, so its last is read again.
+fn Extension.next_position(self) -> Size {
+  if @latest is none { max(@size - 1, 0) } else { @size }
 }
 
+// Takes the reference at `next_position`.
 simd fn Extension.add(edit self, reference: [u8]) fails Refusal | Unusable {
-  bit = @latest.advance(reference) else fail refusal_of(reference, @size, @latest)
+  edit latest = @latest else return @start_from(reference)
+  bit = latest.advance(reference) else fail refusal_of(reference, @size, latest)
   if not @tree.can_add(bit) { fail Unusable.mismatched }
+  proof tree.count_fits(@tree)
   @tree.add_leaf(bit)
   @size += 1
+}
+
+// A tree always has a first leaf, so even an empty index's needs no new one.
+fn Extension.start_from(edit self, reference: [u8]) {
+  var latest = Latest.new()
+  latest.set(reference)
+  (@latest, @size) = (latest, max(@size, 1))
 }
 
 fn Extension.finish(take self) -> Index { Index { tree: @tree.finish(), size: @size } }

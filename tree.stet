@@ -43,6 +43,13 @@ pub type Tree {
 // Item i is the bit of the fork after leaf i. The last is `end_of_tree`.
 pub spec fn Tree.forks(self) -> [Int] { @layout.leaves.forks }
 
+// The forks that are between two leaves.
+pub spec fn Tree.inner_forks(self) -> [Int] {
+  claim descent.are_real(result) and result.last() != end_of_tree
+
+  @forks()[..@forks().size - 1]
+}
+
 pub spec fn Tree.leads_to(self, leaf: Int, partial: [u8]) -> Bool {
   leaf < @forks().size and descent.leads_to(@forks(), leaf, partial)
 }
@@ -311,15 +318,40 @@ pub type Walk {
   // Where the next branch's node is.
   at: Size = 0,
   has_ended: Bool = false,
+  branch: ProofOnly<Int> = proof_only(0),
 }
+  claim 0 <= @branch <= @tree.layout.branch_headers.size and @at == @tree.layout.branch_at[@branch]
+  claim @has_ended == (@steps_left() == 0)
 
-pub fn Tree.walk(self) -> Walk { Walk { tree: self } }
+// All the forks that it gives.
+pub spec fn Walk.forks(self) -> [Int] { @tree.inner_forks() }
+
+// How many of them it has given.
+pub spec fn Walk.given(self) -> Int { min(@tree.layout.branch_start(@branch), @forks().size) }
+
+pub spec fn Walk.steps_left(self) -> Int { @tree.layout.branch_headers.size - @branch }
+
+pub fn Tree.walk(self) -> Walk {
+  claim result.forks() == @inner_forks() and result.given() == 0
+
+  Walk { tree: self }
+}
 
 // Returns the next few forks, or none once it has given all those that are between two leaves.
 pub fn Walk.next(edit self) -> List<Bit>? {
+  claim @forks() == (old self).forks() and 0 <= (old self).given() <= @given() <= @forks().size
+  claim if result is some(forks) {
+    forks == @forks()[(old self).given()..@given()] and 0 <= @steps_left() < (old self).steps_left()
+  } else {
+    (old self).given() == @forks().size
+  }
+
   if @has_ended { return none }
 
-  branch = Node.read(@tree.branches, @at, proof_only(0))
+  proof branch_can_be_read(@tree, @branch)
+  branch = Node.read(@tree.branches, @at, @branch)
+  proof reads_branch(@tree, branch)
+  proof branch_can_be_walked(@tree, @branch)
   Header { children_at, packing, fork_count, .. } = branch.header
   count = branch.child_start(fork_count + 1) - 1
   var forks = packing.read_forks(@tree.twigs[children_at..], count)
@@ -327,6 +359,7 @@ pub fn Walk.next(edit self) -> List<Bit>? {
   fork_after = Int(leb128.read(@tree.twigs, edit end) else panic("a fork follows each branch"))
   @at += header_size + fork_count * Int(packing.width) + 2 * (fork_count + 2)
   @has_ended = fork_after == end_of_tree
+  @branch = proof_only(@branch + 1)
   if not @has_ended { forks.push(fork_after) }
   forks
 }
@@ -419,16 +452,31 @@ pub fn TreeBuilder.new() -> TreeBuilder {
 
 // Returns a builder that has this tree's leaves, and can take more.
 pub fn TreeBuilder.from_tree(tree: Tree) -> TreeBuilder {
+  claim result.is_ready() and result.forks() == tree.inner_forks()
+
   var builder = TreeBuilder.new(), walk = tree.walk()
   while walk.next() is some(forks) {
-    for bit in forks { builder.add_leaf(bit) }
+    invariant walk.forks() == tree.inner_forks() and 0 <= walk.given() <= walk.forks().size
+    invariant builder.is_ready() and builder.forks() == walk.forks()[..walk.given()]
+    decreases walk.steps_left()
+
+    spec start = builder.forks().size
+    for at, bit in forks {
+      invariant builder.is_ready() and builder.forks() == walk.forks()[..start + at]
+
+      builder.add_leaf(bit)
+    }
   }
 
   builder
 }
 
 // Returns whether `add_leaf` can take this bit. It always can if all the bits are from one archive.
-pub fn TreeBuilder.can_add(self, bit: Bit) -> Bool { bits.can_follow(@leaves.last_fork(), bit) }
+pub fn TreeBuilder.can_add(self, bit: Bit) -> Bool {
+  claim result == (bit != end_of_tree and descent.is_real(@forks() + [Int(bit)], @forks().size))
+
+  bits.can_follow(@leaves.last_fork(), bit)
+}
 
 // Adds a leaf whose reference first differs from the last leaf's at this bit.
 internal inline fn TreeBuilder.add_leaf(edit self, bit: Bit) {

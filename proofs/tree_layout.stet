@@ -58,6 +58,12 @@ spec fn Layout.has_branch(self, branch: Int) -> Bool {
     and @branch_start(branch) < @branch_start(branch + 1) <= @leaves.forks.size
     and twigs_end <= @twig_bytes.size
     and header.packing.unpack(@twig_bytes[header.children_at..twigs_end], forks.size) == forks
+    and has_varint(@twig_bytes, twigs_end, @leaves.forks[@branch_start(branch + 1) - 1])
+    and @branch_at[branch + 1] == @branch_at[branch] + header.node_size()
+}
+
+spec fn has_varint(bytes: [u8], at: Int, number: Int) -> Bool {
+  number >= 0 and appears_at(bytes, leb128.encoding(number), at)
 }
 
 spec fn Layout.has_limb(self, limb: Int) -> Bool {
@@ -86,6 +92,7 @@ spec fn Layout.is_sound(self) -> Bool {
     and @branch_headers.size <= @twigs.above.size
     and @branches.forks == @twigs.above[..@branch_headers.size]
     and @branch_at.size == @branch_headers.size + 1
+    and @branch_at[0] == 0
     and @branch_at[@branch_headers.size] == @branch_bytes.size
     and header_size * @branch_headers.size <= @branch_bytes.size <= 1 << 48
     and @limb_headers.size == @limb_at.size
@@ -196,6 +203,7 @@ proof fn stays_stored(before: Layout, after: Layout) {
 proof fn adds_branch(before: Layout, after: Layout, header: Header) {
   spec branch = before.branch_headers.size
   spec forks = before.forks_in_branch(branch)
+  spec twigs_end = header.children_at + header.packing.size_of(forks.size)
 
   require before.is_sound(), before.grows_to(after), before.twigs.is_subtree(branch)
   require after.leaves == before.leaves, after.twigs == before.twigs
@@ -203,8 +211,10 @@ proof fn adds_branch(before: Layout, after: Layout, header: Header) {
     after.branch_at.size == branch + 2
   require header.first_leaf == before.branch_start(branch),
     header.children_at == before.twig_bytes.size
-  require after.twig_bytes.size == header.children_at + header.packing.size_of(forks.size)
-  require header.packing.unpack(after.twig_bytes[header.children_at..], forks.size) == forks
+  require has_varint(after.twig_bytes, twigs_end, before.twigs.above[branch])
+  require header.packing.unpack(after.twig_bytes[header.children_at..twigs_end], forks.size)
+    == forks
+  require after.branch_at[branch + 1] == after.branch_bytes.size
   require after.branch_bytes.size == before.branch_bytes.size + header.node_size()
   require is_node(
     after.branch_bytes[before.branch_bytes.size..],

@@ -123,6 +123,32 @@ proof fn twig_can_be_read(tree: Tree, branch: Int, twig: Int) {
   prove forks[skipped..skipped + count] == layout.leaves.inside(twig)
 }
 
+// A branch's bytes of `twigs` have the fork after each of its leaves.
+proof fn branch_can_be_walked(tree: Tree, branch: Int) {
+  spec layout = tree.layout
+  spec header = layout.branch_headers[branch]
+  spec start = layout.branch_start(branch)
+  spec end = layout.branch_start(branch + 1)
+  spec twigs_end = header.children_at + header.packing.size_of(end - start - 1)
+
+  require 0 <= branch < layout.branch_headers.size, header.packing.is_valid()
+
+  claim 0 <= start < end <= tree.forks().size and twigs_end <= tree.twigs.size
+  claim header.packing.unpack(tree.twigs[header.children_at..], end - start - 1)
+    == tree.forks()[start..end - 1]
+  claim leb128.end(tree.twigs[twigs_end..], 0) > 0
+  claim leb128.first(tree.twigs[twigs_end..]) == tree.forks()[end - 1]
+  claim layout.branch_at[branch + 1] == layout.branch_at[branch] + header.node_size()
+  claim (end == tree.forks().size) == (branch + 1 == layout.branch_headers.size)
+
+  prove layout.has_branch(branch)
+  count = end - start - 1
+  packed = layout.twig_bytes[header.children_at..twigs_end]
+  packing.unpacks_part(header.packing, packed, count, tree.twigs[header.children_at..], 0, count)
+  leb128.reads_back(tree.twigs[twigs_end..], u64(tree.forks()[end - 1]))
+  if branch + 1 < layout.branch_headers.size { branch_is_real(layout, branch + 1) }
+}
+
 // A query that leads to several branches leads to all of their leaves.
 proof fn leads_to_branches(layout: Layout, first: Int, last: Int, query: [u8]) {
   spec end = layout.branch_start(last + 1)
