@@ -97,6 +97,17 @@ pub proof fn fork_within_byte(before: [u8], after: [u8], at: Size) {
   claim fork_at(before, after, first_in_byte(at, before[at] ^ after[at]))
 }
 
+// Only a reference and a later one have a fork, and they have only one.
+pub proof fn fork_is_first_difference(before: List<u8>, after: List<u8>, bit: Int) {
+  require fork_at(before, after, bit), before.size <= 1 << 48, after.size <= 1 << 48
+  claim before < after and first_difference(before, after) == bit
+
+  first = first_difference(before, after) else 0
+  prove is_set(before, bit) != is_set(after, bit)
+  prove is_set(before, first) != is_set(after, first)
+  prove first == bit
+}
+
 // A reference starts with a partial one exactly when they agree on all the bits of that.
 pub proof fn prefix_by_bits(reference: [u8], partial: [u8]) {
   claim reference.starts_with(partial)

@@ -2,6 +2,7 @@
 // calls the package as a user would, and its claims say what that user gets.
 import ./bits
 import ./receipts { Builder, Index, Matches, Record, Refusal }
+import ./saved
 
 pub data Receipt { reference: List<u8>, contents: List<u8> }
 
@@ -201,4 +202,142 @@ proof fn counts_a_range(references: [List<u8>], partial: [u8], start: Int, end: 
   }
 
   claim references.count(each => each.starts_with(partial)) == end - start
+}
+
+// An index that covers this many records reads its last and then each new one, once and in order.
+spec fn is_next_read(at: Int, covered: Int, size: Int) -> Bool {
+  covered < size and at < size and at == max(covered - 1, 0) + Storage.read.calls.size
+}
+
+spec fn has_read_all(covered: Int, size: Int) -> Bool {
+  covered == size or Storage.read.calls.size == size - max(covered - 1, 0)
+}
+
+pub fn catch_up(index: Index, size: Size) -> Index {
+  claim never panics
+  claim terminates
+  claim if size < index.size { fails :shrunk }
+  claim before Storage.read(at) {
+    is_next_read(at, index.size, size) and Storage.read never failed
+  }
+
+  claim if succeeds { result.size == size and has_read_all(index.size, size) }
+  claim (fails ReadFailed) == (Storage.read failed _)
+
+  index.catch_up(size, at => Storage.read(at))
+}
+
+spec fn is_of_edition(bytes: [u8], edition: u64) -> Bool {
+  saved.is_whole(bytes) and saved.edition_in(bytes) == edition
+}
+
+// These hold for any bytes, even forged ones. So do the claims on `find` and `find_partial` that
+// don't suppose `is_for`, since those are about any index.
+pub fn open(bytes: [u8], edition: u64, size: Size) -> Index {
+  claim never panics
+  claim terminates
+  claim if not saved.is_whole(bytes) { fails :damaged }
+  claim if saved.is_whole(bytes) and saved.edition_in(bytes) != edition { fails :another_edition }
+  claim if is_of_edition(bytes, edition) and size < saved.size_in(bytes) { fails :shrunk }
+  claim before Storage.read(at) {
+    is_of_edition(bytes, edition)
+      and is_next_read(at, saved.size_in(bytes), size)
+      and Storage.read never failed
+  }
+
+  claim if succeeds {
+    result.size == size and has_read_all(saved.size_in(bytes), size)
+  }
+
+  claim (fails ReadFailed) == (Storage.read failed _)
+
+  Index.open(bytes, edition, size, at => Storage.read(at))
+}
+
+// The index is for the start of this archive.
+spec fn is_behind(index: Index, references: [List<u8>]) -> Bool {
+  index.size <= references.size and index.is_for(references[..index.size])
+}
+
+proof fn is_in_order_so_far(index: Index, references: [List<u8>]) {
+  require is_behind(index, references), every each in references { each.size <= 1 << 48 }
+  claim every at in 1..index.size { references[at - 1] < references[at] } by {
+    bits.fork_is_first_difference(references[at - 1], references[at], index.forks()[at - 1])
+  }
+}
+
+// Catching up ends as building does. `is_for` is all that the claims on lookups need.
+pub fn catch_up_with(index: Index, references: [List<u8>]) -> Index {
+  proved require is_behind(index, references)
+  claim succeeds == is_in_order(references)
+  claim if succeeds { result.is_for(references) } else { fails Refusal }
+  claim if fails Refusal(refusal) { is_first_fault(references, refusal) }
+
+  proof is_in_order_so_far(index, references)
+  index.catch_up(references.size, at => Receipt { reference: references[at], contents: [] })
+}
+
+// So does opening what was saved.
+pub fn save_and_open(index: Index, edition: u64, references: [List<u8>]) -> Index {
+  proved require is_behind(index, references)
+  claim succeeds == is_in_order(references)
+  claim if succeeds { result.is_for(references) } else { fails Refusal }
+  claim if fails Refusal(refusal) { is_first_fault(references, refusal) }
+
+  proof is_in_order_so_far(index, references)
+  bytes = index.save(edition)
+  Index.open(bytes, edition, references.size, at => {
+    Receipt { reference: references[at], contents: [] }
+  })
+}
+
+pub fn save(index: Index, edition: u64) -> List<u8> {
+  claim never panics
+  claim terminates
+
+  index.save(edition)
+}
+
+// Saved bytes are whole until they're cut short, added to, or have one byte changed.
+pub proof fn damage_shows(index: Index, edition: u64, other: [u8], at: Size, byte: u8) {
+  spec bytes = index.save(edition)
+
+  claim saved.is_whole(bytes)
+  claim saved.edition_in(bytes) == edition and saved.size_in(bytes) == index.size
+  claim if other != bytes and (other.is_prefix_of(bytes) or bytes.is_prefix_of(other)) {
+    not saved.is_whole(other)
+  }
+
+  claim if at < bytes.size and byte != bytes[at] {
+    not saved.is_whole(bytes.with_item_at(at, byte))
+  }
+
+  if at < bytes.size and byte != bytes[at] { saved.one_change_damages(bytes, at, byte) }
+  if other != bytes and other.is_prefix_of(bytes) {
+    saved.no_whole_one_starts_another(other, bytes)
+  }
+
+  if other != bytes and bytes.is_prefix_of(other) {
+    saved.no_whole_one_starts_another(bytes, other)
+  }
+}
+
+// Saved bytes hold nothing about the references but where neighbors differ, and nothing about how
+// the index was made.
+pub proof fn saved_alike(
+  index: Index,
+  references: [List<u8>],
+  other: Index,
+  others: [List<u8>],
+  edition: u64,
+) {
+  require index.is_for(references), other.is_for(others), differ_alike(references, others)
+  claim index.save(edition) == other.save(edition)
+
+  prove every at in 0..index.size - 1 { index.forks()[at] == other.forks()[at] } by {
+    bits.fork_is_first_difference(references[at], references[at + 1], index.forks()[at])
+    bits.fork_is_first_difference(others[at], others[at + 1], other.forks()[at])
+  }
+
+  prove index.forks() == other.forks()
 }

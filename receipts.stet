@@ -127,6 +127,9 @@ pub spec fn Index.is_for(self, references: [List<u8>]) -> Bool {
     and (@size == 0 or descent.are_forks_of(@tree.forks()[..@size - 1], references))
 }
 
+// The bits at which neighbors first differ.
+internal spec fn Index.forks(self) -> [Int] { @tree.inner_forks() }
+
 // What the archive stores. Your own receipt type opts in by saying what its reference is.
 pub trait Record: Owned { reference(self) -> [u8] }
 
@@ -215,7 +218,14 @@ fn Index.range_for(self, partial: [u8]) -> (Size, Size) {
 
 // Returns bytes for you to store, which hold none of the references. `edition` has to be the one
 // that the archive had when its records were read for this index.
-pub fn Index.save(self, edition: u64) -> List<u8> { saved.encode(edition, @size, @tree) }
+pub fn Index.save(self, edition: u64) -> List<u8> {
+  claim result == saved.bytes_for(edition, @size, @forks())
+  claim saved.is_whole(result) and saved.edition_in(result) == edition
+  claim saved.size_in(result) == @size and saved.forks_in(result) == @forks()
+
+  proof saved.reads_back(edition, @size, @forks())
+  saved.encode(edition, @size, @tree)
+}
 
 // Why an index can't be used for the archive as it is now. Build a new one instead.
 pub type Unusable =
@@ -248,7 +258,10 @@ pub fn Index.open<R: Record, E>(
   size: Size,
   read: fn(Size) -> R fails E,
 ) -> Index fails Refusal | Unusable | E {
-  Extension.of_saved(bytes, edition, size).extend_to(size, read)
+  contents = saved.decode(bytes) else fail Unusable.damaged
+  if contents.edition != edition { fail Unusable.another_edition }
+  if size < contents.size { fail Unusable.shrunk }
+  Extension { tree: contents.tree(), size: contents.size }.extend_to(size, read)
 }
 
 // Returns an index of the whole archive, which now has `size` records. Those that this index covers
@@ -268,18 +281,41 @@ type Extension { tree: TreeBuilder, size: Size, latest: Latest? = none }
   claim @tree.is_ready() and @tree.forks().size == max(@size - 1, 0)
   claim @latest is none or @size > 0
 
-fn Extension.of_saved(bytes: [u8], edition: u64, size: Size) -> Extension fails Unusable {
-  contents = saved.decode(bytes) else fail :damaged
-  if contents.edition != edition { fail :another_edition }
-  if size < contents.size { fail :shrunk }
-  Extension { tree: contents.tree(), size: contents.size }
+// What it has so far is right for an archive with these references.
+spec fn Extension.is_for(self, references: [List<u8>]) -> Bool {
+  opaque
+
+  @size <= references.size
+    and (@size == 0 or descent.are_forks_of(@tree.forks(), references[..@size]))
+    and (every at in 1..@size { references[at - 1] < references[at] })
+    and if @latest is some(latest) { latest.reference() == references[@size - 1] }
+}
+
+// `read` has no effects, and returns a record with this archive's reference at each position.
+spec fn reads_from<R: Record, E>(references: [List<u8>], read: fn(Size) -> R fails E) -> Bool {
+  opaque
+
+  every at in 0..references.size {
+    read(at) returns record and record.reference() == references[at]
+  }
 }
 
 fn Extension.extend_to<R: Record, E>(take self, size: Size, read: fn(Size) -> R fails E) -> Index
     fails Refusal | Unusable | E {
   var extension = take self
   if extension.size < size {
-    for at in extension.next_position()..size { extension.add(read(at).reference()) }
+    for at in extension.next_position()..size {
+      invariant extension.next_position() == at
+      invariant every references: List<List<u8>> {
+        if references.size == size
+            and (old self).is_for(references)
+            and reads_from(references, read) {
+          extension.is_for(references)
+        }
+      }
+
+      extension.add(read(at).reference())
+    }
   }
 
   extension.finish()
@@ -292,6 +328,21 @@ fn Extension.next_position(self) -> Size {
 
 // Takes the reference at `next_position`.
 simd fn Extension.add(edit self, reference: [u8]) fails Refusal | Unusable {
+  claim if succeeds {
+    @latest is not none and @size == (old self).next_position() + 1
+  }
+
+  claim every references: List<List<u8>> {
+    at = (old self).next_position()
+    if (old self).is_for(references) and at < references.size and reference == references[at] {
+      (if succeeds { @is_for(references) } else { fails Refusal })
+        and (if fails :repeated(position) {
+          position == at > 0 and reference == references[at - 1]
+        })
+        and (if fails :unsorted(position) { position == at > 0 and reference < references[at - 1] })
+    }
+  }
+
   edit latest = @latest else return @start_from(reference)
   bit = latest.advance(reference) else fail refusal_of(reference, @size, latest)
   if not @tree.can_add(bit) { fail Unusable.mismatched }
@@ -307,4 +358,11 @@ fn Extension.start_from(edit self, reference: [u8]) {
   (@latest, @size) = (latest, max(@size, 1))
 }
 
-fn Extension.finish(take self) -> Index { Index { tree: @tree.finish(), size: @size } }
+fn Extension.finish(take self) -> Index {
+  claim result.size == @size
+  claim every references: List<List<u8>> {
+    if references.size == @size and @is_for(references) { result.is_for(references) }
+  }
+
+  Index { tree: @tree.finish(), size: @size }
+}

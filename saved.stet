@@ -73,6 +73,8 @@ pub fn encode(edition: u64, size: Size, tree: Tree) -> List<u8> {
 
 // The bytes have every part of the format and no more, and their forks can make a tree.
 pub spec fn is_whole(bytes: [u8]) -> Bool {
+  opaque
+
   end = bytes.size - checksum_size
   end >= forks_at
     and format.bytes.is_prefix_of(bytes)
@@ -82,14 +84,20 @@ pub spec fn is_whole(bytes: [u8]) -> Bool {
 }
 
 pub spec fn edition_in(bytes: [u8]) -> Int {
+  opaque
+
   if bytes.size < forks_at { 0 } else { bytes.load_le64(edition_at) }
 }
 
 pub spec fn size_in(bytes: [u8]) -> Int {
+  opaque
+
   if bytes.size < forks_at { 0 } else { bytes.load_le64(size_at) }
 }
 
 pub spec fn forks_in(bytes: [u8]) -> [Int] {
+  opaque
+
   end = bytes.size - checksum_size
   if end < forks_at {
     []

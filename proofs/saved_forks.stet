@@ -42,10 +42,16 @@ spec fn has_fork(bytes: [u8], at: Int) -> Bool {
 
 // The bytes are this many forks, and nothing more.
 spec fn are_forks(bytes: [u8], count: Int) -> Bool {
+  opaque
+
   end_of(bytes, count) == bytes.size and every at in 0..count { has_fork(bytes, at) }
 }
 
 spec fn first_forks(bytes: [u8], count: Int) -> [Int] {
+  opaque
+
+  claim result.size == max(count, 0)
+
   range_list(0, count).map(at => fork_at(bytes, at))
 }
 
