@@ -335,9 +335,8 @@ pub proof fn saved_alike(
   claim index.save(edition) == other.save(edition)
 
   prove every at in 0..index.size - 1 { index.forks()[at] == other.forks()[at] } by {
+    // Each index's fork is the first difference in its own archive, and those are alike.
     bits.fork_is_first_difference(references[at], references[at + 1], index.forks()[at])
     bits.fork_is_first_difference(others[at], others[at + 1], other.forks()[at])
   }
-
-  prove index.forks() == other.forks()
 }

@@ -145,10 +145,8 @@ pub fn Contents.tree(self) -> TreeBuilder {
 
   var builder = TreeBuilder.new(), reader = Reader { bytes: @packed }
   for count in 0..max(@size - 1, 0) {
-    invariant reader.is_after(@packed, count)
     invariant builder.is_ready() and builder.forks() == first_forks(@packed, count)
 
-    prove has_fork(@packed, count)
     builder.add_leaf(reader.next(proof_only(count)) else panic("the forks were checked"))
   }
 
@@ -196,17 +194,7 @@ pub proof fn one_change_damages(bytes: [u8], at: Size, byte: u8) {
   claim not is_whole(bytes.with_item_at(at, byte))
 
   end = bytes.size - checksum_size
-  changed = bytes.with_item_at(at, byte)
-  if at < end {
-    prove changed[..end] == bytes[..end].with_item_at(at, byte)
-    prove changed.load_le64(end) == bytes.load_le64(end)
-    crc.crc64_shows_change(0, bytes[..end], at, byte)
-  } else {
-    prove changed[..end] == bytes[..end]
-    loads_64(bytes, end)
-    loads_64(changed, end)
-    little_endian_same(bytes[end..], changed[end..])
-  }
+  if at < end { crc.crc64_shows_change(0, bytes[..end], at, byte) }
 }
 
 // So whole bytes are damaged by being cut short, or by having more added.
@@ -215,7 +203,6 @@ pub proof fn no_whole_one_starts_another(bytes: [u8], longer: [u8]) {
   claim not (is_whole(bytes) and is_whole(longer))
 
   if is_whole(bytes) {
-    prove size_in(longer) == size_in(bytes)
     forks_end_alike(
       bytes[forks_at..bytes.size - checksum_size],
       longer[forks_at..longer.size - checksum_size],

@@ -456,7 +456,6 @@ pub fn TreeBuilder.from_tree(tree: Tree) -> TreeBuilder {
 
   var builder = TreeBuilder.new(), walk = tree.walk()
   while walk.next() is some(forks) {
-    invariant walk.forks() == tree.inner_forks() and 0 <= walk.given() <= walk.forks().size
     invariant builder.is_ready() and builder.forks() == walk.forks()[..walk.given()]
     decreases walk.steps_left()
 

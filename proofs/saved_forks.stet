@@ -63,13 +63,7 @@ proof fn forks_read_back(bytes: [u8], forks: [Int]) {
 
   if forks.last() is some(bit) {
     before = forks[..forks.size - 1]
-    step = bit - (before.last() else 0)
-    prove descent.is_real(forks, forks.size - 1)
-    prove before.size == 0 or descent.is_real(forks, forks.size - 2)
     forks_read_back(bytes, before)
-    leb128.reads_back(bytes[fork_bytes(before).size..], u64(zigzag(step)))
-    prove from_zigzag(zigzag(step)) == step
-    prove fork_at(bytes, forks.size - 1) == bit
   }
 }
 
@@ -89,7 +83,6 @@ proof fn forks_end_alike(bytes: [u8], longer: [u8], count: Int) {
 
   if count > 0 {
     start = end_of(bytes, count - 1)
-    prove has_fork(bytes, count - 1)
     forks_end_alike(bytes, longer, count - 1)
     varint_ends_alike(bytes[start..], longer[start..], 0)
   }

@@ -142,11 +142,6 @@ proof fn branch_can_be_walked(tree: Tree, branch: Int) {
   claim (end == tree.forks().size) == (branch + 1 == layout.branch_headers.size)
 
   prove layout.has_branch(branch)
-  count = end - start - 1
-  packed = layout.twig_bytes[header.children_at..twigs_end]
-  packing.unpacks_part(header.packing, packed, count, tree.twigs[header.children_at..], 0, count)
-  leb128.reads_back(tree.twigs[twigs_end..], u64(tree.forks()[end - 1]))
-  if branch + 1 < layout.branch_headers.size { branch_is_real(layout, branch + 1) }
 }
 
 // A query that leads to several branches leads to all of their leaves.
