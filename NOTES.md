@@ -8,9 +8,10 @@
   but that's promised to come before any read.
 - Can outsiders write the saved bytes? We take it that they can't, beyond what rule 8 allows for.
   Forged ones with the right checksum can open, and then miss receipts or give a wrong range. They
-  can also describe long branches, which take over 100 bytes of memory for each of the archive's
-  records. A real archive can have those too, so they aren't refused. The alternative is to sign
-  the bytes with a key.
+  can also describe long branches, which take up to about 200 bytes for each of the archive's
+  records to open. With 100 million that's 20 GB, and running out of memory would break rule 8. A
+  real archive can have such branches too, so they aren't refused. The alternatives are to sign the
+  bytes with a key, or to store long branches in another way.
 
 ## Rules that must always hold
 1. I'm never handed somebody else's receipt.

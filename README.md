@@ -3,13 +3,14 @@
 A Stet package that finds a receipt in a sorted archive with one read from slow storage. Its index
 is a blind Patricia tree, which keeps only which bit to test at each fork and none of the
 references, so it takes about 1.1 bytes a receipt. A lookup follows the bits to one position, and
-reads that record to confirm it. A partial reference gives the range of all its matches.
+reads that record to confirm it. A partial reference gives the range of all its matches. An index
+can be saved, so that a restart only reads the receipts that have been added since.
 
 ## Using it
 Add it to your project with `stet add PATH/TO/THIS/FOLDER pay/receipts`.
 
 ```stet
-import pay/receipts { Builder, Record }
+import pay/receipts { Builder, Index, Record }
 
 data Receipt { reference: Text, naira: Int }
 
@@ -19,7 +20,7 @@ pub Receipt is Record {
 
 fn main() {
   // This stands for your storage, which is sorted by reference.
-  archive = [
+  var archive: List<Receipt> = [
     Receipt { reference: "ABJ-2024-0007", naira: 1500 },
     Receipt { reference: "LAG-2024-0001", naira: 9200 },
     Receipt { reference: "LAG-2024-0950", naira: 400 },
@@ -36,26 +37,68 @@ fn main() {
 
   matches = index.find_partial("LAG-", at => archive[at])
   Console.print("{matches.count} from position {matches.start}")  // 2 from position 1
+
+  // Store these bytes wherever you like. The edition comes from your storage.
+  edition: u64 = 7
+  saved = index.save(edition)
+
+  // By the next day's restart there's one more receipt, so this reads positions 2 and 3.
+  archive.push(Receipt { reference: "PHC-2024-0031", naira: 600 })
+  opened = Index.open(saved, edition, archive.size, at => {
+    Console.print("read {at}")
+    archive[at]
+  })
+
+  Console.print("{opened.size} receipts")  // 4 receipts
 }
 ```
 
 | Call | What it does |
 |-|-|
-| `builder.add(reference)` | Takes the archive's next reference, which may be any bytes. Fails with `:repeated(position)` or `:unsorted(position)` unless it comes after the last one in byte order. |
+| `builder.add(reference)` | Takes the archive's next reference, which may be any bytes. Fails with the `Refusal` `:repeated(position)` or `:unsorted(position)` unless it comes after the last one in byte order. |
 | `builder.finish()` | Returns the index. It fails if any reference was refused, even if you caught that. |
 | `index.find(reference, read)` | Returns the record with exactly that reference, or none. |
 | `index.find_partial(partial, read)` | Returns the `count` of the records whose references start with `partial`, the position where they `start`, and the `first` of them. |
+| `index.save(edition)` | Returns bytes for you to store. It reads nothing, and the index can still be used. |
+| `index.catch_up(size, read)` | Returns an index of the whole archive, which now has `size` records. The old one stays as it was, even if this fails. |
+| `Index.open(bytes, edition, size, read)` | Returns the index that was saved, caught up with the archive's present `size`. |
 
-The index lives in memory, and describes the archive as it was. Build a new one when the archive
-changes, since nothing warns you. With an old one:
+Sorted means byte order, and a partial reference is the start of one. The package supposes that
+outsiders can't choose references, since some shapes of them make a large index.
+
+### When the archive grows
+An index answers for the first `index.size` records, which it covers. While it's in use, records may
+only be added at the end, and it knows nothing of them until you catch up. That reads nothing if
+there are none. Otherwise it reads the last covered record, if any, and then each new one, once and
+in order. It stops at a read that fails, and passes that on, or at a reference that building would
+refuse. It makes a whole new tree, so catch up with many receipts at once, and not with each.
+
+The edition is your storage's 64-bit number, which has to change whenever a record is removed,
+inserted, reordered or given another reference. Save an index under the edition that its records
+were read from. Opening fails with the first `Unusable` that applies, and then you need a new index:
+
+| Failure | When |
+|-|-|
+| `:damaged` | The bytes aren't one whole saved index. Nothing is read. |
+| `:another_edition` | They were saved under a different edition. Nothing is read. |
+| `:shrunk` | The archive has fewer records than the index covers. Nothing is read. `catch_up` fails with this too. |
+| `:mismatched` | The first new record can't fit into this index, so the bytes were forged or the archive has changed. `catch_up` fails with this too, but it seldom shows. |
+
+Only opening checks the edition, and **a change that's made without a new edition can't be
+detected**. Nor can forged bytes that have the right checksum. With such an index:
 - `find` and `first` still won't give the wrong receipt, but they may miss ones that are there.
 - A count may be wrong, and **a range may hold other people's receipts**. If you read the rest of a
   range, check each record's reference before you show it.
-- If records were removed, `read` may be asked for a position past the end.
+- If records were removed while it's in use, `read` may be asked for a position past the end.
+
+The saved bytes hold the edition, the number of records and the bits at which neighbors first
+differ, with a checksum. They begin with their format's number, and saved.stet describes format 1.
 
 ## The demo
 It indexes five years of receipts on simulated storage, and shows the reads that each lookup takes.
-With no arguments it runs a few examples.
+With no arguments it runs a few examples, saves the index, and restarts on the next day. Opening
+then takes 101 reads, for the last old receipt and the day's 100. At 8 ms each that's under a
+second, where reading all 168,100 would take 22 minutes.
 
     stet build demo/main.stet -o tmp/demo
     tmp/demo 'NGPAY-202403*' NGPAY-20240701-ABJ-0b240a7ff98eb08f6ca5886f6607ffce
@@ -76,12 +119,19 @@ With only AVX2, the larger one takes 8 ns a receipt to build, and 0.43 µs a loo
 receipts, a lookup in demo/bench.stet takes 0.33 µs. A lookup mostly waits for memory, so it depends
 on the machine: on a busy, shared Xeon, one among 100 million took from 0.5 to 1.2 µs.
 
+The 100 million are saved as 114 MB. On a shared machine, saving them took 0.4 s. With 100,000 more
+receipts, opening took 0.7 s and catching up took 0.2 s. The peak was 415 MB, with the bytes and all
+three indexes in memory at once.
+
+    tmp/load 100000000 restart
+
 An index takes at least 1.4 KB, and some archives take more than a byte a receipt:
 - About 2 bytes, if a few thousand neighbors differ at places that are more than 24 bytes apart. A
   reference that only adds an ending to another, as a refund's does, can be up to 64 apart.
 - About 8 bytes, if they differ after their first 4,096 bytes.
 - From 110 to 130 bytes, if the tree is one long branch, as it is for "a", "aa", "aaa" and so on.
   Many branches of a few hundred forks take nearly as much, which can be more than the references.
+  Forged bytes can describe such a tree, and opening them took up to 200 bytes for each record.
 
 ## What's proved
 The claims are in proved.stet, and cover the tuned code, for archives and references of any size.
@@ -92,7 +142,7 @@ Building:
 - An index depends only on the bits at which neighbors first differ. Two archives that are alike in
   that get the very same index, so it holds nothing else about their references.
 
-Lookups, whatever the storage returns:
+Lookups, in any index and whatever the storage returns:
 - A lookup of either kind reads at most one record, and fails exactly when that read does.
 - That read is at a position below `index.size`, even for a reference that matches nothing. So is
   all of a range.
@@ -101,19 +151,38 @@ Lookups, whatever the storage returns:
 - In the same way, `find_partial` counts nothing unless the record that it read is a match. Its
   `first` is that record, and `start` is where it was read.
 
-Lookups, if the storage has the archive that the index was built from:
+Lookups, if the storage has the records that the index covers:
 - `find` finds every receipt that's there.
 - The range from `find_partial` has every match and nothing else, so its count is exact.
 
-Neither building nor a lookup panics or loops forever. `stet add` doesn't try those claims, so it
-still reports one guard, on the builder's count, and five loops. `stet prove deps` proves them.
+Saving:
+- Two indexes are saved as the same bytes under one edition if their archives' neighbors first
+  differ at the same bits, however each was made. So the bytes hold nothing else of the references.
+- Saved bytes count as damaged if they're cut short, have more added, or have any one byte changed.
+
+Opening and catching up, with any bytes and whatever the storage returns:
+- Bytes that are damaged or of another edition are refused as that, in that order, and so is an
+  archive that has shrunk. Nothing is read then, or if there are no new records.
+- The reads go in order from the last covered record, with none repeated, none past the archive's
+  end and none after one that failed. That failure is passed on.
+- If it succeeds, it has read every new record, and the index's size is the archive's.
+
+Catching up, or opening what was saved, if the archive has only been added to:
+- It succeeds exactly when building would, and otherwise gives the same refusal.
+- Its index is one for the whole archive, so all that's said above of lookups and of saved bytes
+  holds for it as for a new one.
+
+None of the package's calls panics or loops forever. `stet add` doesn't try those claims, so it
+still reports two calls of `panic`, two guards and seven loops. `stet prove deps` proves them.
 A release rejects calls of this package from a file that says `must not panic`. Write
 `must only panic explicitly` there, and `claim never panics` in the function that makes the calls.
 
 ### Where the proofs stop
-- Lookups are proved for the receipt type in proved.stet. They say nothing of a `read` or a
-  `reference` of yours that panics or never returns.
-- Nothing detects that an archive has changed since its index was built.
+- They're for the receipt type in proved.stet, and say nothing of a `read` or a `reference` of yours
+  that panics or never returns.
+- That opening and catching up give the right index is proved for a `read` that takes its records
+  from a list. With one that has effects or fails, it's only tested.
+- Nothing detects a change to the archive that's made without a new edition.
 - They say nothing of time or memory, and suppose that memory doesn't run out.
 - They're about the source, and not the vector instructions that it's compiled to.
 
@@ -123,7 +192,8 @@ A release rejects calls of this package from a file that says `must not panic`. 
 | descent.stet | Where a descent of a list of forks ends, and that those leaves are the matches |
 | cuts.stet | That a tree can be descended among its subtrees first, and then within one |
 | scan.stet | That one pass over a subtree's forks, in any pieces, does what a descent would |
-| proofs/ | That the packed forks, the crown's tables and the nodes' bytes hold those forks |
+| proofs/ | That the packed forks, the crown's tables and the nodes' bytes hold those forks, and that a walk gives them back |
+| saved.stet | Which bytes are a whole saved index, and that they read back as the same forks |
 
 Fields of type `ProofOnly` are only for these proofs, and take no memory. To read a module without
 its proofs, run `stet doc tree.stet --code`.
@@ -133,9 +203,13 @@ its proofs, run `stet doc tree.stet --code`.
   out the lists' spare room. It also checks that building a usual tree allocates a few bytes a
   receipt however long the references are, so that the builder doesn't keep them either.
 - The compiled code. A script checks two million lookups in each of two archives of 20 million, with
-  and without AVX-512 for one of them. Another runs the tests of oddly shaped archives on this
-  processor's vector instructions, and a third releases the example above in a new project.
+  and without AVX-512 for one of them. Others run the tests of oddly shaped archives and forged
+  bytes on this processor's vector instructions, and release the example above in a new project.
+- The size of saved bytes. A script saves, opens and catches up 100 million receipts, and checks
+  that they take at most 2 bytes each.
+- That format 1 stays as it is, which tests/saving.tests checks against bytes that are written out.
+- That reading stops at a reference that's refused.
 - The wording of a refusal, and the demo.
 
 The tests also compare lookups with a search of the whole archive, and the packed tree with a plain
-descent. The times above were measured by hand.
+descent. The times and peaks above were measured by hand.

@@ -1,6 +1,7 @@
 // Finds a receipt in a sorted archive with one read from slow storage.
 //
 // Give a Builder the archive's references in order, and it makes an Index that keeps none of them.
+// An Index can be saved as bytes and opened again, and can catch up with records that were added.
 // A reference is any string of bytes, and a position counts the archive's records from 0.
 
 pub module

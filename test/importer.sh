@@ -12,4 +12,7 @@ sed -n '/^```stet$/,/^```$/p' "$package/README.md" | grep -v '^```' > src/main.s
 stet add "$package" pay/receipts
 stet release
 test "$(out/main)" = "paid 400
-2 from position 1"
+2 from position 1
+read 2
+read 3
+4 receipts"
