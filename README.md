@@ -119,9 +119,9 @@ With only AVX2, the larger one takes 8 ns a receipt to build, and 0.43 µs a loo
 receipts, a lookup in demo/bench.stet takes 0.33 µs. A lookup mostly waits for memory, so it depends
 on the machine: on a busy, shared Xeon, one among 100 million took from 0.5 to 1.2 µs.
 
-The 100 million are saved as 114 MB. On a shared machine, saving them took 0.4 s. With 100,000 more
-receipts, opening took 0.7 s and catching up took 0.2 s. The peak was 415 MB, with the bytes and all
-three indexes in memory at once.
+The 100 million are saved as 114 MB. On a shared machine, saving them took 0.4 to 0.6 s. With
+100,000 more receipts, opening took 0.7 to 1.2 s, and catching up took 0.2 to 0.5 s. The peak was
+415 MB, with the bytes and all three indexes in memory at once.
 
     tmp/load 100000000 restart
 
