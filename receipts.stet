@@ -10,6 +10,7 @@ pub module
 // too.
 must only panic explicitly
 
+import ./blanks
 import ./descent
 import ./latest { Latest }
 import ./saved
@@ -134,17 +135,26 @@ internal spec fn Index.forks(self) -> [Int] { @tree.inner_forks() }
 // What the archive stores. Your own receipt type opts in by saying what its reference is.
 pub trait Record: Owned { reference(self) -> [u8] }
 
-// Returns the record that has exactly this reference, or none if the archive has no such record.
+// Returns the record that has exactly this reference, or else the one that has it without the
+// blanks at its end, or none. A blank is a space, a tab, a carriage return or a line feed.
+//
+// A stored reference may end with blanks too. So they aren't ignored if the index can't tell them
+// from another record's ending: with LAG-2 and LAG-2-R, "LAG-2 " finds nothing.
 //
 // `read` returns the archive's record at a position. It's called once, or not at all if the archive
 // is empty, and its failure is passed on.
 pub fn Index.find<R: Record, E>(self, reference: [u8], read: fn(Size) -> R fails E) -> R? fails E {
-  claim if succeeds and result is some(found) { found.reference() == reference }
+  claim if succeeds and result is some(found) {
+    found.reference() == reference or blanks.trims_to(reference, found.reference())
+  }
 
   if @size == 0 { return none }
 
+  trimmed = blanks.trim_end(reference)
   record = read(@position_for(reference))
-  if record.reference() == reference { record } else { none }
+  stored = record.reference()
+  wanted = if stored.size == trimmed.size { trimmed } else { reference }
+  if stored == wanted { record } else { none }
 }
 
 // Returns the only position at which the archive could have this reference.

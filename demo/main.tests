@@ -37,3 +37,18 @@ test "each example is answered with one read, and a restart only reads a day's r
 
     """
 }
+
+test "a reference with a blank after it shows its receipt" {
+  reference = "NGPAY-20240701-ABJ-0b240a7ff98eb08f6ca5886f6607ffce"
+  pasted = reference + each(" ", "\r\n")
+  var stdout = FakeStdout.new()
+  _ = with Console = edit stdout, Env = FakeEnv { arguments: [pasted] } { main() }
+  expect stdout.out.utf8_lossy() == """
+    Indexed 168,000 receipts.
+
+    {pasted}
+      {reference} for ₦14,099
+      1 read
+
+    """
+}

@@ -66,7 +66,11 @@ fn check_harmless(edit storage: Storage, saved: [u8], queries: [List<u8>]) {
   expect index.size == storage.references.size
   for query in queries {
     storage.reads.clear()
-    if storage.position_of(index, query) is some(at) { expect storage.references[at] == query }
+    if storage.position_of(index, query) is some(at) {
+      found = storage.references[at]
+      expect found == query or found == query.trim_end_chars(ascii_set(" \t\r\n"))
+    }
+
     (start, count) = storage.start_and_count(index, query)
     expect start + count <= index.size and storage.reads.size == 2
   }
@@ -100,7 +104,9 @@ fn check_any_forks(count: Size, spread: Int, edit rng: random.Rng) {
 
   var queries: List<List<u8>> = [[]]
   for _ in 0..20 {
-    queries.push(references[rng.below(references.size)])
+    reference = references[rng.below(references.size)]
+    queries.push(reference)
+    queries.push(concat([reference, " "]))
     queries.push(List.filled_by(rng.below(100), _ => u8(rng.below(256))))
   }
 

@@ -20,14 +20,14 @@ fn sorted_without_repeats(references: [List<u8>]) -> List<List<u8>> {
 
 // Makes both kinds of lookup, and checks their answers and how often they read.
 fn check_lookups(index: Index, references: [List<u8>], query: [u8]) {
-  var exact: Receipt? = none, matching = List<Size>()
+  var matching = List<Size>()
   for position, reference in references {
-    if reference == query { exact = Receipt { reference, position } }
     if reference.starts_with(query) { matching.push(position) }
   }
 
   var reads = 0
-  expect index.find(query, at => counted_read(references, at, edit reads)) == exact
+  found = index.find(query, at => counted_read(references, at, edit reads))
+  expect found == receipt_for(references, query)
   expect reads == min(references.size, 1)
 
   reads = 0
@@ -35,6 +35,21 @@ fn check_lookups(index: Index, references: [List<u8>], query: [u8]) {
   expect List.filled_by(matches.count, i => matches.start + i) == matching
   expect matches.first?.position == matching.first()
   expect reads == min(references.size, 1)
+}
+
+fn receipt_for(references: [List<u8>], query: [u8]) -> Receipt? {
+  if receipt_with(references, query) is some(exact) { return exact }
+
+  var trimmed = copy query
+  while trimmed.last() is some(32 | 9 | 13 | 10) { _ = trimmed.pop() }
+  receipt = try receipt_with(references, trimmed)
+
+  // A longer reference might be the query itself, so it takes the one read.
+  if references.count(other => other.starts_with(trimmed)) > 1 { none } else { receipt }
+}
+
+fn receipt_with(references: [List<u8>], reference: [u8]) -> Receipt? {
+  Receipt { reference, position: try references.find_where(other => other == reference) }
 }
 
 fn counted_read(references: [List<u8>], position: Size, edit reads: Int) -> Receipt {
@@ -54,8 +69,14 @@ fn all_strings(alphabet: [u8], longest: Size) -> List<List<u8>> {
 }
 
 test "every archive of short references answers every short query" {
-  possible = all_strings([0, 0xff], 2)
-  queries = all_strings([0, 1, 0x80, 0xff], 3)
+  check_every_archive(all_strings([0, 0xff], 2), all_strings([0, 1, 0x80, 0xff], 3))
+}
+
+test "every archive of short references with blanks answers every short query" {
+  check_every_archive(all_strings(" A", 2), all_strings("\n A", 3))
+}
+
+fn check_every_archive(possible: [List<u8>], queries: [List<u8>]) {
   for chosen in 0..1 << possible.size {
     var references = List<List<u8>>()
     for i, reference in possible {
@@ -74,7 +95,7 @@ test "any bytes can be references" (some_references: List<List<u8>>, query: List
   for reference in references { check_lookups(index, references, reference) }
 }
 
-const few_bytes: [u8] = [0, '0', '1', '7', 'A', 0xff]
+const few_bytes: [u8] = [0, '\n', ' ', '0', '1', '7', 'A', 0xff]
 
 // Returns the start of a reference with a few more bytes after it. Since there are few different
 // bytes, references that grow from each other overlap in every way.

@@ -1,0 +1,15 @@
+// The blanks that often come along at the end of a pasted reference.
+
+const blanks = ascii_set(" \t\r\n")
+
+// What a blank is, for claims. It's written apart from `blanks`, so that a slip in one shows.
+pub spec fn is_blank(byte: u8) -> Bool { byte is 32 | 9 | 13 | 10 }
+
+// `trimmed` is `given` without all the blanks at its end, and with nothing else left out.
+pub spec fn trims_to(given: [u8], trimmed: [u8]) -> Bool {
+  given.starts_with(trimmed)
+    and (every at in trimmed.size..given.size { is_blank(given[at]) })
+    and (trimmed.size == 0 or not is_blank(trimmed[trimmed.size - 1]))
+}
+
+pub inline fn trim_end(given: [u8]) -> [u8] { given.trim_end_chars(blanks) }

@@ -1,0 +1,92 @@
+// Looks up full references that have blanks after them. The numbered cases are the ticket's.
+import ./storage { Offline, Receipt, Storage }
+
+const usual: [Str] = ["ABJ-1", "LAG-1", "LAG-2"]
+
+// It also checks that there's one read, and that the receipt comes back as it's stored.
+fn position_in(references: [Str], given: [u8]) -> Size? {
+  var storage = Storage.of(references)
+  index = storage.index_of_first(references.size)
+  found = index.find(given, at => storage.read(at))
+  expect storage.reads.size == 1
+
+  Receipt { reference, position } = try found
+  expect reference == storage.references[position]
+  position
+}
+
+test "case 1: a reference is found with or without a space after it" {
+  expect position_in(usual, each("LAG-2 ", "LAG-2")) == 2
+}
+
+test "case 2: there may be any number of blanks, in any mix" {
+  expect position_in(usual, each("ABJ-1\n", "ABJ-1\r\n", "ABJ-1\t", "ABJ-1 \t \r\n")) == 0
+  expect position_in(usual, "LAG-1" + " ".repeat(100_000)) == 1
+}
+
+test "case 3: a wrong reference is still wrong with blanks after it" {
+  expect position_in(usual, each("KAN-1 ", "LAG-3\n", "LAG- ", "lag-2 ", " \r\n")) is none
+}
+
+test "case 4: blanks elsewhere still count, and so does every other byte" {
+  expect position_in(usual, each(" LAG-2", "LAG -2", "LAG-2 x", "LAG-2. ")) is none
+  expect position_in(usual, concat(["LAG-2", [194, 160]])) is none
+  for byte in 0..256 {
+    found = position_in(usual, concat(["LAG-2", [u8(byte)]]))
+    if [32, 9, 13, 10].has(byte) { expect found == 2 } else { expect found is none }
+  }
+}
+
+test "case 5: blanks still count in a partial reference" {
+  var storage = Storage.of(usual)
+  index = storage.index_of_first(3)
+  expect storage.start_and_count(index, "LAG-") == (1, 2)
+  expect storage.start_and_count(index, each("LAG- ", "LAG-2\n")) == (0, 0)
+}
+
+test "case 6: an index that's opened or caught up ignores blanks too" {
+  var storage = Storage.with_added(["LAG-2-R", "PHC-1"])
+  first = storage.index_of_first(3)
+  for index in [storage.open(first.save(7), 7), storage.catch_up(first)] {
+    expect storage.position_of(index, "PHC-1\r\n") == 4
+    expect storage.position_of(index, "LAG-2-R ") == 3
+  }
+
+  expect storage.position_of(first, "PHC-1\r\n") is none
+}
+
+test "case 7: an empty archive isn't read" {
+  var storage = Storage.of([])
+  expect storage.position_of(storage.index_of_first(0), each("LAG-2 ", " ")) is none
+  expect storage.reads == []
+}
+
+test "blanks alone find the empty reference" { expect position_in([""], " \r\n") == 0 }
+
+test "a failed read is passed on, and isn't tried again" {
+  var storage = Storage { ..Storage.of(usual), failing_at: 2 }
+  expect storage.position_of(storage.index_of_first(3), "LAG-2 ") fails Offline { position: 2 }
+  expect storage.reads == [2]
+}
+
+test "a reference that's stored with blanks finds its own receipt, and not its neighbor's" {
+  references: List<Str> = ["", " ", "LAG-2", "LAG-2\n", "LAG-2 ", "LAG-2  ", "LAG-2 x", "PHC-1 "]
+  for position, reference in references { expect position_in(references, reference) == position }
+}
+
+test "blanks in a stored reference aren't ignored" {
+  expect position_in(["ABJ-1", "LAG-2 "], each("LAG-2", "LAG-2\t", "LAG-2 \n")) is none
+}
+
+// The two archives have the same index, so the one read is at the same position in both.
+test "blanks aren't ignored if the index can't tell them from a refund's ending" {
+  refunded: List<Str> = ["LAG-2", "LAG-2-R"]
+  spaced: List<Str> = ["LAG-2", "LAG-2 "]
+  expect saved(refunded) == saved(spaced)
+  expect position_in(spaced, "LAG-2 ") == 1
+  expect position_in(refunded, "LAG-2 ") is none
+}
+
+fn saved(references: [Str]) -> List<u8> {
+  Storage.of(references).index_of_first(references.size).save(7)
+}
