@@ -12,4 +12,6 @@ pub spec fn trims_to(given: [u8], trimmed: [u8]) -> Bool {
     and (trimmed.size == 0 or not is_blank(trimmed[trimmed.size - 1]))
 }
 
-pub inline fn trim_end(given: [u8]) -> [u8] { given.trim_end_chars(blanks) }
+pub inline fn are_at_end(given: [u8]) -> Bool { given.last() is some(byte) and blanks.has(byte) }
+
+pub fn trim_end(given: [u8]) -> [u8] { given.trim_end_chars(blanks) }

@@ -149,12 +149,29 @@ pub fn Index.find<R: Record, E>(self, reference: [u8], read: fn(Size) -> R fails
   }
 
   if @size == 0 { return none }
+  if blanks.are_at_end(reference) { return @find_pasted(reference, read) }
 
-  trimmed = blanks.trim_end(reference)
   record = read(@position_for(reference))
-  stored = record.reference()
-  wanted = if stored.size == trimmed.size { trimmed } else { reference }
-  if stored == wanted { record } else { none }
+  if record.reference() == reference { record } else { none }
+}
+
+// This is apart from `find`, so that a reference with no blanks doesn't pay for it.
+fn Index.find_pasted<R: Record, E>(self, pasted: [u8], read: fn(Size) -> R fails E) -> R? fails E {
+  proved require @size > 0
+
+  trimmed = blanks.trim_end(pasted)
+  record = read(@position_for_either(pasted, trimmed))
+  if record.reference() == pasted or record.reference() == trimmed { record } else { none }
+}
+
+// There's only one read, so it goes to `pasted` unless the tree's shape shows that it isn't there.
+fn Index.position_for_either(self, pasted: [u8], trimmed: [u8]) -> Size {
+  proved require @size > 0
+
+  // If a reference is the start of others, it comes first, and one more byte leads past it.
+  (start, count) = @range_for(pasted)
+  may_be_there = count == 1 or @position_for(pasted + [0]) != start
+  if may_be_there { start } else { @position_for(trimmed) }
 }
 
 // Returns the only position at which the archive could have this reference.

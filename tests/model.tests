@@ -44,8 +44,22 @@ fn receipt_for(references: [List<u8>], query: [u8]) -> Receipt? {
   while trimmed.last() is some(32 | 9 | 13 | 10) { _ = trimmed.pop() }
   receipt = try receipt_with(references, trimmed)
 
-  // A longer reference might be the query itself, so it takes the one read.
-  if references.count(other => other.starts_with(trimmed)) > 1 { none } else { receipt }
+  // A longer reference takes the one read if it might be the query itself.
+  longer = references.filter(other => other.starts_with(trimmed) and other != trimmed)
+  if might_be_among(longer, query) { none } else { receipt }
+}
+
+// Goes only by the bits at which these references differ, as an index has to.
+fn might_be_among(references: [List<u8>], query: [u8]) -> Bool {
+  if references.size <= 1 { return references.size == 1 }
+
+  (first, last) = (references[0], references[references.size - 1])
+  at = first.common_prefix(last).size
+  if at >= query.size { return first.size == query.size }
+  if at == first.size { return might_be_among(references[1..], query) }
+
+  bit = u8(0x80) >> (first[at] ^ last[at]).leading_zeros()
+  might_be_among(references.filter(other => (other[at] & bit) == (query[at] & bit)), query)
 }
 
 fn receipt_with(references: [List<u8>], reference: [u8]) -> Receipt? {
@@ -85,6 +99,34 @@ fn check_every_archive(possible: [List<u8>], queries: [List<u8>]) {
 
     index = index_of(references)
     for query in queries { check_lookups(index, references, query) }
+  }
+}
+
+// This doesn't use the model. If an archive with the same index has the query at another position,
+// then the one read has to go there. Nothing else is a reason to miss a receipt.
+test "blanks are ignored unless another archive with the same index needs the read" {
+  var archives: List<List<List<u8>>> = [[]]
+  for reference in all_strings(" !", 3) {
+    archives += archives.filter(archive => archive.size < 4).map(archive => archive + [reference])
+  }
+
+  var places = Map<(List<u8>, List<u8>), Size>(), reads = 0
+  for archive in archives {
+    saved = index_of(archive).save(7)
+    for position, reference in archive { places[(saved, reference)] = position }
+  }
+
+  for archive in archives {
+    index = index_of(archive)
+    for position, reference in archive {
+      if reference.ends_with(" ") { continue }
+      for blank_count in 1..=3 - reference.size {
+        query = concat([reference, " ".repeat(blank_count)])
+        place = places.get((index.save(7), query)) else position
+        expected = if place == position or archive[place] == query { place } else { none }
+        expect index.find(query, at => counted_read(archive, at, edit reads))?.position == expected
+      }
+    }
   }
 }
 

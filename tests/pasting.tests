@@ -87,6 +87,10 @@ test "blanks aren't ignored if the index can't tell them from a refund's ending"
   expect position_in(refunded, "LAG-2 ") is none
 }
 
+test "blanks are ignored if the index shows that the other endings are longer" {
+  expect position_in(["LAG-2", "LAG-2-R1", "LAG-2-R2"], each("LAG-2 ", "LAG-2\r\n")) == 0
+}
+
 fn saved(references: [Str]) -> List<u8> {
   Storage.of(references).index_of_first(references.size).save(7)
 }
