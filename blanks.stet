@@ -12,6 +12,14 @@ pub spec fn trims_to(given: [u8], trimmed: [u8]) -> Bool {
     and (trimmed.size == 0 or not is_blank(trimmed[trimmed.size - 1]))
 }
 
-pub inline fn are_at_end(given: [u8]) -> Bool { given.last() is some(byte) and blanks.has(byte) }
+pub inline fn are_at_end(given: [u8]) -> Bool {
+  claim result == not trims_to(given, given)
 
-pub fn trim_end(given: [u8]) -> [u8] { given.trim_end_chars(blanks) }
+  given.last() is some(byte) and blanks.has(byte)
+}
+
+pub fn trim_end(given: [u8]) -> [u8] {
+  claim trims_to(given, result)
+
+  given.trim_end_chars(blanks)
+}

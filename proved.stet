@@ -1,6 +1,8 @@
 // This file is only here for its proofs, and the package's users can't import it. Each function
 // calls the package as a user would, and its claims say what that user gets.
 import ./bits
+import ./blanks
+import ./descent
 import ./receipts { Builder, Index, Matches, Record, Refusal }
 import ./saved
 
@@ -107,6 +109,10 @@ spec fn storage_holds(references: [List<u8>]) -> Bool {
   }
 }
 
+spec fn ends_with_blank(reference: [u8]) -> Bool {
+  reference.size > 0 and blanks.is_blank(reference[reference.size - 1])
+}
+
 pub fn find(index: Index, reference: [u8]) -> Receipt? {
   claim never panics
   claim terminates
@@ -114,20 +120,41 @@ pub fn find(index: Index, reference: [u8]) -> Receipt? {
   claim before Storage.read(at) { at < index.size }
   claim fails == (Storage.read failed _)
 
-  // What's handed out came from storage, and is nobody else's.
+  // What's handed out came from storage, and is nobody else's. Only blanks at the end are forgiven.
   claim if succeeds and result is some(found) {
-    found.reference == reference and any Storage.read(_) returned stored { stored == found }
+    (found.reference == reference or blanks.trims_to(reference, found.reference))
+      and any Storage.read(_) returned stored { stored == found }
+  }
+
+  claim if succeeds and result is some(found) and not ends_with_blank(reference) {
+    found.reference == reference
   }
 
   // If the read brought back the right receipt, it's handed out.
   claim if succeeds {
-    every Storage.read(_) returned stored { stored.reference != reference or result == stored }
+    every Storage.read(_) returned stored {
+      if stored.reference == reference or blanks.trims_to(reference, stored.reference) {
+        result == stored
+      }
+    }
   }
 
-  // If the index is for the archive that's stored, it finds every receipt that's there.
+  // If the index is for the archive that's stored, it finds every receipt that's there. One that's
+  // stored with blanks at its end is never passed over for a neighbor that has none.
   claim every references: List<List<u8>> {
     if succeeds and index.is_for(references) and storage_holds(references) {
-      (result is not none) == references.has(reference)
+      (result is some(found) and found.reference == reference) == references.has(reference)
+    }
+  }
+
+  // It also finds one with blanks after its reference, if no longer reference starts with that.
+  claim every references: List<List<u8>> {
+    if succeeds and index.is_for(references) and storage_holds(references) {
+      every stored in references {
+        if blanks.trims_to(reference, stored) and descent.starts_no_other(references, stored) {
+          result is some(found) and found.reference == stored
+        }
+      }
     }
   }
 
@@ -176,6 +203,10 @@ pub fn find_partial(index: Index, partial: [u8]) -> Matches<Receipt> {
 pub fn build_and_look_up(references: [List<u8>], query: [u8]) -> (Receipt?, Matches<Receipt>) {
   claim succeeds == is_in_order(references)
   claim if succeeds {
+    (result.0 is some(found) and found.reference == query) == references.any(each => each == query)
+  }
+
+  claim if succeeds and not ends_with_blank(query) {
     (result.0 is not none) == references.any(each => each == query)
   }
 

@@ -167,11 +167,51 @@ fn Index.find_pasted<R: Record, E>(self, pasted: [u8], read: fn(Size) -> R fails
 // There's only one read, so it goes to `pasted` unless the tree's shape shows that it isn't there.
 fn Index.position_for_either(self, pasted: [u8], trimmed: [u8]) -> Size {
   proved require @size > 0
+  claim result < @size
+  claim every references: List<List<u8>> {
+    if @is_for(references) { descent.is_only_place(references, result, pasted) }
+  }
+
+  claim every references: List<List<u8>> {
+    if @is_for(references)
+        and pasted.starts_with(trimmed)
+        and descent.starts_no_other(references, trimmed) {
+      descent.is_only_place(references, result, trimmed)
+    }
+  }
 
   // If a reference is the start of others, it comes first, and one more byte leads past it.
-  (start, count) = @range_for(pasted)
-  may_be_there = count == 1 or @position_for(pasted + [0]) != start
-  if may_be_there { start } else { @position_for(trimmed) }
+  span = @tree.descend(pasted)
+  may_be_there = span.end == span.start + 1 or @tree.descend_to_first(pasted + [0]) != span.start
+  spec forks = @tree.forks()[..@size - 1]
+  proof descent.leads_without_last(@tree.forks(), span.start, pasted)
+  prove if not may_be_there { descent.leads_to(forks, span.start, pasted + [0]) } by {
+    descent.leads_without_last(@tree.forks(), span.start, pasted + [0])
+  }
+
+  prove every references: List<List<u8>> {
+    if @is_for(references) {
+      descent.is_only_place(references, span.start, pasted)
+        and (may_be_there or references[span.start] != pasted)
+    }
+  } by {
+    descent.leads_to_the_reference(forks, references, span.start, pasted)
+    if not may_be_there and references[span.start] == pasted {
+      descent.longer_leads_past(forks, references, span.start, pasted + [0])
+    }
+  }
+
+  prove every references: List<List<u8>> {
+    if @is_for(references)
+        and pasted.starts_with(trimmed)
+        and descent.starts_no_other(references, trimmed) {
+      descent.is_only_place(references, span.start, trimmed)
+    }
+  } by {
+    descent.leads_despite_ending(forks, references, span.start, pasted, trimmed)
+  }
+
+  if may_be_there { span.start } else { @position_for(trimmed) }
 }
 
 // Returns the only position at which the archive could have this reference.
