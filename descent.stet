@@ -215,8 +215,6 @@ pub proof fn longer_leads_past(forks: [Int], references: [List<u8>], leaf: Int, 
 
   marker = bits.end(references[leaf]) + 7
   prove bits.has(references[leaf + 1], marker) and not bits.has(references[leaf], marker)
-  prove forks[leaf] == marker
-  prove bits.has(query, forks[leaf])
 }
 
 // If the first of these references matches the query, they're all its matches. Otherwise it has

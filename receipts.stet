@@ -185,9 +185,7 @@ fn Index.position_for_either(self, pasted: [u8], trimmed: [u8]) -> Size {
   may_be_there = span.end == span.start + 1 or @tree.descend_to_first(pasted + [0]) != span.start
   spec forks = @tree.forks()[..@size - 1]
   proof descent.leads_without_last(@tree.forks(), span.start, pasted)
-  prove if not may_be_there { descent.leads_to(forks, span.start, pasted + [0]) } by {
-    descent.leads_without_last(@tree.forks(), span.start, pasted + [0])
-  }
+  prove if not may_be_there { descent.leads_to(forks, span.start, pasted + [0]) }
 
   prove every references: List<List<u8>> {
     if @is_for(references) {
