@@ -57,7 +57,7 @@ fn main() {
 |-|-|
 | `builder.add(reference)` | Takes the archive's next reference, which may be any bytes. Fails with the `Refusal` `:repeated(position)` or `:unsorted(position)` unless it comes after the last one in byte order. |
 | `builder.finish()` | Returns the index. It fails if any reference was refused, even if you caught that. |
-| `index.find(reference, read)` | Returns the record with exactly that reference, or none. |
+| `index.find(reference, read)` | Returns the record with that reference, or none. It ignores blanks at the end, as described below. |
 | `index.find_partial(partial, read)` | Returns the `count` of the records whose references start with `partial`, the position where they `start`, and the `first` of them. |
 | `index.save(edition)` | Returns bytes for you to store. It reads nothing, and the index can still be used. |
 | `index.catch_up(size, read)` | Returns an index of the whole archive, which now has `size` records. The old one stays as it was, even if this fails. |
@@ -65,6 +65,19 @@ fn main() {
 
 Sorted means byte order, and a partial reference is the start of one. The package supposes that
 outsiders can't choose references, since some shapes of them make a large index.
+
+### Blanks after a pasted reference
+`find` ignores spaces, tabs, carriage returns and line feeds (the bytes 32, 9, 13 and 10) at the end
+of what it's given, in any number and mix. Blanks at the start or in the middle still count, and so
+does every other byte. The receipt comes back just as it's stored. No other call ignores anything.
+
+A stored reference may end with blanks too, and a lookup has only one read. So:
+- A receipt that has exactly what you gave comes first. If both "LAG-2" and "LAG-2 " are stored,
+  each finds its own. Blanks that are stored have to be given exactly, with no more after them.
+- **If a longer reference starts with yours, blanks after yours usually still hide it.** With LAG-2
+  and LAG-2-R, "LAG-2 " finds nothing. The index can't tell that the second record isn't "LAG-2 ",
+  so the read goes there. "LAG-2" and "LAG-2-R " are found. If you know that none of your references
+  ends with a blank, you can avoid this by trimming what you pass to `find`.
 
 ### When the archive grows
 An index answers for the first `index.size` records, which it covers. While it's in use, records may
@@ -85,8 +98,11 @@ were read from. Opening fails with the first `Unusable` that applies, and then y
 | `:mismatched` | The first new record can't fit into this index, so the bytes were forged or the archive has changed. `catch_up` fails with this too, but it seldom shows. |
 
 Only opening checks the edition, and **a change that's made without a new edition can't be
-detected**. Nor can forged bytes that have the right checksum. With such an index:
-- `find` and `first` still won't give the wrong receipt, but they may miss ones that are there.
+detected**. Nor can forged bytes that have the right checksum, so keep the bytes where outsiders
+can't write them. With such an index:
+- `find` and `first` still won't give the wrong receipt, but they may miss ones that are there. If
+  `find` misses one that's stored as "LAG-2 ", it may ignore the blank and give LAG-2. So may an
+  index that doesn't cover that one yet.
 - A count may be wrong, and **a range may hold other people's receipts**. If you read the rest of a
   range, check each record's reference before you show it.
 - If records were removed while it's in use, `read` may be asked for a position past the end.
@@ -146,13 +162,17 @@ Lookups, in any index and whatever the storage returns:
 - A lookup of either kind reads at most one record, and fails exactly when that read does.
 - That read is at a position below `index.size`, even for a reference that matches nothing. So is
   all of a range.
-- `find` never returns somebody else's receipt. That's checked on every call: the record that was
-  read is returned if it has the reference that you asked for, and otherwise you get none.
+- `find` only returns a receipt that has the reference that you asked for, or that one without all
+  the blanks at its end. That's checked on every call: the record that was read is returned if it
+  has either, and otherwise you get none.
 - In the same way, `find_partial` counts nothing unless the record that it read is a match. Its
   `first` is that record, and `start` is where it was read.
 
 Lookups, if the storage has the records that the index covers:
-- `find` finds every receipt that's there.
+- `find` finds every receipt that's there by its own reference, even one that ends with blanks, and
+  never gives another in its place.
+- It also finds a receipt when blanks follow its reference, if that doesn't end with a blank itself
+  and no longer reference starts with it.
 - The range from `find_partial` has every match and nothing else, so its count is exact.
 
 Saving:
@@ -208,6 +228,8 @@ its proofs, run `stet doc tree.stet --code`.
 - The size of saved bytes. A script saves, opens and catches up 100 million receipts, and checks
   that they take at most 2 bytes each.
 - That format 1 stays as it is, which tests/saving.tests checks against bytes that are written out.
+- Just when blanks are ignored after a reference that starts a longer one. On small archives,
+  tests/model.tests checks that they are unless another archive with the same index needs the read.
 - That reading stops at a reference that's refused.
 - The wording of a refusal, and the demo.
 
