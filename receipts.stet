@@ -180,7 +180,8 @@ fn Index.position_for_either(self, pasted: [u8], trimmed: [u8]) -> Size {
     }
   }
 
-  // If a reference is the start of others, it comes first, and one more byte leads past it.
+  // One leaf might be `pasted`. Of several, only the first can be, and only if the fork after it
+  // tests whether a reference ends there. Then any extra byte leads to another leaf.
   span = @tree.descend(pasted)
   may_be_there = span.end == span.start + 1 or @tree.descend_to_first(pasted + [0]) != span.start
   spec forks = @tree.forks()[..@size - 1]
