@@ -73,7 +73,8 @@ does every other byte. The receipt comes back just as it's stored. No other call
 
 A stored reference may end with blanks too, and a lookup has only one read. So:
 - A receipt that has exactly what you gave comes first. If both "LAG-2" and "LAG-2 " are stored,
-  each finds its own. Blanks that are stored have to be given exactly, with no more after them.
+  each finds its own. Blanks that are stored have to be given exactly. With more after them, you get
+  none, **or sometimes the receipt that has no blanks**: "LAG-2 " and a line feed can give LAG-2.
 - **If a longer reference starts with yours, blanks after yours usually still hide it.** With LAG-2
   and LAG-2-R, "LAG-2 " finds nothing. The index can't tell that the second record isn't "LAG-2 ",
   so the read goes there. "LAG-2" and "LAG-2-R " are found. If you know that none of your references
@@ -155,42 +156,44 @@ The claims are in proved.stet, and cover the tuned code, for archives and refere
 Building:
 - An archive gets an index exactly when each reference sorts after the one before it, even if you
   ignore a refusal. A refusal gives the first position that's at fault, and the right reason.
-- An index depends only on the bits at which neighbors first differ. Two archives that are alike in
-  that get the very same index, so it holds nothing else about their references.
+- A newly built index depends only on the bits at which neighbors first differ. Two archives that
+  are alike in that get the very same index, so it holds nothing else about their references.
 
 Lookups, in any index and whatever the storage returns:
 - A lookup of either kind reads at most one record, and fails exactly when that read does.
 - That read is at a position below `index.size`, even for a reference that matches nothing. So is
   all of a range.
-- `find` only returns a receipt that has the reference that you asked for, or that one without all
-  the blanks at its end. That's checked on every call: the record that was read is returned if it
-  has either, and otherwise you get none.
+- `find` only returns a receipt whose reference is what you gave, either exactly or with every blank
+  at the end removed. That's checked on every call: the record that was read is returned if it has
+  either, and otherwise you get none.
 - In the same way, `find_partial` counts nothing unless the record that it read is a match. Its
   `first` is that record, and `start` is where it was read.
 
-Lookups, if the storage has the records that the index covers:
-- `find` finds every receipt that's there by its own reference, even one that ends with blanks, and
-  never gives another in its place.
-- It also finds a receipt when blanks follow its reference, if that doesn't end with a blank itself
-  and no longer reference starts with it.
-- The range from `find_partial` has every match and nothing else, so its count is exact.
+Lookups, if the index was made from this archive and the records that it covers haven't changed.
+Receipts that were added since are neither found nor counted until you catch up.
+- Given a covered receipt's exact reference, `find` returns that receipt and never another, even if
+  the reference ends with blanks.
+- It also finds the receipt if you add blanks after the reference, with two exceptions: when the
+  stored reference itself ends with a blank, or when it's the start of another, as LAG-2 is of
+  LAG-2-R.
+- The range from `find_partial` has every covered match and nothing else, so its count is exact.
 
 Saving:
-- Two indexes are saved as the same bytes under one edition if their archives' neighbors first
-  differ at the same bits, however each was made. So the bytes hold nothing else of the references.
+- The saved bytes depend only on the edition and on the bits at which neighbors first differ,
+  whether the index was built, opened or caught up. So they hold nothing else of the references.
 - Saved bytes count as damaged if they're cut short, have more added, or have any one byte changed.
 
 Opening and catching up, with any bytes and whatever the storage returns:
-- Bytes that are damaged or of another edition are refused as that, in that order, and so is an
-  archive that has shrunk. Nothing is read then, or if there are no new records.
+- Damaged bytes, another edition and an archive that has shrunk are each refused, for the first of
+  those reasons that applies. Nothing is read then, or if there are no new records.
 - The reads go in order from the last covered record, with none repeated, none past the archive's
   end and none after one that failed. That failure is passed on.
 - If it succeeds, it has read every new record, and the index's size is the archive's.
 
 Catching up, or opening what was saved, if the archive has only been added to:
 - It succeeds exactly when building would, and otherwise gives the same refusal.
-- Its index is one for the whole archive, so all that's said above of lookups and of saved bytes
-  holds for it as for a new one.
+- The index that you get covers the whole archive, and all that's listed above under lookups and
+  saving holds for it too.
 
 None of the package's calls panics or loops forever. `stet add` doesn't try those claims, so it
 still reports two calls of `panic`, two guards and seven loops. `stet prove deps` proves them.
@@ -202,7 +205,9 @@ A release rejects calls of this package from a file that says `must not panic`. 
   that panics or never returns.
 - That opening and catching up give the right index is proved for a `read` that takes its records
   from a list. With one that has effects or fails, it's only tested.
-- Nothing detects a change to the archive that's made without a new edition.
+- Nothing detects a change to the archive that's made without a new edition. Nor do saved bytes say
+  which archive they're for, so another archive's can open if the editions are equal. Either way,
+  lookups can then miss receipts, and a range can hold other people's.
 - They say nothing of time or memory, and suppose that memory doesn't run out.
 - They're about the source, and not the vector instructions that it's compiled to.
 
@@ -228,8 +233,9 @@ its proofs, run `stet doc tree.stet --code`.
 - The size of saved bytes. A script saves, opens and catches up 100 million receipts, and checks
   that they take at most 2 bytes each.
 - That format 1 stays as it is, which tests/saving.tests checks against bytes that are written out.
-- Just when blanks are ignored after a reference that starts a longer one. On small archives,
-  tests/model.tests checks that they are unless another archive with the same index needs the read.
+- Whether a reference with blanks after it is found when it's the start of another. On small
+  archives, tests/model.tests checks that it's only missed if the index can't rule out a receipt
+  that's stored with those blanks.
 - That reading stops at a reference that's refused.
 - The wording of a refusal, and the demo.
 
