@@ -9,7 +9,12 @@ pub Receipt is Record {
 
 pub data Offline { position: Size }
 
-pub data Storage { references: List<List<u8>>, failing_at: Size? = none, reads: List<Size> = [] }
+pub data Storage {
+  references: List<List<u8>>,
+  edition: u64 = 7,
+  failing_at: Size? = none,
+  reads: List<Size> = [],
+}
 
 // Returns the ticket's archive, with these references added to it.
 pub fn Storage.with_added(added: [Str]) -> Storage {
@@ -18,6 +23,11 @@ pub fn Storage.with_added(added: [Str]) -> Storage {
 
 pub fn Storage.of(references: [Str]) -> Storage {
   Storage { references: references.map(reference => copy reference.bytes) }
+}
+
+pub fn Storage.insert(edit self, position: Size, reference: [u8]) {
+  @references.insert(position, reference)
+  @edition += 1
 }
 
 pub fn Storage.read(edit self, position: Size) -> Receipt {
