@@ -1,4 +1,5 @@
 // An index belongs to the edition that it was built or opened under.
+import receipts { Index }
 import /demo/archive { Archive }
 import ./storage { Storage }
 
@@ -31,4 +32,62 @@ test "catching up is refused after a late payment is inserted among the demo's r
   late = "NGPAY-20220101-ABJ-80000000000000000000000000000000".bytes
   storage.insert(storage.references.partition_point(reference => reference.less(late)), late)
   expect storage.catch_up(first) fails :another_edition
+}
+
+type Place = Size where it < 8
+type Change = insert(Place) | remove(Place) | rename(Place)
+type Step = append | change(Change) | build | catch_up | save | open
+
+// Each change keeps the archive sorted, so that only its edition can give it away.
+fn Storage.apply(edit self, change: Change) {
+  last = @references.size - 1
+  match change {
+    :insert(at) => @references.insert(min(at, last) + 1, @references[min(at, last)] + [0])
+    :remove(at) => if last > 0 { _ = @references.remove(min(at, last)) }
+    :rename(at) => @references[min(at, last)].push(0)
+  }
+
+  @references.sort()
+  @references.dedup()
+  @edition += 1
+}
+
+fn Storage.finds_all(edit self, index: Index) -> Bool {
+  (copy @references).all(reference => @position_of(index, reference) is not none)
+}
+
+test "whatever happens to an archive, an index is refused or finds it all" (steps: List<Step>) {
+  var storage = Storage.with_added([])
+  var index = storage.index_of_first(3), saved = index.save(storage.edition)
+
+  // Whether the archive has only been added to since their records were read.
+  var index_is_good = true, saved_is_good = true
+  for number, step in steps {
+    storage.reads.clear()
+    match step {
+      :append => storage.references.push(concat(["PHC-{number.zero_pad(6)}"]))
+      :change(change) => {
+        storage.apply(change)
+        (index_is_good, saved_is_good) = (false, false)
+      }
+      :build => (index, index_is_good) = (storage.index_of_first(storage.references.size), true)
+      :save => (saved, saved_is_good) = (index.save(storage.edition), index_is_good)
+      :catch_up if index_is_good => {
+        index = storage.catch_up(index)
+        expect storage.finds_all(index)
+      }
+      :open if saved_is_good => {
+        (index, index_is_good) = (storage.open(saved, storage.edition), true)
+        expect storage.finds_all(index)
+      }
+      :catch_up => {
+        expect storage.catch_up(index) fails :another_edition
+        expect storage.reads == []
+      }
+      :open => {
+        expect storage.open(saved, storage.edition) fails :another_edition
+        expect storage.reads == []
+      }
+    }
+  }
 }
