@@ -30,6 +30,7 @@
 10. Saving and catching up leave the old index as it was, whatever happens.
 11. A full reference with no blank at its end finds only the receipt that has exactly that
     reference, and ignoring blanks makes it no slower.
+12. An index never passes from one edition to another, by saving, opening or catching up.
 
 ## Other rules that a user would notice
 - The empty partial reference matches every receipt, and a full reference is a partial one of itself.
@@ -37,5 +38,4 @@
 - A full reference that's all blanks is the empty one with blanks at its end.
 - An empty archive gets an index, and lookups in it read nothing.
 - Positions count from 0. When nothing matches a partial reference, `start` is 0.
-- An index doesn't remember an edition. The caller gives one each time that it saves or opens.
 - Bytes in a format that this version doesn't know are refused as damaged.

@@ -26,7 +26,9 @@ fn main() {
     Receipt { reference: "LAG-2024-0950", naira: 400 },
   ]
 
-  var builder = Builder.new()
+  // The edition comes from your storage, and the index belongs to it.
+  edition: u64 = 7
+  var builder = Builder.new(edition)
   for receipt in archive { builder.add(receipt.reference) }
   index = builder.finish()
 
@@ -38,9 +40,8 @@ fn main() {
   matches = index.find_partial("LAG-", at => archive[at])
   Console.print("{matches.count} from position {matches.start}")  // 2 from position 1
 
-  // Store these bytes wherever you like. The edition comes from your storage.
-  edition: u64 = 7
-  saved = index.save(edition)
+  // Store these bytes wherever you like.
+  saved = index.save()
 
   // By the next day's restart there's one more receipt, so this reads positions 2 and 3.
   archive.push(Receipt { reference: "PHC-2024-0031", naira: 600 })
@@ -55,12 +56,13 @@ fn main() {
 
 | Call | What it does |
 |-|-|
+| `Builder.new(edition)` | Starts an index that belongs to this edition of the archive. |
 | `builder.add(reference)` | Takes the archive's next reference, which may be any bytes. Fails with the `Refusal` `:repeated(position)` or `:unsorted(position)` unless it comes after the last one in byte order. |
 | `builder.finish()` | Returns the index. It fails if any reference was refused, even if you caught that. |
 | `index.find(reference, read)` | Returns the record with that reference, or none. It ignores blanks at the end, as described below. |
 | `index.find_partial(partial, read)` | Returns the `count` of the records whose references start with `partial`, the position where they `start`, and the `first` of them. |
-| `index.save(edition)` | Returns bytes for you to store. It reads nothing, and the index can still be used. |
-| `index.catch_up(size, read)` | Returns an index of the whole archive, which now has `size` records. The old one stays as it was, even if this fails. |
+| `index.save()` | Returns bytes for you to store, under the index's own edition. It reads nothing, and the index can still be used. |
+| `index.catch_up(edition, size, read)` | Returns an index of the whole archive, which now has this edition and `size` records. The old one stays as it was, even if this fails. |
 | `Index.open(bytes, edition, size, read)` | Returns the index that was saved, caught up with the archive's present `size`. |
 
 Sorted means byte order, and a partial reference is the start of one. The package supposes that
@@ -87,20 +89,24 @@ there are none. Otherwise it reads the last covered record, if any, and then eac
 in order. It stops at a read that fails, and passes that on, or at a reference that building would
 refuse. It makes a whole new tree, so catch up with many receipts at once, and not with each.
 
+### Editions
 The edition is your storage's 64-bit number, which has to change whenever a record is removed,
-inserted, reordered or given another reference. Save an index under the edition that its records
-were read from. Opening fails with the first `Unusable` that applies, and then you need a new index:
+inserted, reordered or given another reference. An index belongs to the edition that it was built or
+opened under, which is `index.edition`. Ask the storage for its present edition each time that you
+build, open or catch up, and do so before you read any record.
+
+Opening and catching up fail with the first `Unusable` that applies, and then you need a new index:
 
 | Failure | When |
 |-|-|
-| `:damaged` | The bytes aren't one whole saved index. Nothing is read. |
-| `:another_edition` | They were saved under a different edition. Nothing is read. |
-| `:shrunk` | The archive has fewer records than the index covers. Nothing is read. `catch_up` fails with this too. |
-| `:mismatched` | The first new record can't fit into this index, so the bytes were forged or the archive has changed. `catch_up` fails with this too, but it seldom shows. |
+| `:damaged` | The bytes that you opened aren't one whole saved index. Nothing is read. |
+| `:another_edition` | The index belongs to a different edition, even if the size is the same. Nothing is read. |
+| `:shrunk` | The archive has fewer records than the index covers. Nothing is read. |
+| `:mismatched` | The first new record can't fit into this index, so the bytes were forged or the archive has changed. It seldom shows. |
 
-Only opening checks the edition, and **a change that's made without a new edition can't be
-detected**. Nor can forged bytes that have the right checksum, so keep the bytes where outsiders
-can't write them. With such an index:
+Lookups take no edition, so stop using an index once its archive's edition has changed. **A change
+that's made without a new edition can't be detected.** Nor can forged bytes that have the right
+checksum, so keep the bytes where outsiders can't write them. With such an index:
 - `find` and `first` still won't give the wrong receipt, but they may miss ones that are there. If
   `find` misses one that's stored as "LAG-2 ", it may ignore the blank and give LAG-2. So may an
   index that doesn't cover that one yet.
@@ -156,8 +162,8 @@ The claims are in proved.stet, and cover the tuned code, for archives and refere
 Building:
 - An archive gets an index exactly when each reference sorts after the one before it, even if you
   ignore a refusal. A refusal gives the first position that's at fault, and the right reason.
-- A newly built index depends only on the bits at which neighbors first differ. Two archives that
-  are alike in that get the very same index, so it holds nothing else about their references.
+- A newly built index depends only on its edition and on the bits at which neighbors first differ,
+  so it holds nothing else about the references.
 
 Lookups, in any index and whatever the storage returns:
 - A lookup of either kind reads at most one record, and fails exactly when that read does.
@@ -177,6 +183,10 @@ Receipts that were added since are neither found nor counted until you catch up.
   stored reference itself ends with a blank, or when it's the start of another, as LAG-2 is of
   LAG-2-R.
 - The range from `find_partial` has every covered match and nothing else, so its count is exact.
+
+Editions, whatever the storage returns:
+- An index has the edition that it was built or opened under, and is saved under that one. Catching
+  it up, or opening what it saved, is refused under any other, and otherwise keeps the edition.
 
 Saving:
 - The saved bytes depend only on the edition and on the bits at which neighbors first differ,

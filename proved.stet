@@ -35,14 +35,15 @@ spec fn is_first_fault(references: [List<u8>], refusal: Refusal) -> Bool {
   }
 }
 
-pub fn build(references: [List<u8>]) -> Index fails Refusal {
+pub fn build(edition: u64, references: [List<u8>]) -> Index fails Refusal {
   claim never panics
   claim terminates
   claim succeeds == is_in_order(references)
   claim if fails refusal { is_first_fault(references, refusal) }
   claim if succeeds { result.size == references.size and result.is_for(references) }
+  claim if succeeds { result.edition == edition }
 
-  var builder = Builder.new()
+  var builder = Builder.new(edition)
   for at, reference in references {
     invariant builder.accepted == references[..at] and not builder.has_refused()
 
@@ -53,13 +54,13 @@ pub fn build(references: [List<u8>]) -> Index fails Refusal {
 }
 
 // A caller that ignores each refusal still gets no index, and is told of the first fault.
-pub fn build_regardless(references: [List<u8>]) -> Index fails Refusal {
+pub fn build_regardless(edition: u64, references: [List<u8>]) -> Index fails Refusal {
   claim never panics
   claim terminates
   claim succeeds == is_in_order(references)
   claim if fails refusal { is_first_fault(references, refusal) }
 
-  var builder = Builder.new()
+  var builder = Builder.new(edition)
   for at, reference in references {
     invariant builder.has_refused() != is_in_order(references[..at])
     invariant builder.has_refused() or builder.size == at
@@ -83,13 +84,14 @@ spec fn differ_alike(some_references: [List<u8>], others: [List<u8>]) -> Bool {
 }
 
 // An index knows nothing about the references but where neighbors differ. So two archives that are
-// alike in that get the very same index, whatever else their references hold.
-pub fn build_both(references: [List<u8>], others: [List<u8>]) -> (Index, Index) fails Refusal {
+// alike in that would get the very same index under one edition, whatever else they hold.
+pub fn build_both(edition: u64, references: [List<u8>], others: [List<u8>]) -> (Index, Index)
+    fails Refusal {
   require references.size == others.size
   claim succeeds == (is_in_order(references) and is_in_order(others))
   claim if succeeds and differ_alike(references, others) { identical(result.0, result.1) }
 
-  var builder = Builder.new(), other_builder = Builder.new()
+  var builder = Builder.new(edition), other_builder = Builder.new(edition)
   for at in 0..references.size {
     invariant builder.accepted == references[..at] and other_builder.accepted == others[..at]
     invariant is_in_order(references[..at]) and is_in_order(others[..at])
@@ -200,7 +202,11 @@ pub fn find_partial(index: Index, partial: [u8]) -> Matches<Receipt> {
 }
 
 // The same from end to end, with nothing supposed about the index or the storage.
-pub fn build_and_look_up(references: [List<u8>], query: [u8]) -> (Receipt?, Matches<Receipt>) {
+pub fn build_and_look_up(
+  edition: u64,
+  references: [List<u8>],
+  query: [u8],
+) -> (Receipt?, Matches<Receipt>) {
   claim succeeds == is_in_order(references)
   claim if succeeds {
     (result.0 is some(found) and found.reference == query) == references.any(each => each == query)
@@ -219,7 +225,7 @@ pub fn build_and_look_up(references: [List<u8>], query: [u8]) -> (Receipt?, Matc
       and references.find_where(each => each.starts_with(query)) == result.1.start
   }
 
-  index = build(references)
+  index = build(edition, references)
   found = index.find(query, at => Receipt { reference: references[at], contents: [] })
   matches = index.find_partial(query, at => Receipt { reference: references[at], contents: [] })
   proof counts_a_range(references, query, matches.start, matches.start + matches.count)
@@ -244,18 +250,20 @@ spec fn has_read_all(covered: Int, size: Int) -> Bool {
   covered == size or Storage.read.calls.size == size - max(covered - 1, 0)
 }
 
-pub fn catch_up(index: Index, size: Size) -> Index {
+pub fn catch_up(index: Index, edition: u64, size: Size) -> Index {
   claim never panics
   claim terminates
-  claim if size < index.size { fails :shrunk }
+  claim (fails :another_edition) == (edition != index.edition)
+  claim if edition == index.edition and size < index.size { fails :shrunk }
   claim before Storage.read(at) {
-    is_next_read(at, index.size, size) and Storage.read never failed
+    edition == index.edition and is_next_read(at, index.size, size) and Storage.read never failed
   }
 
   claim if succeeds { result.size == size and has_read_all(index.size, size) }
+  claim if succeeds { result.edition == index.edition }
   claim (fails ReadFailed) == (Storage.read failed _)
 
-  index.catch_up(size, at => Storage.read(at))
+  index.catch_up(edition, size, at => Storage.read(at))
 }
 
 spec fn is_of_edition(bytes: [u8], edition: u64) -> Bool {
@@ -280,6 +288,7 @@ pub fn open(bytes: [u8], edition: u64, size: Size) -> Index {
     result.size == size and has_read_all(saved.size_in(bytes), size)
   }
 
+  claim if succeeds { result.edition == edition and is_of_edition(bytes, edition) }
   claim (fails ReadFailed) == (Storage.read failed _)
 
   Index.open(bytes, edition, size, at => Storage.read(at))
@@ -305,36 +314,47 @@ pub fn catch_up_with(index: Index, references: [List<u8>]) -> Index {
   claim if fails Refusal(refusal) { is_first_fault(references, refusal) }
 
   proof is_in_order_so_far(index, references)
-  index.catch_up(references.size, at => Receipt { reference: references[at], contents: [] })
+  index.catch_up(index.edition, references.size, at => Receipt {
+    reference: references[at],
+    contents: [],
+  })
 }
 
 // So does opening what was saved.
-pub fn save_and_open(index: Index, edition: u64, references: [List<u8>]) -> Index {
+pub fn save_and_open(index: Index, references: [List<u8>]) -> Index {
   proved require is_behind(index, references)
   claim succeeds == is_in_order(references)
   claim if succeeds { result.is_for(references) } else { fails Refusal }
   claim if fails Refusal(refusal) { is_first_fault(references, refusal) }
 
   proof is_in_order_so_far(index, references)
-  bytes = index.save(edition)
-  Index.open(bytes, edition, references.size, at => {
+  bytes = index.save()
+  Index.open(bytes, index.edition, references.size, at => {
     Receipt { reference: references[at], contents: [] }
   })
 }
 
-pub fn save(index: Index, edition: u64) -> List<u8> {
+// An index never passes to another edition by a restart, whatever the storage returns.
+pub fn restart(index: Index, edition: u64, size: Size) -> Index {
+  claim if edition != index.edition { fails :another_edition and Storage.read never called }
+  claim if succeeds { result.edition == index.edition }
+
+  Index.open(index.save(), edition, size, at => Storage.read(at))
+}
+
+pub fn save(index: Index) -> List<u8> {
   claim never panics
   claim terminates
 
-  index.save(edition)
+  index.save()
 }
 
 // Saved bytes are whole until they're cut short, added to, or have one byte changed.
-pub proof fn damage_shows(index: Index, edition: u64, other: [u8], at: Size, byte: u8) {
-  spec bytes = index.save(edition)
+pub proof fn damage_shows(index: Index, other: [u8], at: Size, byte: u8) {
+  spec bytes = index.save()
 
   claim saved.is_whole(bytes)
-  claim saved.edition_in(bytes) == edition and saved.size_in(bytes) == index.size
+  claim saved.edition_in(bytes) == index.edition and saved.size_in(bytes) == index.size
   claim if other != bytes and (other.is_prefix_of(bytes) or bytes.is_prefix_of(other)) {
     not saved.is_whole(other)
   }
@@ -355,15 +375,10 @@ pub proof fn damage_shows(index: Index, edition: u64, other: [u8], at: Size, byt
 
 // Saved bytes hold nothing about the references but where neighbors differ, and nothing about how
 // the index was made.
-pub proof fn saved_alike(
-  index: Index,
-  references: [List<u8>],
-  other: Index,
-  others: [List<u8>],
-  edition: u64,
-) {
+pub proof fn saved_alike(index: Index, references: [List<u8>], other: Index, others: [List<u8>]) {
+  require index.edition == other.edition
   require index.is_for(references), other.is_for(others), differ_alike(references, others)
-  claim index.save(edition) == other.save(edition)
+  claim index.save() == other.save()
 
   prove every at in 0..index.size - 1 { index.forks()[at] == other.forks()[at] } by {
     // Each index's fork is the first difference in its own archive, and those are alike.

@@ -36,6 +36,7 @@ fn refusal_of(reference: [u8], position: Size, latest: Latest) -> Refusal {
 
 // Builds an index in one pass over the archive, holding only the latest reference.
 pub type Builder {
+  pub readonly edition: u64,
   tree: TreeBuilder,
   pub readonly size: Size,
   latest: Latest,
@@ -47,10 +48,13 @@ pub type Builder {
   claim @size == 0 or descent.are_forks_of(@tree.forks(), @accepted)
   claim @size == 0 or @accepted[@size - 1] == @latest.reference()
 
-pub fn Builder.new() -> Builder {
-  claim result.size == 0 and not result.has_refused()
+// `edition` is the one that the archive has before any of its references is read. It has to change
+// whenever a record is removed, inserted, reordered or given another reference.
+pub fn Builder.new(edition: u64) -> Builder {
+  claim result.edition == edition and result.size == 0 and not result.has_refused()
 
   Builder {
+    edition,
     tree: TreeBuilder.new(),
     size: 0,
     latest: Latest.new(),
@@ -102,9 +106,10 @@ pub fn Builder.finish(take self) -> Index fails Refusal {
   claim fails == (old self).has_refused()
   claim if fails refusal { (old self).has_refused_for(refusal) }
   claim if succeeds { result.size == old @size and result.is_for(old @accepted) }
+  claim if succeeds { result.edition == old @edition }
 
   if @refusal is some(refusal) { fail refusal }
-  Index { tree: @tree.finish(), size: @size }
+  Index { edition: @edition, tree: @tree.finish(), size: @size }
 }
 
 pub spec fn Builder.has_refused(self) -> Bool { @refusal is not none }
@@ -120,7 +125,8 @@ pub spec fn Builder.accepts(self, reference: [u8]) -> Bool {
 }
 
 // An index of the archive's first `size` records. It knows nothing of any that were added since.
-pub type Index { tree: Tree, pub readonly size: Size }
+// It belongs to the edition that it was built or opened under, and can't pass to another.
+pub type Index { pub readonly edition: u64, tree: Tree, pub readonly size: Size }
   claim @tree.forks().size == max(@size, 1)
 
 // The index was built from these references, or from others that differ at the same bits.
@@ -283,22 +289,21 @@ fn Index.range_for(self, partial: [u8]) -> (Size, Size) {
   (span.start, span.end - span.start)
 }
 
-// Returns bytes for you to store, which hold none of the references. `edition` has to be the one
-// that the archive had when its records were read for this index.
-pub fn Index.save(self, edition: u64) -> List<u8> {
-  claim result == saved.bytes_for(edition, @size, @forks())
-  claim saved.is_whole(result) and saved.edition_in(result) == edition
+// Returns bytes for you to store, which hold the index's edition and none of the references.
+pub fn Index.save(self) -> List<u8> {
+  claim result == saved.bytes_for(@edition, @size, @forks())
+  claim saved.is_whole(result) and saved.edition_in(result) == @edition
   claim saved.size_in(result) == @size and saved.forks_in(result) == @forks()
 
-  proof saved.reads_back(edition, @size, @forks())
-  saved.encode(edition, @size, @tree)
+  proof saved.reads_back(@edition, @size, @forks())
+  saved.encode(@edition, @size, @tree)
 }
 
 // Why an index can't be used for the archive as it is now. Build a new one instead.
 pub type Unusable =
   // The bytes aren't one whole saved index.
   | damaged
-  // They were saved under another edition of the archive.
+  // The index belongs to another edition of the archive.
   | another_edition
   // The archive has fewer records than the index covers.
   | shrunk
@@ -309,7 +314,7 @@ Unusable is Shown {
   fn text(self) -> Text {
     match self {
       :damaged => "the saved index is damaged"
-      :another_edition => "the index was saved under another edition of the archive"
+      :another_edition => "the index belongs to another edition of the archive"
       :shrunk => "the archive has fewer records than the index covers"
       :mismatched => "the index doesn't match the archive's records"
     }
@@ -328,23 +333,28 @@ pub fn Index.open<R: Record, E>(
   contents = saved.decode(bytes) else fail Unusable.damaged
   if contents.edition != edition { fail Unusable.another_edition }
   if size < contents.size { fail Unusable.shrunk }
-  Extension { tree: contents.tree(), size: contents.size }.extend_to(size, read)
+  Extension { edition, tree: contents.tree(), size: contents.size }.extend_to(size, read)
 }
 
-// Returns an index of the whole archive, which now has `size` records. Those that this index covers
-// have to be unchanged, which isn't checked.
+// Returns an index of the whole archive, which now has this edition and `size` records. Another
+// edition than the index's is refused first, since the records that it covers may have changed.
 //
 // If there are new records, `read` is called for the last covered one and then for each new one, in
 // order. Its failure is passed on.
-pub fn Index.catch_up<R: Record, E>(self, size: Size, read: fn(Size) -> R fails E) -> Index
-    fails Refusal | Unusable | E {
+pub fn Index.catch_up<R: Record, E>(
+  self,
+  edition: u64,
+  size: Size,
+  read: fn(Size) -> R fails E,
+) -> Index fails Refusal | Unusable | E {
+  if edition != @edition { fail Unusable.another_edition }
   if size < @size { fail Unusable.shrunk }
   if size == @size { return self }
-  Extension { tree: TreeBuilder.from_tree(@tree), size: @size }.extend_to(size, read)
+  Extension { edition, tree: TreeBuilder.from_tree(@tree), size: @size }.extend_to(size, read)
 }
 
 // A tree that's grown again from an index's forks, so that new records can be added to it.
-type Extension { tree: TreeBuilder, size: Size, latest: Latest? = none }
+type Extension { edition: u64, tree: TreeBuilder, size: Size, latest: Latest? = none }
   claim @tree.is_ready() and @tree.forks().size == max(@size - 1, 0)
   claim @latest is none or @size > 0
 
@@ -426,10 +436,10 @@ fn Extension.start_from(edit self, reference: [u8]) {
 }
 
 fn Extension.finish(take self) -> Index {
-  claim result.size == @size
+  claim result.edition == @edition and result.size == @size
   claim every references: List<List<u8>> {
     if references.size == @size and @is_for(references) { result.is_for(references) }
   }
 
-  Index { tree: @tree.finish(), size: @size }
+  Index { edition: @edition, tree: @tree.finish(), size: @size }
 }

@@ -14,7 +14,7 @@ const archive = [
 ]
 
 fn index_of(references: [Str]) -> Index {
-  var builder = Builder.new()
+  var builder = Builder.new(7)
   for reference in references { builder.add(reference) }
   builder.finish()
 }
@@ -40,7 +40,7 @@ test "an unsorted reference is refused" {
 }
 
 test "a caller that ignores a refusal still gets no index" {
-  var builder = Builder.new()
+  var builder = Builder.new(7)
   builder.add("NG-1")
   expect builder.add("NG-1") fails :repeated(1)
   expect builder.add("NG-2") fails :repeated(1)

@@ -40,7 +40,7 @@ fn stub_at(archive: Archive, position: Size) -> Stub {
 }
 
 fn time_building(archive: Archive) -> Index {
-  var builder = Builder.new(), spent = 0s
+  var builder = Builder.new(archive.edition), spent = 0s
   for start in 0..archive.size by chunk_size {
     chunk = List.filled_by(min(chunk_size, archive.size - start), i => stub_at(archive, start + i))
     began = Clock.monotonic()

@@ -6,6 +6,7 @@
 import random
 import receipts { Builder, Index, Record }
 
+const edition: u64 = 7
 const merchant_count = 3000
 const years = [2022, 2023, 2024, 2025, 2026]
 const day_count = 1826
@@ -77,7 +78,7 @@ fn main() -> u8 {
     some(word) => if word == "restart" { :restart } else { :only_build }
   }
 
-  var run = Run { rng: random.new(1), builder: Builder.new(), job }
+  var run = Run { rng: random.new(1), builder: Builder.new(edition), job }
   run.add_archive(size)
   began = Clock.monotonic()
   index = (take run.builder).finish()
@@ -247,18 +248,18 @@ data SavedTooLarge { bytes: Size }
 // The old index, its saved bytes and both new indexes are all in memory at once.
 fn time_restart(index: Index, last: Stub, lookups: [Lookup]) {
   var began = Clock.monotonic()
-  saved = index.save(7)
+  saved = index.save()
   report("save", Clock.monotonic() - began, index.size)
   Console.print("saved: {saved.size.with_commas()} bytes")
   if saved.size > 2 * index.size { fail SavedTooLarge { bytes: saved.size } }
 
   size = index.size + added_count
   began = Clock.monotonic()
-  opened = Index.open(saved, 7, size, at => stub_from(last, at))
+  opened = Index.open(saved, edition, size, at => stub_from(last, at))
   report("open", Clock.monotonic() - began, size)
 
   began = Clock.monotonic()
-  caught_up = index.catch_up(size, at => stub_from(last, at))
+  caught_up = index.catch_up(edition, size, at => stub_from(last, at))
   report("catch up", Clock.monotonic() - began, size)
 
   all_lookups = lookups + List.filled_by(added_count, n => {

@@ -4,7 +4,8 @@ import receipts { Builder, Index }
 import ./archive { Archive, Receipt }
 
 fn main() {
-  var archive = Archive.new(168_000), builder = Builder.new()
+  var archive = Archive.new(168_000)
+  var builder = Builder.new(archive.edition)
   for position in 0..archive.size { builder.add(archive.receipt_at(position).reference) }
   index = builder.finish()
   Console.print("Indexed {index.size.with_commas()} receipts.")
@@ -12,7 +13,7 @@ fn main() {
   var queries = Env.args().map(argument => "{argument}")
   if queries.is_empty() { queries = examples(archive) }
   for query in queries { show_lookup(index, edit archive, query) }
-  if Env.args().is_empty() { restart_next_day(index.save(archive.edition), edit archive) }
+  if Env.args().is_empty() { restart_next_day(index.save(), edit archive) }
 }
 
 // The saved bytes and the archive are all that a restart has.

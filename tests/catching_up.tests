@@ -77,7 +77,7 @@ test "an index that can't be this archive's is refused" {
 test "each reason that an index is unusable has plain wording" {
   expect Unusable.all.map(reason => "{reason}") == [
     "the saved index is damaged",
-    "the index was saved under another edition of the archive",
+    "the index belongs to another edition of the archive",
     "the archive has fewer records than the index covers",
     "the index doesn't match the archive's records",
   ]

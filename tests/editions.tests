@@ -16,7 +16,7 @@ test "an index that's saved after an insertion doesn't open, and a new one is ri
   var storage = Storage.with_added([])
   first = storage.index_of_first(3)
   storage.insert(1, "ABJ-2")
-  expect storage.open(first.save(storage.edition), 8) fails :another_edition
+  expect storage.open(first.save(), 8) fails :another_edition
   expect storage.reads == []
 
   index = storage.index_of_first(4)
@@ -58,7 +58,7 @@ fn Storage.finds_all(edit self, index: Index) -> Bool {
 
 test "whatever happens to an archive, an index is refused or finds it all" (steps: List<Step>) {
   var storage = Storage.with_added([])
-  var index = storage.index_of_first(3), saved = index.save(storage.edition)
+  var index = storage.index_of_first(3), saved = index.save()
 
   // Whether the archive has only been added to since their records were read.
   var index_is_good = true, saved_is_good = true
@@ -71,7 +71,7 @@ test "whatever happens to an archive, an index is refused or finds it all" (step
         (index_is_good, saved_is_good) = (false, false)
       }
       :build => (index, index_is_good) = (storage.index_of_first(storage.references.size), true)
-      :save => (saved, saved_is_good) = (index.save(storage.edition), index_is_good)
+      :save => (saved, saved_is_good) = (index.save(), index_is_good)
       :catch_up if index_is_good => {
         index = storage.catch_up(index)
         expect storage.finds_all(index)

@@ -78,7 +78,7 @@ fn check_harmless(edit storage: Storage, saved: [u8], queries: [List<u8>]) {
 
 test "any one byte can be forged" {
   var storage = Storage.with_added(["LAG-2-R", "PHC-1"])
-  saved = storage.index_of_first(3).save(7)
+  saved = storage.index_of_first(3).save()
   queries = copy storage.references
   for at in 16..saved.size - 8 {
     for byte in 0..256 {

@@ -13,7 +13,7 @@ fn size_of(index: Index) -> Int {
 }
 
 fn index_of(count: Size, reference_at: fn(Size) -> Text) -> Index {
-  var builder = Builder.new()
+  var builder = Builder.new(7)
   for at in 0..count { builder.add(reference_at(at)) }
   builder.finish()
 }
@@ -24,7 +24,7 @@ fn bytes_each(count: Size, reference_at: fn(Size) -> Text) -> F64 {
 
 fn allocated_by_building(references: [Text]) -> Int {
   sim.bytes_allocated(() => {
-    var builder = Builder.new()
+    var builder = Builder.new(7)
     for reference in references { builder.add(reference) }
     expect builder.finish().size == references.size
   })
@@ -52,7 +52,7 @@ test "usual references take about 1.1 bytes each, and no more when they're saved
   })
 
   expect 105_000 <= size_of(index) < 115_000
-  expect index.save(7).size < 115_000
+  expect index.save().size < 115_000
 }
 
 test "a refund that adds an ending to a long reference takes no more" {
@@ -81,7 +81,7 @@ test "one long branch whose forks are far apart takes about 130 bytes a receipt"
 
 // Each reference sets one bit of 64 bytes, so every 512 of them make a long branch.
 test "long branches of short references take more than the references do" {
-  var builder = Builder.new()
+  var builder = Builder.new(7)
   for group in 0..20 {
     for bit in reverse 0..512 {
       var reference = [u8(0); 65]

@@ -9,7 +9,7 @@ Receipt is Record {
 }
 
 fn index_of(references: [List<u8>]) -> Index {
-  var builder = Builder.new()
+  var builder = Builder.new(7)
   for reference in references { builder.add(reference) }
   builder.finish()
 }
@@ -112,7 +112,7 @@ test "blanks are ignored unless another archive with the same index needs the re
 
   var places = Map<(List<u8>, List<u8>), Size>(), reads = 0
   for archive in archives {
-    saved = index_of(archive).save(7)
+    saved = index_of(archive).save()
     for position, reference in archive { places[(saved, reference)] = position }
   }
 
@@ -122,7 +122,7 @@ test "blanks are ignored unless another archive with the same index needs the re
       if reference.ends_with(" ") { continue }
       for blank_count in 1..=3 - reference.size {
         query = concat([reference, " ".repeat(blank_count)])
-        place = places.get((index.save(7), query)) else position
+        place = places.get((index.save(), query)) else position
         expected = if place == position or archive[place] == query { place } else { none }
         expect index.find(query, at => counted_read(archive, at, edit reads))?.position == expected
       }
@@ -173,12 +173,12 @@ test "an index that's opened or caught up in steps is just like a new one" (seed
   while index.size < references.size {
     size = index.size + 1 + rng.below(references.size - index.size)
     index = if rng.below(2) == 0 {
-      index.catch_up(size, at => counted_read(references, at, edit reads))
+      index.catch_up(7, size, at => counted_read(references, at, edit reads))
     } else {
-      Index.open(index.save(7), 7, size, at => counted_read(references, at, edit reads))
+      Index.open(index.save(), 7, size, at => counted_read(references, at, edit reads))
     }
 
-    expect index.save(7) == index_of(references[..size]).save(7)
+    expect index.save() == index_of(references[..size]).save()
     for _ in 0..10 {
       reference = grown[rng.below(grown.size)]
       check_lookups(index, references[..size], reference)

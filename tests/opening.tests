@@ -1,7 +1,7 @@
 // The numbered cases are the ticket's.
 import ./storage { Offline, Storage }
 
-fn first_saved() -> List<u8> { Storage.with_added([]).index_of_first(3).save(7) }
+fn first_saved() -> List<u8> { Storage.with_added([]).index_of_first(3).save() }
 
 test "case 1: with no new records, nothing is read" {
   var storage = Storage.with_added([])
@@ -19,7 +19,7 @@ test "case 2: opening catches up with new records" {
   expect storage.position_of(index, "PHC-1") == 4
   expect storage.start_and_count(index, "LAG-") == (1, 3)
   expect storage.start_and_count(index, "LAG-2") == (2, 2)
-  expect index.save(7) == storage.index_of_first(5).save(7)
+  expect index.save() == storage.index_of_first(5).save()
 }
 
 test "case 3: a repeated reference is refused" {
@@ -72,8 +72,9 @@ test "case 6: bytes that are cut short, added to or changed are refused as damag
 }
 
 test "case 7: an empty archive's index is opened, and then catches up from the start" {
-  var empty = Storage.of([]), storage = Storage.of(["ABJ-1", "LAG-1"])
-  saved = empty.index_of_first(0).save(0)
+  var empty = Storage { references: [], edition: 0 }
+  var storage = Storage { ..Storage.of(["ABJ-1", "LAG-1"]), edition: 0 }
+  saved = empty.index_of_first(0).save()
   expect empty.open(saved, 0).size == 0 and empty.reads == []
 
   index = storage.open(saved, 0)
@@ -82,6 +83,6 @@ test "case 7: an empty archive's index is opened, and then catches up from the s
 }
 
 test "any edition can be saved and opened" (edition: u64) {
-  var storage = Storage.with_added([])
-  expect storage.open(storage.index_of_first(3).save(edition), edition).size == 3
+  var storage = Storage { ..Storage.with_added([]), edition }
+  expect storage.open(storage.index_of_first(3).save(), edition).size == 3
 }

@@ -47,7 +47,7 @@ test "case 5: blanks still count in a partial reference" {
 test "case 6: an index that's opened or caught up ignores blanks too" {
   var storage = Storage.with_added(["LAG-2-R", "PHC-1"])
   first = storage.index_of_first(3)
-  for index in [storage.open(first.save(7), 7), storage.catch_up(first)] {
+  for index in [storage.open(first.save(), 7), storage.catch_up(first)] {
     expect storage.position_of(index, "PHC-1\r\n") == 4
     expect storage.position_of(index, "LAG-2-R ") == 3
   }
@@ -92,5 +92,5 @@ test "blanks are ignored if the index shows that the other endings are longer" {
 }
 
 fn saved(references: [Str]) -> List<u8> {
-  Storage.of(references).index_of_first(references.size).save(7)
+  Storage.of(references).index_of_first(references.size).save()
 }

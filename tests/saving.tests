@@ -11,9 +11,25 @@ const five_records =
 const no_records = "5243505449445801 0000000000000000 0000000000000000 2c7d2134e9b36f06"
 
 test "an index is saved in format 1" {
-  storage = Storage.with_added(["LAG-2-R", "PHC-1"])
-  expect storage.index_of_first(5).save(0x0102_0304_0506_0708) == bytes_of(five_records)
-  expect storage.index_of_first(0).save(0) == bytes_of(no_records)
+  storage = Storage { ..Storage.with_added(["LAG-2-R", "PHC-1"]), edition: 0x0102_0304_0506_0708 }
+  expect storage.index_of_first(5).save() == bytes_of(five_records)
+  expect Storage { ..storage, edition: 0 }.index_of_first(0).save() == bytes_of(no_records)
+}
+
+// The version whose `save` took an edition wrote these.
+const four_records =
+  "5243505449445801 0700000000000000 0400000000000000 18 8401 8501 7c89e733eebed479"
+
+test "an index that's caught up or opened keeps its edition" {
+  var storage = Storage.with_added(["PHC-1"])
+  first = storage.index_of_first(3)
+  index = if each(true, false) { storage.catch_up(first) } else { storage.open(first.save(), 7) }
+  expect storage.reads == [2, 3]
+  expect storage.position_of(index, "PHC-1") == 3
+  expect index.save() == bytes_of(four_records)
+
+  storage.edition = 8
+  expect storage.catch_up(index) fails :another_edition
 }
 
 test "format 1 can be opened" {
@@ -30,16 +46,16 @@ test "format 1 can be opened" {
 test "an index can still be used once it's saved" {
   var storage = Storage.with_added([])
   index = storage.index_of_first(3)
-  expect index.save(7) == index.save(7)
+  expect index.save() == index.save()
   expect storage.position_of(index, "LAG-2") == 2
 }
 
 test "case 2: an index that has caught up is saved as a new one is" {
   var storage = Storage.with_added(["LAG-2-R", "PHC-1"])
-  expect storage.catch_up(storage.index_of_first(3)).save(7) == storage.index_of_first(5).save(7)
+  expect storage.catch_up(storage.index_of_first(3)).save() == storage.index_of_first(5).save()
 }
 
 test "case 8: archives that differ at the same bits are saved as the same bytes" {
-  expect Storage.of(["A1x", "A2x"]).index_of_first(2).save(7)
-    == Storage.of(["B1yy", "B2zz"]).index_of_first(2).save(7)
+  expect Storage.of(["A1x", "A2x"]).index_of_first(2).save()
+    == Storage.of(["B1yy", "B2zz"]).index_of_first(2).save()
 }

@@ -41,13 +41,13 @@ pub fn Storage.take_reads(edit self) -> List<Size> { replace(edit @reads, []) }
 
 // Builds an index of the first few records, which doesn't count as reading them.
 pub fn Storage.index_of_first(self, count: Size) -> Index {
-  var builder = Builder.new()
+  var builder = Builder.new(@edition)
   for reference in @references[..count] { builder.add(reference) }
   builder.finish()
 }
 
 pub fn Storage.catch_up(edit self, index: Index) -> Index {
-  index.catch_up(@references.size, at => @read(at))
+  index.catch_up(@edition, @references.size, at => @read(at))
 }
 
 pub fn Storage.open(edit self, saved: [u8], edition: u64) -> Index {
