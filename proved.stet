@@ -232,6 +232,33 @@ pub fn build_and_look_up(
   (found, matches)
 }
 
+// `longer` is this reference and then any number of blanks, or none.
+spec fn adds_blanks(reference: [u8], longer: [u8]) -> Bool {
+  longer.starts_with(reference)
+    and every at in reference.size..longer.size { blanks.is_blank(longer[at]) }
+}
+
+// A customer can't see the blanks after a reference, whether they're in what's pasted or in what's
+// stored. If the archive gets an index at all, those never change what the customer is given.
+pub fn build_and_paste(edition: u64, references: [List<u8>], pasted: [u8]) -> Receipt? {
+  // They never get a neighbor's receipt.
+  claim if succeeds and result is some(found) {
+    every own in references {
+      if adds_blanks(own, pasted) { found.reference == own }
+    }
+  }
+
+  // They needn't know how the storage pads a reference.
+  claim if succeeds {
+    every own in references {
+      if adds_blanks(pasted, own) { result is some(found) and found.reference == own }
+    }
+  }
+
+  index = build(edition, references)
+  index.find(pasted, at => Receipt { reference: references[at], contents: [] })
+}
+
 proof fn counts_a_range(references: [List<u8>], partial: [u8], start: Int, end: Int) {
   require 0 <= start <= end <= references.size
   require every at, reference in references {
