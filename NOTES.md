@@ -1,15 +1,7 @@
 # Notes
 
 ## Open questions about the spec
-- Can a stored reference end with a blank? Building accepts one, so we take it that it can, and that
-  leaves some pasted references unfound. **With LAG-2 and its refund LAG-2-R, "LAG-2 " still finds
-  nothing.** That archive has the same index as LAG-2 and "LAG-2 " (rules 7 and 9), where the one
-  read (rule 3) has to go to the second record (rule 2). The alternatives are to refuse such
-  references in building, so that blanks can always be ignored, or to allow a second read here.
-- Is LAG-2 somebody else's receipt when I ask for "LAG-2 "? We take it that it is only if the index
-  covers a receipt stored as "LAG-2 ". One that's behind, forged or for a changed archive may not
-  know of that receipt, and can then give LAG-2. No lookup can tell that from a pasted blank, so
-  rules 1 and 8 allow it. Refusing such references would settle this too.
+None.
 
 ## Rules that must always hold
 1. I'm never handed somebody else's receipt. Its reference is the one that I gave, or else that one
@@ -17,7 +9,9 @@
 2. If my receipt is among those that the index covers, its full reference finds it.
 3. A lookup reads at most one record, whether the reference is full or partial.
 4. A partial reference tells me exactly how many of the covered receipts match, and where they are.
-5. An archive with unsorted or repeated references gets no index, and any other archive gets one.
+5. An archive gets an index exactly when each reference sorts after the one before it and none ends
+   with a blank. Bytes that an earlier version saved for such a reference still open, since that
+   can't be seen in them. Rules 2 and 7 don't hold for that archive.
 6. The index keeps none of the references, so it fits in memory when they don't. Nor do its saved
    bytes.
 7. An index that was opened or caught up covers the whole archive, and answers every lookup exactly

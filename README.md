@@ -57,7 +57,7 @@ fn main() {
 | Call | What it does |
 |-|-|
 | `Builder.new(edition)` | Starts an index that belongs to this edition of the archive. |
-| `builder.add(reference)` | Takes the archive's next reference, which may be any bytes. Fails with the `Refusal` `:repeated(position)` or `:unsorted(position)` unless it comes after the last one in byte order. |
+| `builder.add(reference)` | Takes the archive's next reference. Fails with the `Refusal` `:ends_with_blank(position)` if it ends with a blank, and otherwise with `:repeated(position)` or `:unsorted(position)` unless it comes after the last one in byte order. |
 | `builder.finish()` | Returns the index. It fails if any reference was refused, even if you caught that. |
 | `index.find(reference, read)` | Returns the record with that reference, or none. It ignores blanks at the end, as described below. |
 | `index.find_partial(partial, read)` | Returns the `count` of the records whose references start with `partial`, the position where they `start`, and the `first` of them. |
@@ -73,14 +73,19 @@ outsiders can't choose references, since some shapes of them make a large index.
 of what it's given, in any number and mix. Blanks at the start or in the middle still count, and so
 does every other byte. The receipt comes back just as it's stored. No other call ignores anything.
 
-A stored reference may end with blanks too, and a lookup has only one read. So:
-- A receipt that has exactly what you gave comes first. If both "LAG-2" and "LAG-2 " are stored,
-  each finds its own. Blanks that are stored have to be given exactly. With more after them, you get
-  none, **or sometimes the receipt that has no blanks**: "LAG-2 " and a line feed can give LAG-2.
-- **If a longer reference starts with yours, blanks after yours usually still hide it.** With LAG-2
-  and LAG-2-R, "LAG-2 " finds nothing. The index can't tell that the second record isn't "LAG-2 ",
-  so the read goes there. "LAG-2" and "LAG-2-R " are found. If you know that none of your references
-  ends with a blank, you can avoid this by trimming what you pass to `find`.
+**If a longer reference starts with yours, blanks after yours usually still hide it.** With LAG-2 and
+LAG-2-R, "LAG-2 " finds nothing.
+
+### A stored reference may not end with a blank
+Building, catching up and opening refuse one whenever they're given it or read it. Apart from that,
+a reference may be any bytes. So:
+- **A padded column has to be trimmed,** both for `builder.add` and in your record's `reference`.
+- **Raw binary references have to be written as text,** such as hex, since they may end in those
+  bytes.
+
+Earlier versions accepted such references. Their saved bytes still open, and opening can't see the
+references that they cover. **If an older index may cover one, build afresh once.** Until then, its
+customer may get no receipt, or that of a neighbor who has the same reference without the blanks.
 
 ### When the archive grows
 An index answers for the first `index.size` records, which it covers. While it's in use, records may
@@ -160,8 +165,9 @@ An index takes at least 1.4 KB, and some archives take more than a byte a receip
 The claims are in proved.stet, and cover the tuned code, for archives and references of any size.
 
 Building:
-- An archive gets an index exactly when each reference sorts after the one before it, even if you
-  ignore a refusal. A refusal gives the first position that's at fault, and the right reason.
+- An archive gets an index exactly when each reference sorts after the one before it and none ends
+  with a blank, even if you ignore a refusal. A refusal gives the first position that's at fault,
+  and the right reason, which is the blank if there are two.
 - A newly built index depends only on its edition and on the bits at which neighbors first differ,
   so it holds nothing else about the references.
 
@@ -198,9 +204,11 @@ Opening and catching up, with any bytes and whatever the storage returns:
   those reasons that applies. Nothing is read then, or if there are no new records.
 - The reads go in order from the last covered record, with none repeated, none past the archive's
   end and none after one that failed. That failure is passed on.
+- If a reference that's read ends with a blank, it's refused for that, at that position.
 - If it succeeds, it has read every new record, and the index's size is the archive's.
 
-Catching up, or opening what was saved, if the archive has only been added to:
+Catching up, or opening what was saved, if the archive has only been added to and no covered
+reference ends with a blank:
 - It succeeds exactly when building would, and otherwise gives the same refusal.
 - The index that you get covers the whole archive, and all that's listed above under lookups and
   saving holds for it too.
@@ -243,9 +251,6 @@ its proofs, run `stet doc tree.stet --code`.
 - The size of saved bytes. A script saves, opens and catches up 100 million receipts, and checks
   that they take at most 2 bytes each.
 - That format 1 stays as it is, which tests/saving.tests checks against bytes that are written out.
-- Whether a reference with blanks after it is found when it's the start of another. On small
-  archives, tests/model.tests checks that it's only missed if the index can't rule out a receipt
-  that's stored with those blanks.
 - That reading stops at a reference that's refused.
 - The wording of a refusal, and the demo.
 

@@ -5,15 +5,19 @@ const blanks = ascii_set(" \t\r\n")
 // What a blank is, for claims. It's written apart from `blanks`, so that a slip in one shows.
 pub spec fn is_blank(byte: u8) -> Bool { byte is 32 | 9 | 13 | 10 }
 
+pub spec fn ends_with_blank(reference: [u8]) -> Bool {
+  reference.size > 0 and is_blank(reference[reference.size - 1])
+}
+
 // `trimmed` is `given` without all the blanks at its end, and with nothing else left out.
 pub spec fn trims_to(given: [u8], trimmed: [u8]) -> Bool {
   given.starts_with(trimmed)
     and (every at in trimmed.size..given.size { is_blank(given[at]) })
-    and (trimmed.size == 0 or not is_blank(trimmed[trimmed.size - 1]))
+    and not ends_with_blank(trimmed)
 }
 
 pub inline fn are_at_end(given: [u8]) -> Bool {
-  claim result == not trims_to(given, given)
+  claim result == ends_with_blank(given)
 
   given.last() is some(byte) and blanks.has(byte)
 }

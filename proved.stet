@@ -1,7 +1,7 @@
 // This file is only here for its proofs, and the package's users can't import it. Each function
 // calls the package as a user would, and its claims say what that user gets.
 import ./bits
-import ./blanks
+import ./blanks { ends_with_blank }
 import ./descent
 import ./receipts { Builder, Index, Matches, Record, Refusal }
 import ./saved
@@ -19,26 +19,32 @@ pub port Storage {
   read(position: Size) -> Receipt fails ReadFailed
 }
 
-spec fn is_in_order(references: [List<u8>]) -> Bool {
-  every at in 1..references.size { references[at - 1] < references[at] }
+// Each reference sorts after the one before it, and none ends with a blank.
+spec fn is_faultless(references: [List<u8>]) -> Bool {
+  (every at in 1..references.size { references[at - 1] < references[at] })
+    and every at in 0..references.size { not ends_with_blank(references[at]) }
 }
 
-// A refusal names the first reference that's at fault, and says what's wrong with it.
+// A refusal names the first reference that's at fault, and says what's wrong with it. A blank is
+// the reason even if the reference is out of order too.
 spec fn is_first_fault(references: [List<u8>], refusal: Refusal) -> Bool {
   match refusal {
+    :ends_with_blank(at) =>
+      at < references.size and is_faultless(references[..at]) and ends_with_blank(references[at])
     :repeated(at) => 0 < at < references.size
-      and is_in_order(references[..at])
+      and is_faultless(references[..at])
       and references[at] == references[at - 1]
     :unsorted(at) => 0 < at < references.size
-      and is_in_order(references[..at])
+      and is_faultless(references[..at])
       and references[at] < references[at - 1]
+      and not ends_with_blank(references[at])
   }
 }
 
 pub fn build(edition: u64, references: [List<u8>]) -> Index fails Refusal {
   claim never panics
   claim terminates
-  claim succeeds == is_in_order(references)
+  claim succeeds == is_faultless(references)
   claim if fails refusal { is_first_fault(references, refusal) }
   claim if succeeds { result.size == references.size and result.is_for(references) }
   claim if succeeds { result.edition == edition }
@@ -57,12 +63,12 @@ pub fn build(edition: u64, references: [List<u8>]) -> Index fails Refusal {
 pub fn build_regardless(edition: u64, references: [List<u8>]) -> Index fails Refusal {
   claim never panics
   claim terminates
-  claim succeeds == is_in_order(references)
+  claim succeeds == is_faultless(references)
   claim if fails refusal { is_first_fault(references, refusal) }
 
   var builder = Builder.new(edition)
   for at, reference in references {
-    invariant builder.has_refused() != is_in_order(references[..at])
+    invariant builder.has_refused() != is_faultless(references[..at])
     invariant builder.has_refused() or builder.size == at
     invariant builder.has_refused() or at == 0 or builder.ends_with(references[at - 1])
     invariant every refusal: Refusal {
@@ -88,13 +94,13 @@ spec fn differ_alike(some_references: [List<u8>], others: [List<u8>]) -> Bool {
 pub fn build_both(edition: u64, references: [List<u8>], others: [List<u8>]) -> (Index, Index)
     fails Refusal {
   require references.size == others.size
-  claim succeeds == (is_in_order(references) and is_in_order(others))
+  claim succeeds == (is_faultless(references) and is_faultless(others))
   claim if succeeds and differ_alike(references, others) { identical(result.0, result.1) }
 
   var builder = Builder.new(edition), other_builder = Builder.new(edition)
   for at in 0..references.size {
     invariant builder.accepted == references[..at] and other_builder.accepted == others[..at]
-    invariant is_in_order(references[..at]) and is_in_order(others[..at])
+    invariant is_faultless(references[..at]) and is_faultless(others[..at])
     invariant if differ_alike(references, others) { builder.has_same_tree(other_builder) }
 
     builder.add(references[at])
@@ -109,10 +115,6 @@ spec fn storage_holds(references: [List<u8>]) -> Bool {
   every Storage.read(at) returned stored {
     at < references.size and stored.reference == references[at]
   }
-}
-
-spec fn ends_with_blank(reference: [u8]) -> Bool {
-  reference.size > 0 and blanks.is_blank(reference[reference.size - 1])
 }
 
 pub fn find(index: Index, reference: [u8]) -> Receipt? {
@@ -207,7 +209,7 @@ pub fn build_and_look_up(
   references: [List<u8>],
   query: [u8],
 ) -> (Receipt?, Matches<Receipt>) {
-  claim succeeds == is_in_order(references)
+  claim succeeds == is_faultless(references)
   claim if succeeds {
     (result.0 is some(found) and found.reference == query) == references.any(each => each == query)
   }
@@ -289,6 +291,9 @@ pub fn catch_up(index: Index, edition: u64, size: Size) -> Index {
   claim if succeeds { result.size == size and has_read_all(index.size, size) }
   claim if succeeds { result.edition == index.edition }
   claim (fails ReadFailed) == (Storage.read failed _)
+  claim every Storage.read(at) returned stored {
+    if ends_with_blank(stored.reference) { fails :ends_with_blank(position) and position == at }
+  }
 
   index.catch_up(edition, size, at => Storage.read(at))
 }
@@ -317,13 +322,19 @@ pub fn open(bytes: [u8], edition: u64, size: Size) -> Index {
 
   claim if succeeds { result.edition == edition and is_of_edition(bytes, edition) }
   claim (fails ReadFailed) == (Storage.read failed _)
+  claim every Storage.read(at) returned stored {
+    if ends_with_blank(stored.reference) { fails :ends_with_blank(position) and position == at }
+  }
 
   Index.open(bytes, edition, size, at => Storage.read(at))
 }
 
-// The index is for the start of this archive.
+// The index is for the start of this archive. It covers no reference that ends with a blank, as one
+// that an older version saved might.
 spec fn is_behind(index: Index, references: [List<u8>]) -> Bool {
-  index.size <= references.size and index.is_for(references[..index.size])
+  index.size <= references.size
+    and index.is_for(references[..index.size])
+    and every at in 0..index.size { not ends_with_blank(references[at]) }
 }
 
 proof fn is_in_order_so_far(index: Index, references: [List<u8>]) {
@@ -336,7 +347,7 @@ proof fn is_in_order_so_far(index: Index, references: [List<u8>]) {
 // Catching up ends as building does. `is_for` is all that the claims on lookups need.
 pub fn catch_up_with(index: Index, references: [List<u8>]) -> Index {
   proved require is_behind(index, references)
-  claim succeeds == is_in_order(references)
+  claim succeeds == is_faultless(references)
   claim if succeeds { result.is_for(references) } else { fails Refusal }
   claim if fails Refusal(refusal) { is_first_fault(references, refusal) }
 
@@ -350,7 +361,7 @@ pub fn catch_up_with(index: Index, references: [List<u8>]) -> Index {
 // So does opening what was saved.
 pub fn save_and_open(index: Index, references: [List<u8>]) -> Index {
   proved require is_behind(index, references)
-  claim succeeds == is_in_order(references)
+  claim succeeds == is_faultless(references)
   claim if succeeds { result.is_for(references) } else { fails Refusal }
   claim if fails Refusal(refusal) { is_first_fault(references, refusal) }
 

@@ -2,7 +2,8 @@
 //
 // Give a Builder the archive's references in order, and it makes an Index that keeps none of them.
 // An Index can be saved as bytes and opened again, and can catch up with records that were added.
-// A reference is any string of bytes, and a position counts the archive's records from 0.
+// A position counts the archive's records from 0. A reference is any string of bytes that doesn't
+// end with a blank, which is a space, a tab, a carriage return or a line feed.
 
 pub module
 
@@ -17,14 +18,16 @@ import ./saved
 import ./tree { Tree, TreeBuilder }
 
 // Why an archive can't be indexed. It holds the position of the first reference that's at fault,
-// which is the same as the one before it, or sorts before it.
-pub type Refusal = repeated(Size) | unsorted(Size)
+// which is the same as the one before it, sorts before it, or ends with a blank. If it's out of
+// order and has a blank too, the blank is the reason.
+pub type Refusal = repeated(Size) | unsorted(Size) | ends_with_blank(Size)
 
 Refusal is Shown {
   fn text(self) -> Text {
     match self {
       :repeated(at) => "the reference at position {at} repeats the one before it"
       :unsorted(at) => "the reference at position {at} sorts before the one before it"
+      :ends_with_blank(at) => "the reference at position {at} ends with a blank"
     }
   }
 }
@@ -63,7 +66,8 @@ pub fn Builder.new(edition: u64) -> Builder {
   }
 }
 
-// Adds the archive's next reference, which has to sort after the last one, byte by byte.
+// Adds the archive's next reference, which has to sort after the last one, byte by byte, and can't
+// end with a blank. A lookup ignores those, so it couldn't tell "LAG-2 " from LAG-2.
 //
 // A refusal is final, and every later call fails with it too. The refused record still has its
 // place in the archive, so an index that skipped it would point every later lookup one place off.
@@ -74,6 +78,11 @@ pub simd fn Builder.add(edit self, reference: [u8]) fails Refusal {
   claim if succeeds { @accepted == old @accepted + [reference] }
   claim if fails refusal { @has_refused_for(refusal) }
   claim if (old self).has_refused() { identical(self, old self) }
+  claim if not (old self).has_refused() {
+    (fails :ends_with_blank(_)) == blanks.ends_with_blank(reference)
+      and if fails :ends_with_blank(at) { at == old @size }
+  }
+
   claim if fails :repeated(at) and not (old self).has_refused() {
     at == old @size and (old self).ends_with(reference)
   }
@@ -83,6 +92,7 @@ pub simd fn Builder.add(edit self, reference: [u8]) fails Refusal {
   }
 
   if @refusal is some(refusal) { fail refusal }
+  if blanks.are_at_end(reference) { @refuse(:ends_with_blank(@size)) }
   proof tree.count_fits(@tree)
   if @size == 0 {
     @latest.set(reference)
@@ -121,7 +131,9 @@ pub spec fn Builder.ends_with(self, reference: [u8]) -> Bool { @latest.reference
 pub spec fn Builder.has_same_tree(self, other: Builder) -> Bool { identical(@tree, other.tree) }
 
 pub spec fn Builder.accepts(self, reference: [u8]) -> Bool {
-  not @has_refused() and (@size == 0 or @latest.reference().less(reference))
+  not @has_refused()
+    and not blanks.ends_with_blank(reference)
+    and (@size == 0 or @latest.reference().less(reference))
 }
 
 // An index of the archive's first `size` records. It knows nothing of any that were added since.
@@ -364,6 +376,7 @@ spec fn Extension.is_for(self, references: [List<u8>]) -> Bool {
 
   @size <= references.size
     and (@size == 0 or descent.are_forks_of(@tree.forks(), references[..@size]))
+    and (every at in 0..@size { not blanks.ends_with_blank(references[at]) })
     and (every at in 1..@size { references[at - 1] < references[at] })
     and if @latest is some(latest) { latest.reference() == references[@size - 1] }
 }
@@ -409,6 +422,8 @@ simd fn Extension.add(edit self, reference: [u8]) fails Refusal | Unusable {
     @latest is not none and @size == (old self).next_position() + 1
   }
 
+  claim (fails :ends_with_blank(_)) == blanks.ends_with_blank(reference)
+  claim if fails :ends_with_blank(position) { position == (old self).next_position() }
   claim every references: List<List<u8>> {
     at = (old self).next_position()
     if (old self).is_for(references) and at < references.size and reference == references[at] {
@@ -420,6 +435,7 @@ simd fn Extension.add(edit self, reference: [u8]) fails Refusal | Unusable {
     }
   }
 
+  if blanks.are_at_end(reference) { fail Refusal.ends_with_blank(@next_position()) }
   edit latest = @latest else return @start_from(reference)
   bit = latest.advance(reference) else fail refusal_of(reference, @size, latest)
   if not @tree.can_add(bit) { fail Unusable.mismatched }

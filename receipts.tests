@@ -21,7 +21,7 @@ fn index_of(references: [Str]) -> Index {
 
 fn archive_index() -> Index { index_of(archive.map(receipt => receipt.reference[..])) }
 
-test "sorted references are accepted, whatever bytes they hold" {
+test "sorted references of all kinds are accepted" {
   expect index_of([]).size == 0
   expect index_of([""]).size == 1
   expect index_of(["", "\0", "\0\0", "NG", "NG-1", "NG-10", "NG-2", "ng", "₦"]).size == 9
@@ -50,6 +50,7 @@ test "a caller that ignores a refusal still gets no index" {
 test "a refusal says where the fault is" {
   expect "{Refusal.repeated(7)}" == "the reference at position 7 repeats the one before it"
   expect "{Refusal.unsorted(7)}" == "the reference at position 7 sorts before the one before it"
+  expect "{Refusal.ends_with_blank(7)}" == "the reference at position 7 ends with a blank"
 }
 
 fn kobo_of(reference: Str) -> Int? { archive_index().find(reference, at => archive[at])?.kobo }

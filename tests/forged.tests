@@ -99,7 +99,7 @@ fn check_any_forks(count: Size, spread: Int, edit rng: random.Rng) {
   }
 
   references = List.filled_by(count + 1 + rng.below(3), n => {
-    concat([u32(n / 2).be_bytes(), "x".repeat(n % 2)])
+    concat([u32(n / 2).be_bytes(), "x".repeat(1 + n % 2)])
   })
 
   var queries: List<List<u8>> = [[]]

@@ -79,12 +79,13 @@ test "one long branch whose forks are far apart takes about 130 bytes a receipt"
   expect 120.0 <= bytes_each(4000, n => "{"a".repeat(25 * (4000 - n))}b") < 135.0
 }
 
-// Each reference sets one bit of 64 bytes, so every 512 of them make a long branch.
+// Each reference sets one bit of 64 bytes, so every 512 of them make a long branch. The byte after
+// those keeps it from ending with a space.
 test "long branches of short references take more than the references do" {
   var builder = Builder.new(7)
   for group in 0..20 {
     for bit in reverse 0..512 {
-      var reference = [u8(0); 65]
+      var reference = [u8(0); 66]
       reference[0] = u8(group)
       reference[1 + bit / 8] = u8(0x80) >> (bit % 8)
       builder.add(reference)

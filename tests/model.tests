@@ -1,6 +1,6 @@
 // Compares the package, as a user sees it, with looking through the whole archive.
 import random
-import receipts { Builder, Index, Record }
+import receipts { Builder, Index, Record, Refusal, Unusable }
 
 data Receipt { reference: List<u8>, position: Size }
 
@@ -14,8 +14,15 @@ fn index_of(references: [List<u8>]) -> Index {
   builder.finish()
 }
 
-fn sorted_without_repeats(references: [List<u8>]) -> List<List<u8>> {
-  Set.of(references).keys().sorted()
+fn without_end_blanks(reference: [u8]) -> List<u8> {
+  var trimmed = copy reference
+  while trimmed.last() is some(32 | 9 | 13 | 10) { _ = trimmed.pop() }
+  trimmed
+}
+
+// Makes an archive that can be indexed.
+fn archive_of(references: [List<u8>]) -> List<List<u8>> {
+  Set.of(references.map(reference => without_end_blanks(reference))).keys().sorted()
 }
 
 // Makes both kinds of lookup, and checks their answers and how often they read.
@@ -40,8 +47,7 @@ fn check_lookups(index: Index, references: [List<u8>], query: [u8]) {
 fn receipt_for(references: [List<u8>], query: [u8]) -> Receipt? {
   if receipt_with(references, query) is some(exact) { return exact }
 
-  var trimmed = copy query
-  while trimmed.last() is some(32 | 9 | 13 | 10) { _ = trimmed.pop() }
+  trimmed = without_end_blanks(query)
   receipt = try receipt_with(references, trimmed)
 
   // A longer reference takes the one read if it might be the query itself.
@@ -87,7 +93,7 @@ test "every archive of short references answers every short query" {
 }
 
 test "every archive of short references with blanks answers every short query" {
-  check_every_archive(all_strings(" A", 2), all_strings("\n A", 3))
+  check_every_archive(archive_of(all_strings(" A", 3)), all_strings("\n A", 4))
 }
 
 fn check_every_archive(possible: [List<u8>], queries: [List<u8>]) {
@@ -102,36 +108,8 @@ fn check_every_archive(possible: [List<u8>], queries: [List<u8>]) {
   }
 }
 
-// This doesn't use the model. If an archive with the same index has the query at another position,
-// then the one read has to go there. Nothing else is a reason to miss a receipt.
-test "blanks are ignored unless another archive with the same index needs the read" {
-  var archives: List<List<List<u8>>> = [[]]
-  for reference in all_strings(" !", 3) {
-    archives += archives.filter(archive => archive.size < 4).map(archive => archive + [reference])
-  }
-
-  var places = Map<(List<u8>, List<u8>), Size>(), reads = 0
-  for archive in archives {
-    saved = index_of(archive).save()
-    for position, reference in archive { places[(saved, reference)] = position }
-  }
-
-  for archive in archives {
-    index = index_of(archive)
-    for position, reference in archive {
-      if reference.ends_with(" ") { continue }
-      for blank_count in 1..=3 - reference.size {
-        query = concat([reference, " ".repeat(blank_count)])
-        place = places.get((index.save(), query)) else position
-        expected = if place == position or archive[place] == query { place } else { none }
-        expect index.find(query, at => counted_read(archive, at, edit reads))?.position == expected
-      }
-    }
-  }
-}
-
 test "any bytes can be references" (some_references: List<List<u8>>, query: List<u8>) {
-  references = sorted_without_repeats(some_references)
+  references = archive_of(some_references)
   index = index_of(references)
   check_lookups(index, references, query)
   for reference in references { check_lookups(index, references, reference) }
@@ -153,7 +131,7 @@ test "larger archives of overlapping references" (seed: u32) {
     grown.push(grown_from(grown[rng.below(grown.size)], edit rng))
   }
 
-  references = sorted_without_repeats(grown[1..])
+  references = archive_of(grown[1..])
   index = index_of(references)
   for _ in 0..40 {
     reference = grown[rng.below(grown.size)]
@@ -168,7 +146,7 @@ test "an index that's opened or caught up in steps is just like a new one" (seed
     grown.push(grown_from(grown[rng.below(grown.size)], edit rng))
   }
 
-  references = sorted_without_repeats(grown[1..])
+  references = archive_of(grown[1..])
   var index = index_of([]), reads = 0
   while index.size < references.size {
     size = index.size + 1 + rng.below(references.size - index.size)
@@ -202,7 +180,7 @@ test "references that only differ after thousands of bytes" {
   shared_size = each(4093, 4094, 4095, 4096, 70_000)
   long = List.filled(shared_size, u8('x'))
   endings = all_strings([0, 1, 0xff], 3)
-  references = sorted_without_repeats(endings + endings.map(ending => long + ending))
+  references = archive_of(endings + endings.map(ending => long + ending))
   index = index_of(references)
   for ending in all_strings([0, 1, 2, 0xff], 3) {
     check_lookups(index, references, ending)
@@ -226,30 +204,51 @@ test "references that differ in their first byte, and then not for a while" {
   }
 }
 
-type Byte = u8 where it <= 2
+type Byte = u8 where it <= 2 or it == ' '
 type Short = List<Byte> where it.size <= 2
 
-test "an archive is refused at its first reference that isn't after the last" (given: List<Short>) {
-  references = given.map(short => short.map(byte => u8(byte)))
-  for at in 1..references.size {
-    if references[at - 1] < references[at] { continue }
-    if references[at - 1] == references[at] {
-      expect index_of(references) fails :repeated(at)
-    } else {
-      expect index_of(references) fails :unsorted(at)
-    }
+fn first_fault(references: [List<u8>]) -> Refusal? {
+  for at, reference in references {
+    if reference != without_end_blanks(reference) { return :ends_with_blank(at) }
+    if at > 0 and reference == references[at - 1] { return :repeated(at) }
+    if at > 0 and reference < references[at - 1] { return :unsorted(at) }
+  }
 
+  none
+}
+
+fn check_refusal(references: [List<u8>], make_index: fn() -> Index fails Refusal | Unusable) {
+  index = make_index() catch Refusal(refusal) {
+    expect refusal == first_fault(references)
     return
   }
 
-  expect index_of(references).size == references.size
+  expect first_fault(references) is none and index.size == references.size
+}
+
+test "an archive is refused at its first fault, however it's indexed" (given: List<Short>) {
+  references = given.map(short => short.map(byte => u8(byte)))
+  check_refusal(references, () => index_of(references))
+
+  var reads = 0
+  for covered in 0..references.size {
+    if first_fault(references[..covered]) is not none { break }
+    index = index_of(references[..covered])
+    check_refusal(references, () => {
+      index.catch_up(7, references.size, at => counted_read(references, at, edit reads))
+    })
+
+    check_refusal(references, () => {
+      Index.open(index.save(), 7, references.size, at => counted_read(references, at, edit reads))
+    })
+  }
 }
 
 // The builder compares references of 32 to 96 bytes in another way than the rest.
 test "a repeat or a swap is refused among references of any size" (seed: u32) {
   var rng = random.new(seed)
   long = List.filled(130, u8('1'))
-  references = sorted_without_repeats(List.filled_by(40, _ => grown_from(long, edit rng)))
+  references = archive_of(List.filled_by(40, _ => grown_from(long, edit rng)))
   for at in 1..references.size {
     var repeated = copy references, swapped = copy references
     repeated.insert(at, references[at - 1])

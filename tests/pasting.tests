@@ -69,28 +69,6 @@ test "a failed read is passed on, and isn't tried again" {
   expect storage.reads == [2]
 }
 
-test "a reference that's stored with blanks finds its own receipt, and not its neighbor's" {
-  references: List<Str> = ["", " ", "LAG-2", "LAG-2\n", "LAG-2 ", "LAG-2  ", "LAG-2 x", "PHC-1 "]
-  for position, reference in references { expect position_in(references, reference) == position }
-}
-
-test "blanks in a stored reference aren't ignored" {
-  expect position_in(["ABJ-1", "LAG-2 "], each("LAG-2", "LAG-2\t", "LAG-2 \n")) is none
-}
-
-// The two archives have the same index, so the one read is at the same position in both.
-test "blanks aren't ignored if the index can't tell them from a refund's ending" {
-  refunded: List<Str> = ["LAG-2", "LAG-2-R"]
-  spaced: List<Str> = ["LAG-2", "LAG-2 "]
-  expect saved(refunded) == saved(spaced)
-  expect position_in(spaced, "LAG-2 ") == 1
-  expect position_in(refunded, "LAG-2 ") is none
-}
-
 test "blanks are ignored if the index shows that the other endings are longer" {
   expect position_in(["LAG-2", "LAG-2-R1", "LAG-2-R2"], each("LAG-2 ", "LAG-2\r\n")) == 0
-}
-
-fn saved(references: [Str]) -> List<u8> {
-  Storage.of(references).index_of_first(references.size).save()
 }

@@ -43,6 +43,21 @@ test "format 1 can be opened" {
   expect empty.open(bytes_of(no_records), 0).size == 0
 }
 
+// A version that accepted a blank at the end wrote these, for ABJ-1, LAG-1 and "LAG-2 ".
+const with_blank = "5243505449445801 0700000000000000 0300000000000000 18 8401 ea396f2e2ef0ce5f"
+
+test "old bytes that cover a blank still open, until that reference is read" {
+  var storage = Storage.of(["ABJ-1", "LAG-1", "LAG-2 "])
+  index = storage.open(bytes_of(with_blank), 7)
+  expect index.size == 3 and storage.reads == []
+
+  storage.references.push("PHC-1".bytes)
+  expect storage.open(bytes_of(with_blank), 7) fails :ends_with_blank(2)
+  expect storage.take_reads() == [2]
+  expect storage.catch_up(index) fails :ends_with_blank(2)
+  expect storage.take_reads() == [2]
+}
+
 test "an index can still be used once it's saved" {
   var storage = Storage.with_added([])
   index = storage.index_of_first(3)

@@ -1,13 +1,53 @@
 // A stored reference may not end with a blank.
-import receipts { Index, Refusal }
+import receipts { Builder, Index }
 import ./storage { Storage }
 
 fn index_of(references: [Str]) -> Index { Storage.of(references).index_of_first(references.size) }
 
 test "an archive in which a pasted reference could be its neighbor's is refused" {
-  expect index_of(["LAG-2", "LAG-2 ", "LAG-2 -R1", "LAG-2 -R2"]) fails Refusal
+  expect index_of(["LAG-2", "LAG-2 ", "LAG-2 -R1", "LAG-2 -R2"]) fails :ends_with_blank(1)
 }
 
 test "a padded column is refused" {
-  expect index_of(["ABJ-1   ", "LAG-1   ", "LAG-2   "]) fails Refusal
+  expect index_of(["ABJ-1   ", "LAG-1   ", "LAG-2   "]) fails :ends_with_blank(0)
+}
+
+test "the four blanks are refused at the end, even alone, and no other byte is" {
+  byte = each(0..256)
+  storage = Storage { references: [concat([each("", "LAG-2"), [u8(byte)]])] }
+  if [32, 9, 13, 10].has(byte) {
+    expect storage.index_of_first(1) fails :ends_with_blank(0)
+  } else {
+    expect storage.index_of_first(1).size == 1
+  }
+}
+
+test "the first fault is reported, and a blank comes before being out of order" {
+  expect index_of(["LAG-2", "ABJ-1\n"]) fails :ends_with_blank(1)
+  expect index_of(["LAG-2", "ABJ-1", "PHC-1\t"]) fails :unsorted(1)
+}
+
+test "a caller that ignores the refusal still gets no index" {
+  var builder = Builder.new(7)
+  builder.add("LAG-2")
+  for reference in ["LAG-2 ", "LAG-2 -R1", "LAG-2 -R2"] {
+    expect builder.add(reference) fails :ends_with_blank(1)
+  }
+
+  expect builder.finish() fails :ends_with_blank(1)
+}
+
+test "catching up and opening refuse a new one, and read no further" {
+  var storage = Storage.with_added(["LAG-2\r", "PHC-1"])
+  first = storage.index_of_first(3)
+  expect storage.catch_up(first) fails :ends_with_blank(3)
+  expect storage.take_reads() == [2, 3]
+  expect storage.open(first.save(), 7) fails :ends_with_blank(3)
+  expect storage.take_reads() == [2, 3]
+  expect storage.position_of(first, "LAG-2") == 2
+}
+
+test "catching up refuses an archive's very first reference" {
+  var storage = Storage.of(["ABJ-1 "])
+  expect storage.catch_up(index_of([])) fails :ends_with_blank(0)
 }
