@@ -69,6 +69,37 @@ test "a failed read is passed on, and isn't tried again" {
   expect storage.reads == [2]
 }
 
-test "blanks are ignored if the index shows that the other endings are longer" {
+test "a reference is found with blanks after it, though it starts another" {
+  refunded: List<Str> = ["ABJ-1", "LAG-1", "LAG-2", "LAG-2-R", "PHC-1"]
+  expect position_in(refunded, each("LAG-2 ", "LAG-2\r\n")) == 2
+  expect position_in(refunded, "LAG-2-R\t") == 3
+  expect position_in(refunded, "LAG-2- ") is none
   expect position_in(["LAG-2", "LAG-2-R1", "LAG-2-R2"], each("LAG-2 ", "LAG-2\r\n")) == 0
+
+  var storage = Storage.of(refunded)
+  expect storage.start_and_count(storage.index_of_first(5), "LAG-2 ") == (0, 0)
+  expect storage.reads.size == 1
+}
+
+test "blanks at the start or in the middle of a stored reference are part of it" {
+  references: List<Str> = ["", " LAG-1", "LAG-2", "LAG-2 -R1"]
+  expect position_in(references, " \r\n") == 0
+  expect position_in(references, "LAG-2 ") == 2
+  expect position_in(references, "LAG-2 -R1\n") == 3
+  expect position_in(references, "LAG-1") is none
+
+  var storage = Storage.of(references)
+  expect storage.start_and_count(storage.index_of_first(4), "LAG-2 ") == (3, 1)
+}
+
+test "each of a million counters is found with a space after it" {
+  set_time_limit(120s)
+  references = List.filled_by(1_000_000, n => concat(["LAG-{n + 1}"])).sorted()
+  var storage = Storage { references }, missed = 0
+  index = storage.index_of_first(references.size)
+  for position, reference in references {
+    if storage.position_of(index, concat([reference, " "])) != position { missed += 1 }
+  }
+
+  expect missed == 0 and storage.reads.size == references.size
 }
