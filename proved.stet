@@ -2,7 +2,6 @@
 // calls the package as a user would, and its claims say what that user gets.
 import ./bits
 import ./blanks { ends_with_blank }
-import ./descent
 import ./receipts { Builder, Index, Matches, Record, Refusal }
 import ./saved
 
@@ -151,11 +150,11 @@ pub fn find(index: Index, reference: [u8]) -> Receipt? {
     }
   }
 
-  // It also finds one with blanks after its reference, if no longer reference starts with that.
+  // It also finds one with blanks after its reference, whatever its neighbors are.
   claim every references: List<List<u8>> {
     if succeeds and index.is_for(references) and storage_holds(references) {
       every stored in references {
-        if blanks.trims_to(reference, stored) and descent.starts_no_other(references, stored) {
+        if blanks.trims_to(reference, stored) {
           result is some(found) and found.reference == stored
         }
       }
@@ -243,10 +242,10 @@ spec fn adds_blanks(reference: [u8], longer: [u8]) -> Bool {
 // A customer can't see the blanks after a reference, whether they're in what's pasted or in what's
 // stored. If the archive gets an index at all, those never change what the customer is given.
 pub fn build_and_paste(edition: u64, references: [List<u8>], pasted: [u8]) -> Receipt? {
-  // They never get a neighbor's receipt.
-  claim if succeeds and result is some(found) {
+  // They get their own receipt, and never a neighbor's or none.
+  claim if succeeds {
     every own in references {
-      if adds_blanks(own, pasted) { found.reference == own }
+      if adds_blanks(own, pasted) { result is some(found) and found.reference == own }
     }
   }
 

@@ -34,7 +34,7 @@ fn check_lookups(index: Index, references: [List<u8>], query: [u8]) {
 
   var reads = 0
   found = index.find(query, at => counted_read(references, at, edit reads))
-  expect found == receipt_for(references, query)
+  expect found == receipt_with(references, without_end_blanks(query))
   expect reads == min(references.size, 1)
 
   reads = 0
@@ -42,30 +42,6 @@ fn check_lookups(index: Index, references: [List<u8>], query: [u8]) {
   expect List.filled_by(matches.count, i => matches.start + i) == matching
   expect matches.first?.position == matching.first()
   expect reads == min(references.size, 1)
-}
-
-fn receipt_for(references: [List<u8>], query: [u8]) -> Receipt? {
-  if receipt_with(references, query) is some(exact) { return exact }
-
-  trimmed = without_end_blanks(query)
-  receipt = try receipt_with(references, trimmed)
-
-  // A longer reference takes the one read if it might be the query itself.
-  longer = references.filter(other => other.starts_with(trimmed) and other != trimmed)
-  if might_be_among(longer, query) { none } else { receipt }
-}
-
-// Goes only by the bits at which these references differ, as an index has to.
-fn might_be_among(references: [List<u8>], query: [u8]) -> Bool {
-  if references.size <= 1 { return references.size == 1 }
-
-  (first, last) = (references[0], references[references.size - 1])
-  at = first.common_prefix(last).size
-  if at >= query.size { return first.size == query.size }
-  if at == first.size { return might_be_among(references[1..], query) }
-
-  bit = u8(0x80) >> (first[at] ^ last[at]).leading_zeros()
-  might_be_among(references.filter(other => (other[at] & bit) == (query[at] & bit)), query)
 }
 
 fn receipt_with(references: [List<u8>], reference: [u8]) -> Receipt? {
