@@ -4,9 +4,10 @@
 None.
 
 ## Rules that must always hold
-1. I'm never handed somebody else's receipt. Its reference is the one that I gave, or else that one
-   without the blanks at its end. No other slip is forgiven.
-2. If my receipt is among those that the index covers, its full reference finds it.
+1. I'm never handed somebody else's receipt. Its reference is the one that I gave, without any blanks
+   at its end. No other slip is forgiven.
+2. If my receipt is among those that the index covers, its full reference finds it, with any
+   blanks after it and whatever its neighbors are.
 3. A lookup reads at most one record, whether the reference is full or partial.
 4. A partial reference tells me exactly how many of the covered receipts match, and where they are.
 5. An archive gets an index exactly when each reference sorts after the one before it and none ends

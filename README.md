@@ -73,9 +73,6 @@ outsiders can't choose references, since some shapes of them make a large index.
 of what it's given, in any number and mix. Blanks at the start or in the middle still count, and so
 does every other byte. The receipt comes back just as it's stored. No other call ignores anything.
 
-**If a longer reference starts with yours, blanks after yours usually still hide it.** With LAG-2 and
-LAG-2-R, "LAG-2 " finds nothing.
-
 ### A stored reference may not end with a blank
 Building, catching up and opening refuse one whenever they're given it or read it. Apart from that,
 a reference may be any bytes. So:
@@ -112,9 +109,7 @@ Opening and catching up fail with the first `Unusable` that applies, and then yo
 Lookups take no edition, so stop using an index once its archive's edition has changed. **A change
 that's made without a new edition can't be detected.** Nor can forged bytes that have the right
 checksum, so keep the bytes where outsiders can't write them. With such an index:
-- `find` and `first` still won't give the wrong receipt, but they may miss ones that are there. If
-  `find` misses one that's stored as "LAG-2 ", it may ignore the blank and give LAG-2. So may an
-  index that doesn't cover that one yet.
+- `find` and `first` still won't give the wrong receipt, but they may miss ones that are there.
 - A count may be wrong, and **a range may hold other people's receipts**. If you read the rest of a
   range, check each record's reference before you show it.
 - If records were removed while it's in use, `read` may be asked for a position past the end.
@@ -175,19 +170,17 @@ Lookups, in any index and whatever the storage returns:
 - A lookup of either kind reads at most one record, and fails exactly when that read does.
 - That read is at a position below `index.size`, even for a reference that matches nothing. So is
   all of a range.
-- `find` only returns a receipt whose reference is what you gave, either exactly or with every blank
-  at the end removed. That's checked on every call: the record that was read is returned if it has
-  either, and otherwise you get none.
+- `find` only returns a receipt whose reference is what you gave, with every blank at the end
+  removed. That's checked on every call: the record that was read is returned if it has that
+  reference, and otherwise you get none.
 - In the same way, `find_partial` counts nothing unless the record that it read is a match. Its
   `first` is that record, and `start` is where it was read.
 
 Lookups, if the index was made from this archive and the records that it covers haven't changed.
 Receipts that were added since are neither found nor counted until you catch up.
-- Given a covered receipt's exact reference, `find` returns that receipt and never another, even if
-  the reference ends with blanks.
-- It also finds the receipt if you add blanks after the reference, with two exceptions: when the
-  stored reference itself ends with a blank, or when it's the start of another, as LAG-2 is of
-  LAG-2-R.
+- Given a covered receipt's reference, with any blanks after it or none, `find` returns that receipt
+  and never another, whatever its neighbors are. That leaves out only a reference that ends with a
+  blank itself, which an earlier version's saved bytes may cover.
 - The range from `find_partial` has every covered match and nothing else, so its count is exact.
 
 Editions, whatever the storage returns:

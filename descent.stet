@@ -169,54 +169,6 @@ pub proof fn leads_to_the_reference(forks: [Int], references: [List<u8>], leaf: 
   }
 }
 
-// No longer reference starts with this one.
-pub spec fn starts_no_other(references: [List<u8>], start: [u8]) -> Bool {
-  every reference in references { reference == start or not reference.starts_with(start) }
-}
-
-// No fork above such a reference tests a bit past its end, so it's found whatever follows it.
-pub proof fn leads_despite_ending(
-  forks: [Int],
-  references: [List<u8>],
-  leaf: Int,
-  query: [u8],
-  start: [u8],
-) {
-  require are_forks_of(forks, references), leads_to(forks, leaf, query)
-  require query.starts_with(start), starts_no_other(references, start)
-  claim is_only_place(references, leaf, start)
-
-  bits.prefix_by_bits(query, start)
-  bits.prefix_by_bits(references[leaf], start)
-  prove every at in 0..references.size {
-    if references[at] == start { at == leaf }
-  } by {
-    if at < leaf {
-      root = parting(forks, references, at, leaf)
-      prove bits.has(query, forks[root])
-      prove forks[root] >= bits.end(start)
-      prove every bit in 0..bits.end(start) {
-        bits.has(references[leaf], bit) == bits.has(start, bit)
-      } by {
-        agree_before_forks(forks, references, at, leaf, bit)
-      }
-    } else if leaf < at {
-      root = parting(forks, references, leaf, at)
-      prove not bits.has(query, forks[root])
-    }
-  }
-}
-
-// If the fork after a reference is past its end, then a longer query turns right there.
-pub proof fn longer_leads_past(forks: [Int], references: [List<u8>], leaf: Int, query: [u8]) {
-  require are_forks_of(forks, references), 0 <= leaf < forks.size
-  require forks[leaf] > bits.end(references[leaf]), query.size > references[leaf].size
-  claim not leads_to(forks, leaf, query)
-
-  marker = bits.end(references[leaf]) + 7
-  prove bits.has(references[leaf + 1], marker) and not bits.has(references[leaf], marker)
-}
-
 // If the first of these references matches the query, they're all its matches. Otherwise it has
 // none.
 pub spec fn settles(references: [List<u8>], first: Int, last: Int, query: [u8]) -> Bool {

@@ -125,7 +125,7 @@ pub fn find(index: Index, reference: [u8]) -> Receipt? {
 
   // What's handed out came from storage, and is nobody else's. Only blanks at the end are forgiven.
   claim if succeeds and result is some(found) {
-    (found.reference == reference or blanks.trims_to(reference, found.reference))
+    blanks.trims_to(reference, found.reference)
       and any Storage.read(_) returned stored { stored == found }
   }
 
@@ -136,17 +136,14 @@ pub fn find(index: Index, reference: [u8]) -> Receipt? {
   // If the read brought back the right receipt, it's handed out.
   claim if succeeds {
     every Storage.read(_) returned stored {
-      if stored.reference == reference or blanks.trims_to(reference, stored.reference) {
-        result == stored
-      }
+      if blanks.trims_to(reference, stored.reference) { result == stored }
     }
   }
 
-  // If the index is for the archive that's stored, it finds every receipt that's there. One that's
-  // stored with blanks at its end is never passed over for a neighbor that has none.
+  // If the index is for the archive that's stored, it finds every receipt that's there.
   claim every references: List<List<u8>> {
     if succeeds and index.is_for(references) and storage_holds(references) {
-      (result is some(found) and found.reference == reference) == references.has(reference)
+      if not ends_with_blank(reference) { (result is not none) == references.has(reference) }
     }
   }
 

@@ -153,82 +153,18 @@ internal spec fn Index.forks(self) -> [Int] { @tree.inner_forks() }
 // What the archive stores. Your own receipt type opts in by saying what its reference is.
 pub trait Record: Owned { reference(self) -> [u8] }
 
-// Returns the record that has exactly this reference, or else the one that has it without the
-// blanks at its end, or none. A blank is a space, a tab, a carriage return or a line feed.
-//
-// A stored reference may end with blanks too. So they aren't ignored if the index can't tell them
-// from another record's ending: with LAG-2 and LAG-2-R, "LAG-2 " finds nothing.
+// Returns the record that has this reference, or none. Blanks at the end of what's given are
+// ignored.
 //
 // `read` returns the archive's record at a position. It's called once, or not at all if the archive
 // is empty, and its failure is passed on.
 pub fn Index.find<R: Record, E>(self, reference: [u8], read: fn(Size) -> R fails E) -> R? fails E {
-  claim if succeeds and result is some(found) {
-    found.reference() == reference or blanks.trims_to(reference, found.reference())
-  }
+  claim if succeeds and result is some(found) { blanks.trims_to(reference, found.reference()) }
 
   if @size == 0 { return none }
-  if blanks.are_at_end(reference) { return @find_pasted(reference, read) }
-
-  record = read(@position_for(reference))
-  if record.reference() == reference { record } else { none }
-}
-
-// This is apart from `find`, so that a reference with no blanks doesn't pay for it.
-fn Index.find_pasted<R: Record, E>(self, pasted: [u8], read: fn(Size) -> R fails E) -> R? fails E {
-  proved require @size > 0
-
-  trimmed = blanks.trim_end(pasted)
-  record = read(@position_for_either(pasted, trimmed))
-  if record.reference() == pasted or record.reference() == trimmed { record } else { none }
-}
-
-// There's only one read, so it goes to `pasted` unless the tree's shape shows that it isn't there.
-fn Index.position_for_either(self, pasted: [u8], trimmed: [u8]) -> Size {
-  proved require @size > 0
-  claim result < @size
-  claim every references: List<List<u8>> {
-    if @is_for(references) { descent.is_only_place(references, result, pasted) }
-  }
-
-  claim every references: List<List<u8>> {
-    if @is_for(references)
-        and pasted.starts_with(trimmed)
-        and descent.starts_no_other(references, trimmed) {
-      descent.is_only_place(references, result, trimmed)
-    }
-  }
-
-  // One leaf might be `pasted`. Of several, only the first can be, and only if the fork after it
-  // tests whether a reference ends there. Then any extra byte leads to another leaf.
-  span = @tree.descend(pasted)
-  may_be_there = span.end == span.start + 1 or @tree.descend_to_first(pasted + [0]) != span.start
-  spec forks = @tree.forks()[..@size - 1]
-  proof descent.leads_without_last(@tree.forks(), span.start, pasted)
-  prove if not may_be_there { descent.leads_to(forks, span.start, pasted + [0]) }
-
-  prove every references: List<List<u8>> {
-    if @is_for(references) {
-      descent.is_only_place(references, span.start, pasted)
-        and (may_be_there or references[span.start] != pasted)
-    }
-  } by {
-    descent.leads_to_the_reference(forks, references, span.start, pasted)
-    if not may_be_there and references[span.start] == pasted {
-      descent.longer_leads_past(forks, references, span.start, pasted + [0])
-    }
-  }
-
-  prove every references: List<List<u8>> {
-    if @is_for(references)
-        and pasted.starts_with(trimmed)
-        and descent.starts_no_other(references, trimmed) {
-      descent.is_only_place(references, span.start, trimmed)
-    }
-  } by {
-    descent.leads_despite_ending(forks, references, span.start, pasted, trimmed)
-  }
-
-  if may_be_there { span.start } else { @position_for(trimmed) }
+  trimmed = blanks.trim_end(reference)
+  record = read(@position_for(trimmed))
+  if record.reference() == trimmed { record } else { none }
 }
 
 // Returns the only position at which the archive could have this reference.

@@ -67,8 +67,7 @@ fn check_harmless(edit storage: Storage, saved: [u8], queries: [List<u8>]) {
   for query in queries {
     storage.reads.clear()
     if storage.position_of(index, query) is some(at) {
-      found = storage.references[at]
-      expect found == query or found == query.trim_end_chars(ascii_set(" \t\r\n"))
+      expect storage.references[at] == query.trim_end_chars(ascii_set(" \t\r\n"))
     }
 
     (start, count) = storage.start_and_count(index, query)

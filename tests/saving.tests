@@ -58,6 +58,13 @@ test "old bytes that cover a blank still open, until that reference is read" {
   expect storage.take_reads() == [2]
 }
 
+test "a lookup ignores blanks even where old bytes cover one" {
+  var storage = Storage.of(["ABJ-1", "LAG-1", "LAG-2 "])
+  index = storage.open(bytes_of(with_blank), 7)
+  expect storage.position_of(index, "LAG-1 ") == 1
+  expect storage.position_of(index, each("LAG-2", "LAG-2 ")) is none
+}
+
 test "an index can still be used once it's saved" {
   var storage = Storage.with_added([])
   index = storage.index_of_first(3)
