@@ -25,7 +25,8 @@ None.
 10. Saving and catching up leave the old index as it was, whatever happens.
 11. A full reference with no blank at its end finds only the receipt that has exactly that
     reference, and ignoring blanks makes it no slower.
-12. An index never passes from one edition to another, by saving, opening or catching up.
+12. An index never passes from one edition to another, by saving, opening or catching up. No two
+    archives may share an edition. That's up to the caller, since nothing here can tell.
 
 ## Other rules that a user would notice
 - The empty partial reference matches every receipt, and a full reference is a partial one of itself.

@@ -26,8 +26,10 @@ fn main() {
     Receipt { reference: "LAG-2024-0950", naira: 400 },
   ]
 
-  // The edition comes from your storage, and the index belongs to it.
-  edition: u64 = 7
+  // Your storage keeps its edition beside the records, and draws a new one at random whenever it
+  // changes in any way but by adding at the end. No two archives may share an edition.
+  edition = Random.bytes(8).load_le64(0)
+
   var builder = Builder.new(edition)
   for receipt in archive { builder.add(receipt.reference) }
   index = builder.finish()
@@ -97,6 +99,11 @@ inserted, reordered or given another reference. An index belongs to the edition 
 opened under, which is `index.edition`. Ask the storage for its present edition each time that you
 build, open or catch up, and do so before you read any record.
 
+**No two archives may share an edition.** It's all that ties an index to its archive, so another
+archive's index would open or catch up with no warning. Don't let each storage count its own from 1.
+An easy way is to draw all 64 bits at random, when an archive is created and at each such change,
+and to keep that number with the archive. A copy that's then added to separately needs its own too.
+
 Opening and catching up fail with the first `Unusable` that applies, and then you need a new index:
 
 | Failure | When |
@@ -107,8 +114,9 @@ Opening and catching up fail with the first `Unusable` that applies, and then yo
 | `:mismatched` | The first new record can't fit into this index, so the bytes were forged or the archive has changed. It seldom shows. |
 
 Lookups take no edition, so stop using an index once its archive's edition has changed. **A change
-that's made without a new edition can't be detected.** Nor can forged bytes that have the right
-checksum, so keep the bytes where outsiders can't write them. With such an index:
+that's made without a new edition can't be detected.** Nor can a shared edition, or forged bytes
+that have the right checksum, so keep the bytes where outsiders can't write them. With such an
+index:
 - `find` and `first` still won't give the wrong receipt, but they may miss ones that are there.
 - A count may be wrong, and **a range may hold other people's receipts**. If you read the rest of a
   range, check each record's reference before you show it.

@@ -52,7 +52,8 @@ pub type Builder {
   claim @size == 0 or @accepted[@size - 1] == @latest.reference()
 
 // `edition` is the one that the archive has before any of its references is read. It has to change
-// whenever a record is removed, inserted, reordered or given another reference.
+// whenever a record is removed, inserted, reordered or given another reference. No two archives may
+// share an edition, so draw each at random.
 pub fn Builder.new(edition: u64) -> Builder {
   claim result.edition == edition and result.size == 0 and not result.has_refused()
 

@@ -14,8 +14,9 @@ pub Receipt is Record {
 }
 
 pub type Archive {
-  // Records are only ever added at the end, so this never changes.
-  pub readonly edition: u64 = 7,
+  // It's random, so that no other archive has it. It never changes, since records are only ever
+  // added at the end.
+  pub readonly edition: u64,
   pub readonly size: Size,
   // Receipts come in batches, one for each day and city, and their random ids rise within each.
   batch_size: Size,
@@ -23,7 +24,8 @@ pub type Archive {
 }
 
 pub fn Archive.new(size: Size) -> Archive {
-  Archive { size, batch_size: size.ceil_div(day_count * cities.size) }
+  edition = Random.bytes(8).load_le64(0)
+  Archive { edition, size, batch_size: size.ceil_div(day_count * cities.size) }
 }
 
 pub fn Archive.add_day(edit self) { @size += @batch_size * cities.size }

@@ -34,6 +34,10 @@ test "catching up is refused after a late payment is inserted among the demo's r
   expect storage.catch_up(first) fails :another_edition
 }
 
+test "two of the demo's archives don't share an edition" {
+  expect Archive.new(100).edition != Archive.new(100).edition
+}
+
 type Place = Size where it < 8
 type Change = insert(Place) | remove(Place) | rename(Place)
 type Step = append | change(Change) | build | catch_up | save | open

@@ -58,6 +58,12 @@ test "old bytes that cover a blank still open, until that reference is read" {
   expect storage.take_reads() == [2]
 }
 
+test "another archive's bytes are refused for their edition" {
+  var storage = Storage.of(["KAN-1", "LAG-7", "PHC-1"])
+  expect storage.open(bytes_of(with_blank), 9) fails :another_edition
+  expect storage.reads == []
+}
+
 test "a lookup ignores blanks even where old bytes cover one" {
   var storage = Storage.of(["ABJ-1", "LAG-1", "LAG-2 "])
   index = storage.open(bytes_of(with_blank), 7)
