@@ -4,15 +4,16 @@
 None.
 
 ## Rules that must always hold
-1. I'm never handed somebody else's receipt. Its reference is the one that I gave, without any blanks
-   at its end. No other slip is forgiven.
+1. I'm never handed somebody else's receipt. Its reference is the one that I gave, without any
+   blanks at its end. No other slip is forgiven.
 2. If my receipt is among those that the index covers, its full reference finds it, with any
    blanks after it and whatever its neighbors are.
 3. A lookup reads at most one record, whether the reference is full or partial.
 4. A partial reference tells me exactly how many of the covered receipts match, and where they are.
 5. An archive gets an index exactly when each reference sorts after the one before it and none ends
    with a blank. Bytes that an earlier version saved for such a reference still open, since that
-   can't be seen in them. Rules 2 and 7 don't hold for that archive.
+   can't be seen in them. Rules 2 and 7 don't hold for that archive, and "LAG-2 " counts as LAG-2
+   there too.
 6. The index keeps none of the references, so it fits in memory when they don't. Nor do its saved
    bytes.
 7. An index that was opened or caught up covers the whole archive, and answers every lookup exactly

@@ -85,6 +85,7 @@ a reference may be any bytes. So:
 Earlier versions accepted such references. Their saved bytes still open, and opening can't see the
 references that they cover. **If an older index may cover one, build afresh once.** Until then, its
 customer may get no receipt, or that of a neighbor who has the same reference without the blanks.
+The same goes for such a record that's been added since an index last caught up.
 
 ### When the archive grows
 An index answers for the first `index.size` records, which it covers. While it's in use, records may
@@ -121,6 +122,9 @@ index:
 - A count may be wrong, and **a range may hold other people's receipts**. If you read the rest of a
   range, check each record's reference before you show it.
 - If records were removed while it's in use, `read` may be asked for a position past the end.
+
+Earlier versions could catch up past an insertion, and save under any edition. Bytes that they saved
+under the wrong one can't be detected either, so build afresh if that may have happened.
 
 The saved bytes hold the edition, the number of records and the bits at which neighbors first
 differ, with a checksum. They begin with their format's number, and saved.stet describes format 1.
@@ -162,7 +166,7 @@ An index takes at least 1.4 KB, and some archives take more than a byte a receip
 - About 8 bytes, if they differ after their first 4,096 bytes.
 - From 110 to 130 bytes, if the tree is one long branch, as it is for "a", "aa", "aaa" and so on.
   Many branches of a few hundred forks take nearly as much, which can be more than the references.
-  Forged bytes can describe such a tree, and opening them took up to 200 bytes for each record.
+  Forged bytes can describe such a tree, and opening them took up to 320 bytes for each record.
 
 ## What's proved
 The claims are in proved.stet, and cover the tuned code, for archives and references of any size.

@@ -1,4 +1,5 @@
-// The blanks that often come along at the end of a pasted reference.
+// The blanks that often come along at the end of a pasted reference. A lookup ignores them, so a
+// stored reference may not end with one.
 
 const blanks = ascii_set(" \t\r\n")
 
