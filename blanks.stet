@@ -20,7 +20,8 @@ pub spec fn trims_to(given: [u8], trimmed: [u8]) -> Bool {
 pub inline fn are_at_end(given: [u8]) -> Bool {
   claim result == ends_with_blank(given)
 
-  given.last() is some(byte) and blanks.has(byte)
+  // Building asks this of every reference, and one comparison settles nearly all of them.
+  given.last() is some(byte) and byte <= ' ' and blanks.has(byte)
 }
 
 pub fn trim_end(given: [u8]) -> [u8] {
