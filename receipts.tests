@@ -1,42 +1,32 @@
-data Receipt { reference: Text, kobo: Int }
+import ./tests/storage { Offline, Receipt, Storage }
 
-Receipt is Record {
-  fn reference(self) -> [u8] { @reference }
+fn six_receipts() -> Storage {
+  Storage.of([
+    "ABJ-2024-0007",
+    "LAG-2023-0412",
+    "LAG-2024-0001",
+    "LAG-2024-0001-REFUND",
+    "LAG-2024-0950",
+    "PHC-2022-0031",
+  ])
 }
-
-const archive = [
-  Receipt { reference: "ABJ-2024-0007", kobo: 100 },
-  Receipt { reference: "LAG-2023-0412", kobo: 200 },
-  Receipt { reference: "LAG-2024-0001", kobo: 300 },
-  Receipt { reference: "LAG-2024-0001-REFUND", kobo: -300 },
-  Receipt { reference: "LAG-2024-0950", kobo: 500 },
-  Receipt { reference: "PHC-2022-0031", kobo: 600 },
-]
-
-fn index_of(references: [Str]) -> Index {
-  var builder = Builder.new(7)
-  for reference in references { builder.add(reference) }
-  builder.finish()
-}
-
-fn archive_index() -> Index { index_of(archive.map(receipt => receipt.reference[..])) }
 
 test "sorted references of all kinds are accepted" {
-  expect index_of([]).size == 0
-  expect index_of([""]).size == 1
-  expect index_of(["", "\0", "\0\0", "NG", "NG-1", "NG-10", "NG-2", "ng", "₦"]).size == 9
+  expect Storage.of([]).index().size == 0
+  expect Storage.of([""]).index().size == 1
+  expect Storage.of(["", "\0", "\0\0", "NG", "NG-1", "NG-10", "NG-2", "ng", "₦"]).index().size == 9
 }
 
 test "a repeated reference is refused" {
-  expect index_of(["", ""]) fails :repeated(1)
-  expect index_of(["NG-1", "NG-2", "NG-2", "NG-3"]) fails :repeated(2)
+  expect Storage.of(["", ""]).index() fails :repeated(1)
+  expect Storage.of(["NG-1", "NG-2", "NG-2", "NG-3"]).index() fails :repeated(2)
 }
 
 test "an unsorted reference is refused" {
-  expect index_of(["NG-2", "NG-10"]) fails :unsorted(1)
-  expect index_of(["NG-10", "NG-1"]) fails :unsorted(1)
-  expect index_of(["NG-1", "NG-2", "NG-1"]) fails :unsorted(2)
-  expect index_of(["a", "B"]) fails :unsorted(1)
+  expect Storage.of(["NG-2", "NG-10"]).index() fails :unsorted(1)
+  expect Storage.of(["NG-10", "NG-1"]).index() fails :unsorted(1)
+  expect Storage.of(["NG-1", "NG-2", "NG-1"]).index() fails :unsorted(2)
+  expect Storage.of(["a", "B"]).index() fails :unsorted(1)
 }
 
 test "a caller that ignores a refusal still gets no index" {
@@ -53,13 +43,16 @@ test "a refusal says where the fault is" {
   expect "{Refusal.ends_with_blank(7)}" == "the reference at position 7 ends with a blank"
 }
 
-fn kobo_of(reference: Str) -> Int? { archive_index().find(reference, at => archive[at])?.kobo }
+fn position_of(reference: Str) -> Size? {
+  var storage = six_receipts()
+  storage.position_of(storage.index(), reference)
+}
 
-test kobo_of {
-  "ABJ-2024-0007"        => 100
-  "LAG-2024-0001"        => 300
-  "LAG-2024-0001-REFUND" => -300
-  "PHC-2022-0031"        => 600
+test position_of {
+  "ABJ-2024-0007"        => 0
+  "LAG-2024-0001"        => 2
+  "LAG-2024-0001-REFUND" => 3
+  "PHC-2022-0031"        => 5
   "PHC-2022-0032"        => none  // No fork tests its last digit, so only the read tells.
   "PHC-2022-003"         => none
   "PHC-2022-00310"       => none
@@ -67,23 +60,24 @@ test kobo_of {
   ""                     => none
 }
 
-data Offline {}
-
-fn read_offline(_position: Size) -> Receipt { fail Offline {} }
+fn read_offline(position: Size) -> Receipt { fail Offline { position } }
 
 test "a failed read isn't mistaken for a missing receipt" {
-  expect archive_index().find("ABJ-2024-0007", read_offline) fails Offline {}
+  expect six_receipts().index().find("ABJ-2024-0007", read_offline) fails Offline { position: 0 }
 }
 
-test "an empty archive is never read" { expect index_of([]).find("", read_offline) is none }
+test "an empty archive is never read" {
+  expect Storage.of([]).index().find("", read_offline) is none
+}
 
 test "storage that returns the wrong record doesn't get it handed out" {
-  expect archive_index().find("ABJ-2024-0007", at => archive[at + 1]) is none
+  var storage = six_receipts()
+  expect storage.index().find("ABJ-2024-0007", at => storage.read(at + 1)) is none
 }
 
-fn start_and_count(partial: Str) -> (Int, Int) {
-  matches = archive_index().find_partial(partial, at => archive[at])
-  (matches.start, matches.count)
+fn start_and_count(partial: Str) -> (Size, Size) {
+  var storage = six_receipts()
+  storage.start_and_count(storage.index(), partial)
 }
 
 test start_and_count {
@@ -99,14 +93,16 @@ test start_and_count {
 }
 
 test "the first match comes with the count" {
-  expect archive_index().find_partial("LAG-2024", at => archive[at]).first == archive[2]
-  expect archive_index().find_partial("LOS-2024", at => archive[at]).first is none
+  var storage = six_receipts()
+  index = storage.index()
+  expect index.find_partial("LAG-2024", at => storage.read(at)).first == storage.read(2)
+  expect index.find_partial("LOS-2024", at => storage.read(at)).first is none
 }
 
 test "a failed read isn't mistaken for a count of 0" {
-  expect archive_index().find_partial("LAG", read_offline) fails Offline {}
+  expect six_receipts().index().find_partial("LAG", read_offline) fails Offline { position: 1 }
 }
 
 test "an empty archive has no matches, and isn't read for them" {
-  expect index_of([]).find_partial("", read_offline).count == 0
+  expect Storage.of([]).index().find_partial("", read_offline).count == 0
 }

@@ -2,10 +2,10 @@
 import receipts { Index, Unusable }
 import ./storage { Offline, Storage }
 
-fn first_index() -> Index { Storage.with_added([]).index_of_first(3) }
+fn first_index() -> Index { Storage.usual().index() }
 
 test "with no new records, nothing is read" {
-  var storage = Storage.with_added([])
+  var storage = Storage.usual()
   index = storage.catch_up(first_index())
   expect storage.reads == [] and index.size == 3
   expect storage.position_of(index, "LAG-2") == 2
@@ -19,7 +19,7 @@ fn check_both_were_added(edit storage: Storage, index: Index) {
 }
 
 test "case 2: new records are read after the last old one, and the old index answers as before" {
-  var storage = Storage.with_added(["LAG-2-R", "PHC-1"])
+  var storage = Storage.usual_and(["LAG-2-R", "PHC-1"])
   first = first_index()
   index = storage.catch_up(first)
   check_both_were_added(edit storage, index)
@@ -28,19 +28,19 @@ test "case 2: new records are read after the last old one, and the old index ans
 }
 
 test "case 3: a repeated reference is refused" {
-  var storage = Storage.with_added(["LAG-2"])
+  var storage = Storage.usual_and(["LAG-2"])
   expect storage.catch_up(first_index()) fails :repeated(3)
   expect storage.reads == [2, 3]
 }
 
 test "case 3: an unsorted reference is refused, and ends the reading" {
-  var storage = Storage.with_added(["PHC-1", "KAN-1", "PHC-2"])
+  var storage = Storage.usual_and(["PHC-1", "KAN-1", "PHC-2"])
   expect storage.catch_up(first_index()) fails :unsorted(4)
   expect storage.reads == [2, 3, 4]
 }
 
 test "case 4: a failed read is passed on, and a second try works" {
-  var storage = Storage.with_added(["LAG-2-R", "PHC-1"])
+  var storage = Storage.usual_and(["LAG-2-R", "PHC-1"])
   first = first_index()
   position = each(2, 3, 4)
   storage.failing_at = position

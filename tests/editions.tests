@@ -4,7 +4,7 @@ import /demo/archive { Archive }
 import ./storage { Storage }
 
 test "catching up after an insertion is refused, whatever the archive's size" {
-  var storage = Storage.with_added([])
+  var storage = Storage.usual()
   first = storage.index_of_first(3)
   storage.insert(1, "ABJ-2")
   storage.references.truncate(each(4, 3, 2))
@@ -13,7 +13,7 @@ test "catching up after an insertion is refused, whatever the archive's size" {
 }
 
 test "an index that's saved after an insertion doesn't open, and a new one is right" {
-  var storage = Storage.with_added([])
+  var storage = Storage.usual()
   first = storage.index_of_first(3)
   storage.insert(1, "ABJ-2")
   expect storage.open(first.save(), 8) fails :another_edition
@@ -26,9 +26,8 @@ test "an index that's saved after an insertion doesn't open, and a new one is ri
 
 test "catching up is refused after a late payment is inserted among the demo's receipts" {
   demo = Archive.new(168_000)
-  references = List.filled_by(demo.size, at => demo.receipt_at(at).reference.into_bytes())
-  var storage = Storage { references }
-  first = storage.index_of_first(demo.size)
+  var storage = Storage.filled_by(demo.size, at => demo.receipt_at(at).reference)
+  first = storage.index()
   late = "NGPAY-20220101-ABJ-80000000000000000000000000000000".bytes
   storage.insert(storage.references.partition_point(reference => reference.less(late)), late)
   expect storage.catch_up(first) fails :another_edition
@@ -61,7 +60,7 @@ fn Storage.finds_all(edit self, index: Index) -> Bool {
 }
 
 test "whatever happens to an archive, an index is refused or finds it all" (steps: List<Step>) {
-  var storage = Storage.with_added([])
+  var storage = Storage.usual()
   var index = storage.index_of_first(3), saved = index.save()
 
   // Whether the archive has only been added to since their records were read.

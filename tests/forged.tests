@@ -23,7 +23,7 @@ fn forged_with(forks: [Int]) -> List<u8> {
 }
 
 fn is_damaged(saved: [u8]) -> Bool {
-  var storage = Storage.with_added([])
+  var storage = Storage.usual()
   _ = storage.open(saved, 7) catch :damaged { return true }
   false
 }
@@ -52,7 +52,7 @@ test "an unknown format is damaged" {
 }
 
 test "bytes for more records than the archive has take no memory to refuse" {
-  var storage = Storage.with_added([])
+  var storage = Storage.usual()
   saved = forged_with(List.filled(100_000, 8))
   expect storage.open(saved, 7) fails :shrunk
   expect sim.bytes_allocated(() => {
@@ -76,7 +76,7 @@ fn check_harmless(edit storage: Storage, saved: [u8], queries: [List<u8>]) {
 }
 
 test "any one byte can be forged" {
-  var storage = Storage.with_added(["LAG-2-R", "PHC-1"])
+  var storage = Storage.usual_and(["LAG-2-R", "PHC-1"])
   saved = storage.index_of_first(3).save()
   queries = copy storage.references
   for at in 16..saved.size - 8 {

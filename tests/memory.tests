@@ -2,6 +2,7 @@
 import random
 import receipts { Builder, Index }
 import sim
+import ./storage { Storage }
 
 // Returns how many bytes a copy of the index takes, which leaves out its lists' spare room.
 fn size_of(index: Index) -> Int {
@@ -12,14 +13,8 @@ fn size_of(index: Index) -> Int {
   size
 }
 
-fn index_of(count: Size, reference_at: fn(Size) -> Text) -> Index {
-  var builder = Builder.new(7)
-  for at in 0..count { builder.add(reference_at(at)) }
-  builder.finish()
-}
-
 fn bytes_each(count: Size, reference_at: fn(Size) -> Text) -> F64 {
-  F64(size_of(index_of(count, reference_at))) / F64(count)
+  F64(size_of(Storage.filled_by(count, reference_at).index())) / F64(count)
 }
 
 fn allocated_by_building(references: [Text]) -> Int {
@@ -41,16 +36,17 @@ test "building takes a few bytes a receipt, however long the references are" {
 }
 
 test "a tiny index takes about 1.4 KB" {
-  expect 1350 <= size_of(index_of(each(0, 1, 6), n => "NG-{n}")) < 1450
+  expect 1350 <= size_of(Storage.filled_by(each(0, 1, 6), n => "NG-{n}").index()) < 1450
 }
 
 test "usual references take about 1.1 bytes each, and no more when they're saved" {
   var rng = random.new(1)
-  index = index_of(100_000, n => {
+  storage = Storage.filled_by(100_000, n => {
     id = n % 500 * 1_000_000 + rng.below(1_000_000)
     "NGPAY-2024-{(n / 500).zero_pad(3)}-LAG-{id.hex(12)}{rng.below(1 << 60).hex(16)}"
   })
 
+  index = storage.index()
   expect 105_000 <= size_of(index) < 115_000
   expect index.save().size < 115_000
 }

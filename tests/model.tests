@@ -1,18 +1,7 @@
 // Compares the package, as a user sees it, with looking through the whole archive.
 import random
-import receipts { Builder, Index, Record, Refusal, Unusable }
-
-data Receipt { reference: List<u8>, position: Size }
-
-Receipt is Record {
-  fn reference(self) -> [u8] { @reference }
-}
-
-fn index_of(references: [List<u8>]) -> Index {
-  var builder = Builder.new(7)
-  for reference in references { builder.add(reference) }
-  builder.finish()
-}
+import receipts { Index, Refusal, Unusable }
+import ./storage { Offline, Receipt, Storage }
 
 fn without_end_blanks(reference: [u8]) -> List<u8> {
   var trimmed = copy reference
@@ -26,31 +15,25 @@ fn archive_of(references: [List<u8>]) -> List<List<u8>> {
 }
 
 // Makes both kinds of lookup, and checks their answers and how often they read.
-fn check_lookups(index: Index, references: [List<u8>], query: [u8]) {
+fn check_lookups(index: Index, edit storage: Storage, query: [u8]) {
   var matching = List<Size>()
-  for position, reference in references {
+  for position, reference in storage.references {
     if reference.starts_with(query) { matching.push(position) }
   }
 
-  var reads = 0
-  found = index.find(query, at => counted_read(references, at, edit reads))
-  expect found == receipt_with(references, without_end_blanks(query))
-  expect reads == min(references.size, 1)
+  storage.reads.clear()
+  found = index.find(query, at => storage.read(at))
+  expect found == receipt_with(storage.references, without_end_blanks(query))
+  expect storage.take_reads().size == min(storage.references.size, 1)
 
-  reads = 0
-  matches = index.find_partial(query, at => counted_read(references, at, edit reads))
+  matches = index.find_partial(query, at => storage.read(at))
   expect List.filled_by(matches.count, i => matches.start + i) == matching
   expect matches.first?.position == matching.first()
-  expect reads == min(references.size, 1)
+  expect storage.take_reads().size == min(storage.references.size, 1)
 }
 
 fn receipt_with(references: [List<u8>], reference: [u8]) -> Receipt? {
   Receipt { reference, position: try references.find_where(other => other == reference) }
-}
-
-fn counted_read(references: [List<u8>], position: Size, edit reads: Int) -> Receipt {
-  reads += 1
-  Receipt { reference: references[position], position }
 }
 
 // Returns every string of up to `longest` of these bytes, in order.
@@ -79,16 +62,18 @@ fn check_every_archive(possible: [List<u8>], queries: [List<u8>]) {
       if ((chosen >> i) & 1) == 1 { references.push(reference) }
     }
 
-    index = index_of(references)
-    for query in queries { check_lookups(index, references, query) }
+    var storage = Storage { references }
+    index = storage.index()
+    for query in queries { check_lookups(index, edit storage, query) }
   }
 }
 
 test "any bytes can be references" (some_references: List<List<u8>>, query: List<u8>) {
   references = archive_of(some_references)
-  index = index_of(references)
-  check_lookups(index, references, query)
-  for reference in references { check_lookups(index, references, reference) }
+  var storage = Storage { references }
+  index = storage.index()
+  check_lookups(index, edit storage, query)
+  for reference in references { check_lookups(index, edit storage, reference) }
 }
 
 const few_bytes: [u8] = [0, '\n', ' ', '0', '1', '7', 'A', 0xff]
@@ -108,11 +93,12 @@ test "larger archives of overlapping references" (seed: u32) {
   }
 
   references = archive_of(grown[1..])
-  index = index_of(references)
+  var storage = Storage { references }
+  index = storage.index()
   for _ in 0..40 {
     reference = grown[rng.below(grown.size)]
-    check_lookups(index, references, reference)
-    check_lookups(index, references, grown_from(reference, edit rng))
+    check_lookups(index, edit storage, reference)
+    check_lookups(index, edit storage, grown_from(reference, edit rng))
   }
 }
 
@@ -123,20 +109,15 @@ test "an index that's opened or caught up in steps is just like a new one" (seed
   }
 
   references = archive_of(grown[1..])
-  var index = index_of([]), reads = 0
+  var storage = Storage.of([]), index = storage.index()
   while index.size < references.size {
-    size = index.size + 1 + rng.below(references.size - index.size)
-    index = if rng.below(2) == 0 {
-      index.catch_up(7, size, at => counted_read(references, at, edit reads))
-    } else {
-      Index.open(index.save(), 7, size, at => counted_read(references, at, edit reads))
-    }
-
-    expect index.save() == index_of(references[..size]).save()
+    storage.references = references[..index.size + 1 + rng.below(references.size - index.size)]
+    index = if rng.below(2) == 0 { storage.catch_up(index) } else { storage.open(index.save(), 7) }
+    expect index.save() == storage.index().save()
     for _ in 0..10 {
       reference = grown[rng.below(grown.size)]
-      check_lookups(index, references[..size], reference)
-      check_lookups(index, references[..size], grown_from(reference, edit rng))
+      check_lookups(index, edit storage, reference)
+      check_lookups(index, edit storage, grown_from(reference, edit rng))
     }
   }
 }
@@ -144,10 +125,11 @@ test "an index that's opened or caught up in steps is just like a new one" (seed
 test "a tree that's one long branch, to the left or the right" {
   ending: List<u8> = each([], ['b'])
   references = List.filled_by(200, n => List.filled(n, u8('a')) + ending).sorted()
-  index = index_of(references)
+  var storage = Storage { references }
+  index = storage.index()
   for reference in references {
-    check_lookups(index, references, reference)
-    check_lookups(index, references, reference + ['c'])
+    check_lookups(index, edit storage, reference)
+    check_lookups(index, edit storage, reference + ['c'])
   }
 }
 
@@ -157,10 +139,11 @@ test "references that only differ after thousands of bytes" {
   long = List.filled(shared_size, u8('x'))
   endings = all_strings([0, 1, 0xff], 3)
   references = archive_of(endings + endings.map(ending => long + ending))
-  index = index_of(references)
+  var storage = Storage { references }
+  index = storage.index()
   for ending in all_strings([0, 1, 2, 0xff], 3) {
-    check_lookups(index, references, ending)
-    check_lookups(index, references, long + ending)
+    check_lookups(index, edit storage, ending)
+    check_lookups(index, edit storage, long + ending)
   }
 }
 
@@ -173,10 +156,11 @@ test "references that differ in their first byte, and then not for a while" {
     for ending in endings { references.push(concat([[first], shared, ending])) }
   }
 
-  index = index_of(references)
+  var storage = Storage { references }
+  index = storage.index()
   for reference in references {
-    check_lookups(index, references, reference)
-    check_lookups(index, references, reference[..reference.size - 1])
+    check_lookups(index, edit storage, reference)
+    check_lookups(index, edit storage, reference[..reference.size - 1])
   }
 }
 
@@ -193,7 +177,10 @@ fn first_fault(references: [List<u8>]) -> Refusal? {
   none
 }
 
-fn check_refusal(references: [List<u8>], make_index: fn() -> Index fails Refusal | Unusable) {
+fn check_refusal(
+  references: [List<u8>],
+  make_index: fn() -> Index fails Refusal | Unusable | Offline,
+) {
   index = make_index() catch Refusal(refusal) {
     expect refusal == first_fault(references)
     return
@@ -204,19 +191,14 @@ fn check_refusal(references: [List<u8>], make_index: fn() -> Index fails Refusal
 
 test "an archive is refused at its first fault, however it's indexed" (given: List<Short>) {
   references = given.map(short => short.map(byte => u8(byte)))
-  check_refusal(references, () => index_of(references))
+  var storage = Storage { references }
+  check_refusal(references, () => storage.index())
 
-  var reads = 0
   for covered in 0..references.size {
     if first_fault(references[..covered]) is not none { break }
-    index = index_of(references[..covered])
-    check_refusal(references, () => {
-      index.catch_up(7, references.size, at => counted_read(references, at, edit reads))
-    })
-
-    check_refusal(references, () => {
-      Index.open(index.save(), 7, references.size, at => counted_read(references, at, edit reads))
-    })
+    index = storage.index_of_first(covered)
+    check_refusal(references, () => storage.catch_up(index))
+    check_refusal(references, () => storage.open(index.save(), 7))
   }
 }
 
@@ -229,7 +211,7 @@ test "a repeat or a swap is refused among references of any size" (seed: u32) {
     var repeated = copy references, swapped = copy references
     repeated.insert(at, references[at - 1])
     swapped.swap(at - 1, at)
-    expect index_of(repeated) fails :repeated(at)
-    expect index_of(swapped) fails :unsorted(at)
+    expect Storage { references: repeated }.index() fails :repeated(at)
+    expect Storage { references: swapped }.index() fails :unsorted(at)
   }
 }

@@ -1,13 +1,9 @@
 // Looks up full references that have blanks after them. The numbered cases are the ticket's.
 import ./storage { Offline, Receipt, Storage }
 
-const usual: [Str] = ["ABJ-1", "LAG-1", "LAG-2"]
-
 // It also checks that there's one read, and that the receipt comes back as it's stored.
-fn position_in(references: [Str], given: [u8]) -> Size? {
-  var storage = Storage.of(references)
-  index = storage.index_of_first(references.size)
-  found = index.find(given, at => storage.read(at))
+fn position_in(take storage: Storage, given: [u8]) -> Size? {
+  found = storage.index().find(given, at => storage.read(at))
   expect storage.reads.size == 1
 
   Receipt { reference, position } = try found
@@ -16,36 +12,36 @@ fn position_in(references: [Str], given: [u8]) -> Size? {
 }
 
 test "case 1: a reference is found with or without a space after it" {
-  expect position_in(usual, each("LAG-2 ", "LAG-2")) == 2
+  expect position_in(Storage.usual(), each("LAG-2 ", "LAG-2")) == 2
 }
 
 test "case 2: there may be any number of blanks, in any mix" {
-  expect position_in(usual, each("ABJ-1\n", "ABJ-1\r\n", "ABJ-1\t", "ABJ-1 \t \r\n")) == 0
-  expect position_in(usual, "LAG-1" + " ".repeat(100_000)) == 1
+  expect position_in(Storage.usual(), each("ABJ-1\n", "ABJ-1\r\n", "ABJ-1\t", "ABJ-1 \t \r\n")) == 0
+  expect position_in(Storage.usual(), "LAG-1" + " ".repeat(100_000)) == 1
 }
 
 test "case 3: a wrong reference is still wrong with blanks after it" {
-  expect position_in(usual, each("KAN-1 ", "LAG-3\n", "LAG- ", "lag-2 ", " \r\n")) is none
+  expect position_in(Storage.usual(), each("KAN-1 ", "LAG-3\n", "LAG- ", "lag-2 ", " \r\n")) is none
 }
 
 test "case 4: blanks elsewhere still count, and so does every other byte" {
-  expect position_in(usual, each(" LAG-2", "LAG -2", "LAG-2 x", "LAG-2. ")) is none
-  expect position_in(usual, concat(["LAG-2", [194, 160]])) is none
+  expect position_in(Storage.usual(), each(" LAG-2", "LAG -2", "LAG-2 x", "LAG-2. ")) is none
+  expect position_in(Storage.usual(), concat(["LAG-2", [194, 160]])) is none
   for byte in 0..256 {
-    found = position_in(usual, concat(["LAG-2", [u8(byte)]]))
+    found = position_in(Storage.usual(), concat(["LAG-2", [u8(byte)]]))
     if [32, 9, 13, 10].has(byte) { expect found == 2 } else { expect found is none }
   }
 }
 
 test "case 5: blanks still count in a partial reference" {
-  var storage = Storage.of(usual)
+  var storage = Storage.usual()
   index = storage.index_of_first(3)
   expect storage.start_and_count(index, "LAG-") == (1, 2)
   expect storage.start_and_count(index, each("LAG- ", "LAG-2\n")) == (0, 0)
 }
 
 test "case 6: an index that's opened or caught up ignores blanks too" {
-  var storage = Storage.with_added(["LAG-2-R", "PHC-1"])
+  var storage = Storage.usual_and(["LAG-2-R", "PHC-1"])
   first = storage.index_of_first(3)
   for index in [storage.open(first.save(), 7), storage.catch_up(first)] {
     expect storage.position_of(index, "PHC-1\r\n") == 4
@@ -61,34 +57,33 @@ test "case 7: an empty archive isn't read" {
   expect storage.reads == []
 }
 
-test "blanks alone find the empty reference" { expect position_in([""], " \r\n") == 0 }
+test "blanks alone find the empty reference" { expect position_in(Storage.of([""]), " \r\n") == 0 }
 
 test "a failed read is passed on, and isn't tried again" {
-  var storage = Storage { ..Storage.of(usual), failing_at: 2 }
+  var storage = Storage { ..Storage.usual(), failing_at: 2 }
   expect storage.position_of(storage.index_of_first(3), "LAG-2 ") fails Offline { position: 2 }
   expect storage.reads == [2]
 }
 
 test "a reference is found with blanks after it, though it starts another" {
-  refunded: List<Str> = ["ABJ-1", "LAG-1", "LAG-2", "LAG-2-R", "PHC-1"]
-  expect position_in(refunded, each("LAG-2 ", "LAG-2\r\n")) == 2
-  expect position_in(refunded, "LAG-2-R\t") == 3
-  expect position_in(refunded, "LAG-2- ") is none
-  expect position_in(["LAG-2", "LAG-2-R1", "LAG-2-R2"], each("LAG-2 ", "LAG-2\r\n")) == 0
+  var storage = Storage.of(["ABJ-1", "LAG-1", "LAG-2", "LAG-2-R", "PHC-1"])
+  expect position_in(storage, each("LAG-2 ", "LAG-2\r\n")) == 2
+  expect position_in(storage, "LAG-2-R\t") == 3
+  expect position_in(storage, "LAG-2- ") is none
+  expect position_in(Storage.of(["LAG-2", "LAG-2-R1", "LAG-2-R2"]), each("LAG-2 ", "LAG-2\r\n"))
+    == 0
 
-  var storage = Storage.of(refunded)
   expect storage.start_and_count(storage.index_of_first(5), "LAG-2 ") == (0, 0)
   expect storage.reads.size == 1
 }
 
 test "blanks at the start or in the middle of a stored reference are part of it" {
-  references: List<Str> = ["", " LAG-1", "LAG-2", "LAG-2 -R1"]
-  expect position_in(references, " \r\n") == 0
-  expect position_in(references, "LAG-2 ") == 2
-  expect position_in(references, "LAG-2 -R1\n") == 3
-  expect position_in(references, "LAG-1") is none
+  var storage = Storage.of(["", " LAG-1", "LAG-2", "LAG-2 -R1"])
+  expect position_in(storage, " \r\n") == 0
+  expect position_in(storage, "LAG-2 ") == 2
+  expect position_in(storage, "LAG-2 -R1\n") == 3
+  expect position_in(storage, "LAG-1") is none
 
-  var storage = Storage.of(references)
   expect storage.start_and_count(storage.index_of_first(4), "LAG-2 ") == (3, 1)
 }
 

@@ -11,7 +11,7 @@ const five_records =
 const no_records = "5243505449445801 0000000000000000 0000000000000000 2c7d2134e9b36f06"
 
 test "an index is saved in format 1" {
-  storage = Storage { ..Storage.with_added(["LAG-2-R", "PHC-1"]), edition: 0x0102_0304_0506_0708 }
+  storage = Storage { ..Storage.usual_and(["LAG-2-R", "PHC-1"]), edition: 0x0102_0304_0506_0708 }
   expect storage.index_of_first(5).save() == bytes_of(five_records)
   expect Storage { ..storage, edition: 0 }.index_of_first(0).save() == bytes_of(no_records)
 }
@@ -21,7 +21,7 @@ const four_records =
   "5243505449445801 0700000000000000 0400000000000000 18 8401 8501 7c89e733eebed479"
 
 test "an index that's caught up or opened keeps its edition" {
-  var storage = Storage.with_added(["PHC-1"])
+  var storage = Storage.usual_and(["PHC-1"])
   first = storage.index_of_first(3)
   index = if each(true, false) { storage.catch_up(first) } else { storage.open(first.save(), 7) }
   expect storage.reads == [2, 3]
@@ -33,7 +33,7 @@ test "an index that's caught up or opened keeps its edition" {
 }
 
 test "format 1 can be opened" {
-  var storage = Storage.with_added(["LAG-2-R", "PHC-1"]), empty = Storage.of([])
+  var storage = Storage.usual_and(["LAG-2-R", "PHC-1"]), empty = Storage.of([])
   index = storage.open(bytes_of(five_records), 0x0102_0304_0506_0708)
   expect storage.reads == []
   for at, reference in copy storage.references {
@@ -72,14 +72,14 @@ test "a lookup ignores blanks even where old bytes cover one" {
 }
 
 test "an index can still be used once it's saved" {
-  var storage = Storage.with_added([])
+  var storage = Storage.usual()
   index = storage.index_of_first(3)
   expect index.save() == index.save()
   expect storage.position_of(index, "LAG-2") == 2
 }
 
 test "case 2: an index that has caught up is saved as a new one is" {
-  var storage = Storage.with_added(["LAG-2-R", "PHC-1"])
+  var storage = Storage.usual_and(["LAG-2-R", "PHC-1"])
   expect storage.catch_up(storage.index_of_first(3)).save() == storage.index_of_first(5).save()
 }
 

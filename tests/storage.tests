@@ -1,4 +1,4 @@
-// An archive that notes each read, for the tests of catching up and of opening.
+// The archive that the tests index and read. It notes each read, and panics at one past its end.
 import receipts { Builder, Index, Record }
 
 pub data Receipt { reference: List<u8>, position: Size }
@@ -16,13 +16,20 @@ pub data Storage {
   reads: List<Size> = [],
 }
 
-// Returns the ticket's archive, with these references added to it.
-pub fn Storage.with_added(added: [Str]) -> Storage {
+// Returns the usual three receipts, which most tests start from.
+pub fn Storage.usual() -> Storage { Storage.usual_and([]) }
+
+// Returns the usual three receipts, and these after them.
+pub fn Storage.usual_and(added: [Str]) -> Storage {
   Storage.of(["ABJ-1", "LAG-1", "LAG-2"] + added)
 }
 
 pub fn Storage.of(references: [Str]) -> Storage {
   Storage { references: references.map(reference => copy reference.bytes) }
+}
+
+pub fn Storage.filled_by(count: Size, reference_at: fn(Size) -> Text) -> Storage {
+  Storage { references: List.filled_by(count, at => reference_at(at).into_bytes()) }
 }
 
 pub fn Storage.insert(edit self, position: Size, reference: [u8]) {
@@ -45,6 +52,8 @@ pub fn Storage.index_of_first(self, count: Size) -> Index {
   for reference in @references[..count] { builder.add(reference) }
   builder.finish()
 }
+
+pub fn Storage.index(self) -> Index { @index_of_first(@references.size) }
 
 pub fn Storage.catch_up(edit self, index: Index) -> Index {
   index.catch_up(@edition, @references.size, at => @read(at))

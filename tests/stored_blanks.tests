@@ -1,15 +1,13 @@
 // A stored reference may not end with a blank.
-import receipts { Builder, Index }
+import receipts { Builder }
 import ./storage { Storage }
 
-fn index_of(references: [Str]) -> Index { Storage.of(references).index_of_first(references.size) }
-
 test "an archive in which a pasted reference could be its neighbor's is refused" {
-  expect index_of(["LAG-2", "LAG-2 ", "LAG-2 -R1", "LAG-2 -R2"]) fails :ends_with_blank(1)
+  expect Storage.of(["LAG-2", "LAG-2 ", "LAG-2 -R1", "LAG-2 -R2"]).index() fails :ends_with_blank(1)
 }
 
 test "a padded column is refused" {
-  expect index_of(["ABJ-1   ", "LAG-1   ", "LAG-2   "]) fails :ends_with_blank(0)
+  expect Storage.of(["ABJ-1   ", "LAG-1   ", "LAG-2   "]).index() fails :ends_with_blank(0)
 }
 
 test "the four blanks are refused at the end, even alone, and no other byte is" {
@@ -23,8 +21,8 @@ test "the four blanks are refused at the end, even alone, and no other byte is" 
 }
 
 test "the first fault is reported, and a blank comes before being out of order" {
-  expect index_of(["LAG-2", "ABJ-1\n"]) fails :ends_with_blank(1)
-  expect index_of(["LAG-2", "ABJ-1", "PHC-1\t"]) fails :unsorted(1)
+  expect Storage.of(["LAG-2", "ABJ-1\n"]).index() fails :ends_with_blank(1)
+  expect Storage.of(["LAG-2", "ABJ-1", "PHC-1\t"]).index() fails :unsorted(1)
 }
 
 test "a caller that ignores the refusal still gets no index" {
@@ -38,7 +36,7 @@ test "a caller that ignores the refusal still gets no index" {
 }
 
 test "catching up and opening refuse a new one, and read no further" {
-  var storage = Storage.with_added(["LAG-2\r", "PHC-1"])
+  var storage = Storage.usual_and(["LAG-2\r", "PHC-1"])
   first = storage.index_of_first(3)
   expect storage.catch_up(first) fails :ends_with_blank(3)
   expect storage.take_reads() == [2, 3]
@@ -49,5 +47,5 @@ test "catching up and opening refuse a new one, and read no further" {
 
 test "catching up refuses an archive's very first reference" {
   var storage = Storage.of(["ABJ-1 "])
-  expect storage.catch_up(index_of([])) fails :ends_with_blank(0)
+  expect storage.catch_up(Storage.of([]).index()) fails :ends_with_blank(0)
 }
