@@ -1,14 +1,16 @@
-// The numbered cases are the ticket's.
+// Catching up with new records, and opening, which catches up in the same way.
 import receipts { Index, Unusable }
-import ./storage { Offline, Storage }
+import ./storage { Offline, Storage, Update }
 
-fn first_index() -> Index { Storage.usual().index() }
+fn usual_index() -> Index { Storage.usual().index() }
 
 test "with no new records, nothing is read" {
   var storage = Storage.usual()
-  index = storage.catch_up(first_index())
+  index = storage.update(usual_index(), each(Update.all))
   expect storage.reads == [] and index.size == 3
-  expect storage.position_of(index, "LAG-2") == 2
+  expect storage.position_of(index, "LAG-2") == 2 and storage.reads == [2]
+  expect storage.position_of(index, "KAN-1") is none
+  expect storage.start_and_count(index, "LAG-") == (1, 2)
 }
 
 fn check_both_were_added(edit storage: Storage, index: Index) {
@@ -18,59 +20,66 @@ fn check_both_were_added(edit storage: Storage, index: Index) {
   expect storage.start_and_count(index, "LAG-2") == (2, 2)
 }
 
-test "case 2: new records are read after the last old one, and the old index answers as before" {
+test "new records are read after the last old one, and the old index answers as before" {
   var storage = Storage.usual_and(["LAG-2-R", "PHC-1"])
-  first = first_index()
-  index = storage.catch_up(first)
+  first = usual_index()
+  index = storage.update(first, each(Update.all))
   check_both_were_added(edit storage, index)
   expect storage.start_and_count(first, "LAG-") == (1, 2)
   expect storage.position_of(first, "PHC-1") is none
 }
 
-test "case 3: a repeated reference is refused" {
+test "an index of no records or one reads from the start" {
+  var storage = Storage { ..Storage.of(["ABJ-1", "LAG-1"]), edition: each(0, 7) }
+  index = storage.update(storage.index_of_first(each(0, 1)), each(Update.all))
+  expect storage.reads == [0, 1]
+  expect storage.start_and_count(index, "") == (0, 2)
+}
+
+test "an archive that's still empty isn't read" {
+  var storage = Storage { references: [], edition: 0 }
+  expect storage.update(storage.index(), each(Update.all)).size == 0
+  expect storage.reads == []
+}
+
+test "a repeated reference is refused" {
   var storage = Storage.usual_and(["LAG-2"])
-  expect storage.catch_up(first_index()) fails :repeated(3)
+  expect storage.update(usual_index(), each(Update.all)) fails :repeated(3)
   expect storage.reads == [2, 3]
 }
 
-test "case 3: an unsorted reference is refused, and ends the reading" {
+test "an unsorted reference is refused, and ends the reading" {
   var storage = Storage.usual_and(["PHC-1", "KAN-1", "PHC-2"])
-  expect storage.catch_up(first_index()) fails :unsorted(4)
+  expect storage.update(usual_index(), each(Update.all)) fails :unsorted(4)
   expect storage.reads == [2, 3, 4]
 }
 
-test "case 4: a failed read is passed on, and a second try works" {
+test "a failed read is passed on and ends the reading, and a second try works" {
   var storage = Storage.usual_and(["LAG-2-R", "PHC-1"])
-  first = first_index()
+  first = usual_index()
+  how = each(Update.all)
   position = each(2, 3, 4)
   storage.failing_at = position
-  expect storage.catch_up(first) fails Offline { position }
+  expect storage.update(first, how) fails Offline { position }
   expect storage.take_reads() == [2, 3, 4].filter(at => at <= position)
 
   storage.failing_at = none
   expect storage.position_of(first, "LAG-2") == 2
   storage.reads.clear()
-  index = storage.catch_up(first)
+  index = storage.update(first, how)
   check_both_were_added(edit storage, index)
 }
 
-test "case 5: a smaller archive is refused, and isn't read" {
+test "a smaller archive is refused, and isn't read" {
   var storage = Storage.of(["ABJ-1", "LAG-1"])
-  expect storage.catch_up(first_index()) fails :shrunk
+  expect storage.update(usual_index(), each(Update.all)) fails :shrunk
   expect storage.reads == []
-}
-
-test "an index of no records or one reads from the start" {
-  var storage = Storage.of(["ABJ-1", "LAG-1"])
-  index = storage.catch_up(storage.index_of_first(each(0, 1)))
-  expect storage.reads == [0, 1]
-  expect storage.start_and_count(index, "") == (0, 2)
 }
 
 // The index tests the fifth byte of the last record, and the first new fork tests for a second.
 test "an index that can't be this archive's is refused" {
   var storage = Storage.of(["A", "B", "C", "CD", "E"])
-  expect storage.catch_up(first_index()) fails :mismatched
+  expect storage.update(usual_index(), each(Update.all)) fails :mismatched
   expect storage.reads == [2, 3]
 }
 

@@ -1,7 +1,39 @@
 // An index belongs to the edition that it was built or opened under.
 import receipts { Index }
 import /demo/archive { Archive }
-import ./storage { Storage }
+import ./samples
+import ./storage { Storage, Update }
+
+test "an index that's caught up or opened keeps its edition" {
+  var storage = Storage.usual_and(["PHC-1"])
+  index = storage.update(storage.index_of_first(3), each(Update.all))
+  expect storage.reads == [2, 3]
+  expect storage.position_of(index, "PHC-1") == 3
+  expect index.save() == samples.four_records
+
+  storage.edition = 8
+  expect storage.catch_up(index) fails :another_edition
+}
+
+test "any edition can be saved and opened" (edition: u64) {
+  var storage = Storage { ..Storage.usual(), edition }
+  expect storage.open(storage.index_of_first(3).save(), edition).size == 3
+}
+
+test "another edition is refused, whatever the archive's size" {
+  var storage = Storage.usual_and(["LAG-2-R", "PHC-1"])
+  first = storage.index_of_first(3)
+  storage.references.truncate(each(2, 3, 5))
+  storage.edition = each(8, 7 + (1 << 32), 7 + (1 << 63))
+  expect storage.update(first, each(Update.all)) fails :another_edition
+  expect storage.reads == []
+}
+
+test "another archive's bytes are refused for their edition" {
+  var storage = Storage.of(["KAN-1", "LAG-7", "PHC-1"])
+  expect storage.open(samples.with_blank, 9) fails :another_edition
+  expect storage.reads == []
+}
 
 test "catching up after an insertion is refused, whatever the archive's size" {
   var storage = Storage.usual()

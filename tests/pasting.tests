@@ -1,5 +1,5 @@
-// Looks up full references that have blanks after them. The numbered cases are the ticket's.
-import ./storage { Offline, Receipt, Storage }
+// Looks up full references that have blanks after them.
+import ./storage { Offline, Receipt, Storage, Update }
 
 // It also checks that there's one read, and that the receipt comes back as it's stored.
 fn position_in(take storage: Storage, given: [u8]) -> Size? {
@@ -11,20 +11,20 @@ fn position_in(take storage: Storage, given: [u8]) -> Size? {
   position
 }
 
-test "case 1: a reference is found with or without a space after it" {
+test "a reference is found with or without a space after it" {
   expect position_in(Storage.usual(), each("LAG-2 ", "LAG-2")) == 2
 }
 
-test "case 2: there may be any number of blanks, in any mix" {
+test "there may be any number of blanks, in any mix" {
   expect position_in(Storage.usual(), each("ABJ-1\n", "ABJ-1\r\n", "ABJ-1\t", "ABJ-1 \t \r\n")) == 0
   expect position_in(Storage.usual(), "LAG-1" + " ".repeat(100_000)) == 1
 }
 
-test "case 3: a wrong reference is still wrong with blanks after it" {
+test "a wrong reference is still wrong with blanks after it" {
   expect position_in(Storage.usual(), each("KAN-1 ", "LAG-3\n", "LAG- ", "lag-2 ", " \r\n")) is none
 }
 
-test "case 4: blanks elsewhere still count, and so does every other byte" {
+test "blanks elsewhere still count, and so does every other byte" {
   expect position_in(Storage.usual(), each(" LAG-2", "LAG -2", "LAG-2 x", "LAG-2. ")) is none
   expect position_in(Storage.usual(), concat(["LAG-2", [194, 160]])) is none
   for byte in 0..256 {
@@ -33,25 +33,23 @@ test "case 4: blanks elsewhere still count, and so does every other byte" {
   }
 }
 
-test "case 5: blanks still count in a partial reference" {
+test "blanks still count in a partial reference" {
   var storage = Storage.usual()
   index = storage.index_of_first(3)
   expect storage.start_and_count(index, "LAG-") == (1, 2)
   expect storage.start_and_count(index, each("LAG- ", "LAG-2\n")) == (0, 0)
 }
 
-test "case 6: an index that's opened or caught up ignores blanks too" {
+test "an index that's opened or caught up ignores blanks too" {
   var storage = Storage.usual_and(["LAG-2-R", "PHC-1"])
   first = storage.index_of_first(3)
-  for index in [storage.open(first.save(), 7), storage.catch_up(first)] {
-    expect storage.position_of(index, "PHC-1\r\n") == 4
-    expect storage.position_of(index, "LAG-2-R ") == 3
-  }
-
+  index = storage.update(first, each(Update.all))
+  expect storage.position_of(index, "PHC-1\r\n") == 4
+  expect storage.position_of(index, "LAG-2-R ") == 3
   expect storage.position_of(first, "PHC-1\r\n") is none
 }
 
-test "case 7: an empty archive isn't read" {
+test "an empty archive isn't read" {
   var storage = Storage.of([])
   expect storage.position_of(storage.index_of_first(0), each("LAG-2 ", " ")) is none
   expect storage.reads == []

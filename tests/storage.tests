@@ -63,6 +63,16 @@ pub fn Storage.open(edit self, saved: [u8], edition: u64) -> Index {
   Index.open(saved, edition, @references.size, at => @read(at))
 }
 
+// The two ways to bring an index up to date, which have the same rules.
+pub type Update = by_catching_up | by_saving_and_opening
+
+pub fn Storage.update(edit self, index: Index, how: Update) -> Index {
+  match how {
+    :by_catching_up => @catch_up(index)
+    :by_saving_and_opening => @open(index.save(), @edition)
+  }
+}
+
 pub fn Storage.position_of(edit self, index: Index, reference: [u8]) -> Size? {
   index.find(reference, at => @read(at))?.position
 }

@@ -1,6 +1,7 @@
 // A stored reference may not end with a blank.
 import receipts { Builder }
-import ./storage { Storage }
+import ./samples
+import ./storage { Storage, Update }
 
 test "an archive in which a pasted reference could be its neighbor's is refused" {
   expect Storage.of(["LAG-2", "LAG-2 ", "LAG-2 -R1", "LAG-2 -R2"]).index() fails :ends_with_blank(1)
@@ -38,14 +39,31 @@ test "a caller that ignores the refusal still gets no index" {
 test "catching up and opening refuse a new one, and read no further" {
   var storage = Storage.usual_and(["LAG-2\r", "PHC-1"])
   first = storage.index_of_first(3)
-  expect storage.catch_up(first) fails :ends_with_blank(3)
-  expect storage.take_reads() == [2, 3]
-  expect storage.open(first.save(), 7) fails :ends_with_blank(3)
-  expect storage.take_reads() == [2, 3]
+  expect storage.update(first, each(Update.all)) fails :ends_with_blank(3)
+  expect storage.reads == [2, 3]
   expect storage.position_of(first, "LAG-2") == 2
 }
 
-test "catching up refuses an archive's very first reference" {
+test "catching up and opening refuse an archive's very first reference" {
   var storage = Storage.of(["ABJ-1 "])
-  expect storage.catch_up(Storage.of([]).index()) fails :ends_with_blank(0)
+  expect storage.update(Storage.of([]).index(), each(Update.all)) fails :ends_with_blank(0)
+}
+
+test "old bytes that cover a blank still open, until that reference is read" {
+  var storage = Storage.of(["ABJ-1", "LAG-1", "LAG-2 "])
+  index = storage.open(samples.with_blank, 7)
+  expect index.size == 3 and storage.reads == []
+
+  storage.references.push("PHC-1".bytes)
+  expect storage.open(samples.with_blank, 7) fails :ends_with_blank(2)
+  expect storage.take_reads() == [2]
+  expect storage.catch_up(index) fails :ends_with_blank(2)
+  expect storage.take_reads() == [2]
+}
+
+test "a lookup ignores blanks even where old bytes cover one" {
+  var storage = Storage.of(["ABJ-1", "LAG-1", "LAG-2 "])
+  index = storage.open(samples.with_blank, 7)
+  expect storage.position_of(index, "LAG-1 ") == 1
+  expect storage.position_of(index, each("LAG-2", "LAG-2 ")) is none
 }
