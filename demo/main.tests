@@ -38,17 +38,31 @@ test "each example is answered with one read, and a restart only reads a day's r
     """
 }
 
-test "a reference with a blank after it shows its receipt" {
-  reference = "NGPAY-20240701-ABJ-0b240a7ff98eb08f6ca5886f6607ffce"
-  pasted = reference + each(" ", "\r\n")
+fn check_answer(query: Str, answer: Str) {
   var stdout = FakeStdout.new()
-  _ = with Console = edit stdout, Env = FakeEnv { arguments: [pasted] } { main() }
+  _ = with Console = edit stdout, Env = FakeEnv { arguments: [query] } { main() }
   expect stdout.out.utf8_lossy() == """
     Indexed 168,000 receipts.
 
-    {pasted}
-      {reference} for ₦14,099
+    {query}
+      {answer}
       1 read
 
     """
+}
+
+test "a reference with a blank after it shows its receipt" {
+  reference = "NGPAY-20240701-ABJ-0b240a7ff98eb08f6ca5886f6607ffce"
+  check_answer(reference + each(" ", "\r\n"), "{reference} for ₦14,099")
+}
+
+test "a star alone matches every receipt" {
+  first = "NGPAY-20220101-ABJ-0b2ebd21bd6470f8f734da78f69a83b5"
+  check_answer("*", "168,000 matches, starting with {first} for ₦21,928")
+}
+
+test "a blank before the star counts" { check_answer("NGPAY-2024 *", "no matches") }
+
+test "a query that doesn't end with a star is a full reference" {
+  check_answer(each("NGPAY-2024* ", ""), "no such receipt")
 }

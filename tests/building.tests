@@ -29,6 +29,13 @@ test "a caller that ignores a refusal still gets no index" {
   expect builder.finish() fails :repeated(1)
 }
 
+test "after a refusal, every call gives that one, even for a reference with another fault" {
+  var builder = Builder.new(7)
+  builder.add("LAG-2")
+  for reference in ["ABJ-1", "PHC-1 ", "LAG-2"] { expect builder.add(reference) fails :unsorted(1) }
+  expect builder.finish() fails :unsorted(1)
+}
+
 test "a refusal says where the fault is" {
   expect "{Refusal.repeated(7)}" == "the reference at position 7 repeats the one before it"
   expect "{Refusal.unsorted(7)}" == "the reference at position 7 sorts before the one before it"

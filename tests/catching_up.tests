@@ -29,6 +29,23 @@ test "new records are read after the last old one, and the old index answers as 
   expect storage.position_of(first, "PHC-1") is none
 }
 
+test "an index that has caught up goes on from there the next time" {
+  var storage = Storage.usual_and(["LAG-2-R"])
+  how = each(Update.all)
+  second = storage.update(usual_index(), how)
+  expect storage.reads == [2, 3]
+
+  storage.references.push("PHC-1".bytes)
+  expect storage.position_of(second, "PHC-1") is none
+  storage.reads.clear()
+  third = storage.update(second, how)
+  expect storage.reads == [3, 4]
+  expect storage.position_of(third, "PHC-1") == 4
+
+  storage.reads.clear()
+  expect storage.update(third, how).size == 5 and storage.reads == []
+}
+
 test "an index of no records or one reads from the start" {
   var storage = Storage { ..Storage.of(["ABJ-1", "LAG-1"]), edition: each(0, 7) }
   index = storage.update(storage.index_of_first(each(0, 1)), each(Update.all))
@@ -40,6 +57,20 @@ test "an archive that's still empty isn't read" {
   var storage = Storage { references: [], edition: 0 }
   expect storage.update(storage.index(), each(Update.all)).size == 0
   expect storage.reads == []
+}
+
+test "an empty index takes the empty reference as its first" {
+  var storage = Storage.of(["", "A"])
+  index = storage.update(storage.index_of_first(0), each(Update.all))
+  expect storage.reads == [0, 1]
+  expect storage.position_of(index, " ") == 0
+  expect storage.position_of(index, "A") == 1
+}
+
+test "an empty index doesn't take the empty reference twice" {
+  var storage = Storage.of(["", ""])
+  expect storage.update(storage.index_of_first(0), each(Update.all)) fails :repeated(1)
+  expect storage.reads == [0, 1]
 }
 
 test "a repeated reference is refused" {

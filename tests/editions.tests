@@ -20,6 +20,22 @@ test "any edition can be saved and opened" (edition: u64) {
   expect storage.open(storage.index_of_first(3).save(), edition).size == 3
 }
 
+test "the largest edition is kept whole" {
+  largest: u64 = 18_446_744_073_709_551_615
+  var storage = Storage { ..Storage.usual_and(["PHC-1"]), edition: largest }
+  first = storage.index_of_first(3)
+  storage.edition = 9_223_372_036_854_775_807
+  expect storage.catch_up(first) fails :another_edition
+  expect storage.reads == []
+
+  storage.edition = largest
+  caught_up = storage.catch_up(first)
+  opened = storage.open(first.save(), largest)
+  expect caught_up.edition == largest and caught_up.size == 4
+  expect opened.edition == largest and opened.size == 4
+  expect caught_up.save() == opened.save()
+}
+
 test "another edition is refused, whatever the archive's size" {
   var storage = Storage.usual_and(["LAG-2-R", "PHC-1"])
   first = storage.index_of_first(3)

@@ -61,6 +61,16 @@ test start_and_count {
   "2024"                  => (0, 0)
 }
 
+test "a reference is bytes, so a partial one may end inside a character" {
+  var storage = Storage.of(["LAG-1", "₦1", "₦2", "€1"])
+  index = storage.index()
+  start_of_both_signs: List<u8> = [226, 130]
+  expect storage.start_and_count(index, "₦") == (1, 2)
+  expect storage.start_and_count(index, start_of_both_signs) == (1, 3)
+  expect storage.position_of(index, start_of_both_signs) is none
+  expect storage.position_of(index, "€1\r\n") == 3
+}
+
 test "the first match comes with the count" {
   var storage = six_receipts()
   index = storage.index()

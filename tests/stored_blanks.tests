@@ -1,7 +1,7 @@
 // A stored reference may not end with a blank.
 import receipts { Builder }
 import ./samples
-import ./storage { Storage, Update }
+import ./storage { Offline, Storage, Update }
 
 test "an archive in which a pasted reference could be its neighbor's is refused" {
   expect Storage.of(["LAG-2", "LAG-2 ", "LAG-2 -R1", "LAG-2 -R2"]).index() fails :ends_with_blank(1)
@@ -42,6 +42,25 @@ test "catching up and opening refuse a new one, and read no further" {
   expect storage.update(first, each(Update.all)) fails :ends_with_blank(3)
   expect storage.reads == [2, 3]
   expect storage.position_of(first, "LAG-2") == 2
+}
+
+test "of a blank and a failed read, the one that comes first is reported" {
+  var storage = Storage { ..Storage.usual_and(["ABJ-2\t", "PHC-1"]), failing_at: 4 }
+  first = storage.index_of_first(3)
+  how = each(Update.all)
+  expect storage.update(first, how) fails :ends_with_blank(3)
+  expect storage.take_reads() == [2, 3]
+
+  storage.failing_at = 3
+  expect storage.update(first, how) fails Offline { position: 3 }
+  expect storage.take_reads() == [2, 3]
+}
+
+// Without the blank, this archive is refused as mismatched.
+test "a blank is reported before an index that can't be this archive's" {
+  var storage = Storage.of(["A", "B", "C", "CD "])
+  expect storage.update(Storage.usual().index(), each(Update.all)) fails :ends_with_blank(3)
+  expect storage.reads == [2, 3]
 }
 
 test "catching up and opening refuse an archive's very first reference" {
