@@ -219,7 +219,7 @@ reference ends with a blank:
   saving holds for it too.
 
 None of the package's calls panics or loops forever. `stet add` doesn't try those claims, so it
-still reports two calls of `panic`, two guards and seven loops. `stet prove deps` proves them.
+still reports two calls of `panic`, one guard and seven loops. `stet prove deps` proves them.
 A release rejects calls of this package from a file that says `must not panic`. Write
 `must only panic explicitly` there, and `claim never panics` in the function that makes the calls.
 

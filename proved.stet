@@ -2,6 +2,7 @@
 // calls the package as a user would, and its claims say what that user gets.
 import ./bits
 import ./blanks { ends_with_blank }
+import ./proofs/faults { is_faultless, is_first_fault }
 import ./receipts { Builder, Index, Matches, Record, Refusal }
 import ./saved
 
@@ -16,28 +17,6 @@ pub data ReadFailed {}
 // Nothing is assumed about what a read returns, so the claims hold even for the wrong archive.
 pub port Storage {
   read(position: Size) -> Receipt fails ReadFailed
-}
-
-// Each reference sorts after the one before it, and none ends with a blank.
-spec fn is_faultless(references: [List<u8>]) -> Bool {
-  (every at in 1..references.size { references[at - 1] < references[at] })
-    and every at in 0..references.size { not ends_with_blank(references[at]) }
-}
-
-// A refusal names the first reference that's at fault, and says what's wrong with it. A blank is
-// the reason even if the reference is out of order too.
-spec fn is_first_fault(references: [List<u8>], refusal: Refusal) -> Bool {
-  match refusal {
-    :ends_with_blank(at) =>
-      at < references.size and is_faultless(references[..at]) and ends_with_blank(references[at])
-    :repeated(at) => 0 < at < references.size
-      and is_faultless(references[..at])
-      and references[at] == references[at - 1]
-    :unsorted(at) => 0 < at < references.size
-      and is_faultless(references[..at])
-      and references[at] < references[at - 1]
-      and not ends_with_blank(references[at])
-  }
 }
 
 pub fn build(edition: u64, references: [List<u8>]) -> Index fails Refusal {

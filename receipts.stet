@@ -11,9 +11,11 @@ pub module
 // too.
 must only panic explicitly
 
+import ./bits { Bit }
 import ./blanks
 import ./descent
 import ./latest { Latest }
+import ./proofs/faults { is_faultless, is_first_fault }
 import ./saved
 import ./tree { Tree, TreeBuilder }
 
@@ -32,24 +34,18 @@ Refusal is Shown {
   }
 }
 
-// Says why a reference can't follow the latest one.
-fn refusal_of(reference: [u8], position: Size, latest: Latest) -> Refusal {
-  if latest.reference() == reference { :repeated(position) } else { :unsorted(position) }
-}
-
 // Builds an index in one pass over the archive, holding only the latest reference.
 pub type Builder {
   pub readonly edition: u64,
-  tree: TreeBuilder,
+  draft: Draft,
   pub readonly size: Size,
-  latest: Latest,
   refusal: Refusal?,
   // The references that it has accepted. Only proofs see these, and they take no memory.
   pub readonly accepted: ProofOnly<List<List<u8>>>,
 }
-  claim @tree.is_ready() and @accepted.size == @size and @tree.forks().size == max(@size - 1, 0)
-  claim @size == 0 or descent.are_forks_of(@tree.forks(), @accepted)
-  claim @size == 0 or @accepted[@size - 1] == @latest.reference()
+  claim @accepted.size == @size and @draft.next_position() == @size
+  claim @size == 0 or descent.are_forks_of(@draft.tree.forks(), @accepted)
+  claim @size == 0 or @draft.ends_with(@accepted[@size - 1])
 
 // `edition` is the one that the archive has before any of its references is read. It has to change
 // whenever a record is removed, inserted, reordered or given another reference. No two archives may
@@ -59,9 +55,8 @@ pub fn Builder.new(edition: u64) -> Builder {
 
   Builder {
     edition,
-    tree: TreeBuilder.new(),
+    draft: Draft { tree: TreeBuilder.new() },
     size: 0,
-    latest: Latest.new(),
     refusal: none,
     accepted: proof_only([]),
   }
@@ -93,24 +88,18 @@ pub simd fn Builder.add(edit self, reference: [u8]) fails Refusal {
   }
 
   if @refusal is some(refusal) { fail refusal }
-  if blanks.are_at_end(reference) { @refuse(:ends_with_blank(@size)) }
-  proof tree.count_fits(@tree)
-  if @size == 0 {
-    @latest.set(reference)
-  } else if @latest.advance(reference) is some(bit) {
-    proof descent.adds_fork(@tree.forks(), @accepted, reference, bit)
-    @tree.add_leaf(bit)
-  } else {
-    @refuse(refusal_of(reference, @size, @latest))
+
+  // This tree has only this archive's forks, so the next one is proved to fit.
+  @draft.add(reference, @size, (_tree, _bit) => {
+    proof descent.adds_fork(_tree.forks(), @accepted, reference, _bit)
+  }) catch refusal {
+    @refusal = refusal
+    fail refusal
   }
 
+  proof tree.count_fits(@draft.tree)
   @size += 1
   @accepted = proof_only(@accepted + [reference])
-}
-
-fn Builder.refuse(edit self, refusal: Refusal) -> never fails Refusal {
-  @refusal = refusal
-  fail refusal
 }
 
 pub fn Builder.finish(take self) -> Index fails Refusal {
@@ -120,21 +109,23 @@ pub fn Builder.finish(take self) -> Index fails Refusal {
   claim if succeeds { result.edition == old @edition }
 
   if @refusal is some(refusal) { fail refusal }
-  Index { edition: @edition, tree: @tree.finish(), size: @size }
+  Index { edition: @edition, tree: @draft.tree.finish(), size: @size }
 }
 
 pub spec fn Builder.has_refused(self) -> Bool { @refusal is not none }
 
 pub spec fn Builder.has_refused_for(self, refusal: Refusal) -> Bool { @refusal == refusal }
 
-pub spec fn Builder.ends_with(self, reference: [u8]) -> Bool { @latest.reference() == reference }
+pub spec fn Builder.ends_with(self, reference: [u8]) -> Bool { @draft.ends_with(reference) }
 
-pub spec fn Builder.has_same_tree(self, other: Builder) -> Bool { identical(@tree, other.tree) }
+pub spec fn Builder.has_same_tree(self, other: Builder) -> Bool {
+  identical(@draft.tree, other.draft.tree)
+}
 
 pub spec fn Builder.accepts(self, reference: [u8]) -> Bool {
   not @has_refused()
     and not blanks.ends_with_blank(reference)
-    and (@size == 0 or @latest.reference().less(reference))
+    and (@size == 0 or @draft.latest.reference().less(reference))
 }
 
 // An index of the archive's first `size` records. It knows nothing of any that were added since.
@@ -280,9 +271,8 @@ pub fn Index.open<R: Record, E>(
   read: fn(Size) -> R fails E,
 ) -> Index fails Refusal | Unusable | E {
   contents = saved.decode(bytes) else fail Unusable.damaged
-  if contents.edition != edition { fail Unusable.another_edition }
-  if size < contents.size { fail Unusable.shrunk }
-  Extension { edition, tree: contents.tree(), size: contents.size }.extend_to(size, read)
+  check_usable(contents.edition, contents.size, edition, size)
+  Draft { tree: contents.tree() }.catch_up(contents.size, edition, size, read)
 }
 
 // Returns an index of the whole archive, which now has this edition and `size` records. Another
@@ -296,26 +286,126 @@ pub fn Index.catch_up<R: Record, E>(
   size: Size,
   read: fn(Size) -> R fails E,
 ) -> Index fails Refusal | Unusable | E {
-  if edition != @edition { fail Unusable.another_edition }
-  if size < @size { fail Unusable.shrunk }
+  check_usable(@edition, @size, edition, size)
   if size == @size { return self }
-  Extension { edition, tree: TreeBuilder.from_tree(@tree), size: @size }.extend_to(size, read)
+  Draft { tree: TreeBuilder.from_tree(@tree) }.catch_up(@size, edition, size, read)
 }
 
-// A tree that's grown again from an index's forks, so that new records can be added to it.
-type Extension { edition: u64, tree: TreeBuilder, size: Size, latest: Latest? = none }
-  claim @tree.is_ready() and @tree.forks().size == max(@size - 1, 0)
-  claim @latest is none or @size > 0
+// Fails unless an index of `own_edition` that covers this many records can serve the archive.
+fn check_usable(own_edition: u64, covered: Size, edition: u64, size: Size) fails Unusable {
+  if edition != own_edition { fail :another_edition }
+  if size < covered { fail :shrunk }
+}
 
-// What it has so far is right for an archive with these references.
-spec fn Extension.is_for(self, references: [List<u8>]) -> Bool {
+// The tree of an index that's being built, opened or caught up, which takes references in order.
+//
+// A tree always has a last leaf, but doesn't keep its reference. So that's the first one that a
+// draft has to be given: the archive's first for a new tree, and otherwise the last covered one.
+type Draft { tree: TreeBuilder, has_started: Bool = false, latest: Latest = Latest.new() }
+  claim @tree.is_ready()
+
+spec fn Draft.next_position(self) -> Int {
+  @tree.forks().size + if @has_started { 1 } else { 0 }
+}
+
+spec fn Draft.ends_with(self, reference: [u8]) -> Bool { @latest.reference() == reference }
+
+// Takes the reference at this position, or refuses it. Every refusal is decided here. `check_fit`
+// is shown each new fork before it's added, and has to fail if the tree can't take it.
+inline fn Draft.add<E>(
+  edit self,
+  reference: [u8],
+  position: Size,
+  check_fit: fn(TreeBuilder, Bit) fails E,
+) fails Refusal | E {
+  if blanks.are_at_end(reference) { fail Refusal.ends_with_blank(position) }
+  if not @has_started {
+    @latest.set(reference)
+    @has_started = true
+  } else if @latest.advance(reference) is some(bit) {
+    check_fit(@tree, bit)
+    @tree.add_leaf(bit)
+  } else if @latest.reference() == reference {
+    fail Refusal.repeated(position)
+  } else {
+    fail Refusal.unsorted(position)
+  }
+}
+
+// Reads the records that an index of this many doesn't cover, and returns an index of them all.
+fn Draft.catch_up<R: Record, E>(
+  take self,
+  covered: Size,
+  edition: u64,
+  size: Size,
+  read: fn(Size) -> R fails E,
+) -> Index fails Refusal | Unusable | E {
+  proved require not @has_started and @next_position() == max(covered - 1, 0) and covered <= size
+  claim if succeeds { result.edition == edition and result.size == size }
+  claim if covered == size { succeeds and result.forks() == @tree.forks() }
+  claim every references: List<List<u8>> {
+    if covered < size == references.size and @is_for(references) and reads_from(references, read) {
+      succeeds == is_faultless(references)
+        and (if succeeds { result.is_for(references) } else { fails Refusal })
+        and if fails Refusal(refusal) { is_first_fault(references, refusal) }
+    }
+  }
+
+  var draft = take self
+  if covered < size {
+    for at in max(covered - 1, 0)..size {
+      invariant draft.next_position() == at and (draft.has_started or at == max(covered - 1, 0))
+      invariant every references: List<List<u8>> {
+        if references.size == size
+            and (old self).is_for(references)
+            and reads_from(references, read) {
+          draft.is_for(references)
+        }
+      }
+
+      draft.add_checked(read(at).reference(), at)
+    }
+  }
+
+  Index { edition, tree: draft.tree.finish(), size }
+}
+
+// Adds a reference to a tree that may have been forged, or made from another archive.
+simd fn Draft.add_checked(edit self, reference: [u8], at: Size) fails Refusal | Unusable {
+  claim if succeeds {
+    @has_started and @next_position() == (old self).next_position() + 1
+  }
+
+  claim (fails :ends_with_blank(_)) == blanks.ends_with_blank(reference)
+  claim if fails :ends_with_blank(position) { position == at }
+  claim if fails Unusable(reason) { reason == :mismatched }
+  claim every references: List<List<u8>> {
+    if (old self).is_for(references)
+        and at == (old self).next_position() < references.size
+        and reference == references[at] {
+      (if succeeds { @is_for(references) } else { fails Refusal })
+        and (if fails :repeated(position) {
+          position == at > 0 and reference == references[at - 1]
+        })
+        and (if fails :unsorted(position) { position == at > 0 and reference < references[at - 1] })
+    }
+  }
+
+  @add(reference, at, (so_far, bit) => {
+    if not so_far.can_add(bit) { fail Unusable.mismatched }
+  })
+}
+
+// Its tree, and the references before its next position, are right for this archive.
+spec fn Draft.is_for(self, references: [List<u8>]) -> Bool {
   opaque
 
-  @size <= references.size
-    and (@size == 0 or descent.are_forks_of(@tree.forks(), references[..@size]))
-    and (every at in 0..@size { not blanks.ends_with_blank(references[at]) })
-    and (every at in 1..@size { references[at - 1] < references[at] })
-    and if @latest is some(latest) { latest.reference() == references[@size - 1] }
+  last = @tree.forks().size
+  last < references.size
+    and descent.are_forks_of(@tree.forks(), references[..last + 1])
+    and (every at in 0..@next_position() { not blanks.ends_with_blank(references[at]) })
+    and (every at in 1..last + 1 { references[at - 1] < references[at] })
+    and if @has_started { @ends_with(references[last]) }
 }
 
 // `read` has no effects, and returns a record with this archive's reference at each position.
@@ -325,74 +415,4 @@ spec fn reads_from<R: Record, E>(references: [List<u8>], read: fn(Size) -> R fai
   every at in 0..references.size {
     read(at) returns record and record.reference() == references[at]
   }
-}
-
-fn Extension.extend_to<R: Record, E>(take self, size: Size, read: fn(Size) -> R fails E) -> Index
-    fails Refusal | Unusable | E {
-  var extension = take self
-  if extension.size < size {
-    for at in extension.next_position()..size {
-      invariant extension.next_position() == at
-      invariant every references: List<List<u8>> {
-        if references.size == size
-            and (old self).is_for(references)
-            and reads_from(references, read) {
-          extension.is_for(references)
-        }
-      }
-
-      extension.add(read(at).reference())
-    }
-  }
-
-  extension.finish()
-}
-
-// An index keeps no reference to compare the first new one with, so its last is read again.
-fn Extension.next_position(self) -> Size {
-  if @latest is none { max(@size - 1, 0) } else { @size }
-}
-
-// Takes the reference at `next_position`.
-simd fn Extension.add(edit self, reference: [u8]) fails Refusal | Unusable {
-  claim if succeeds {
-    @latest is not none and @size == (old self).next_position() + 1
-  }
-
-  claim (fails :ends_with_blank(_)) == blanks.ends_with_blank(reference)
-  claim if fails :ends_with_blank(position) { position == (old self).next_position() }
-  claim every references: List<List<u8>> {
-    at = (old self).next_position()
-    if (old self).is_for(references) and at < references.size and reference == references[at] {
-      (if succeeds { @is_for(references) } else { fails Refusal })
-        and (if fails :repeated(position) {
-          position == at > 0 and reference == references[at - 1]
-        })
-        and (if fails :unsorted(position) { position == at > 0 and reference < references[at - 1] })
-    }
-  }
-
-  if blanks.are_at_end(reference) { fail Refusal.ends_with_blank(@next_position()) }
-  edit latest = @latest else return @start_from(reference)
-  bit = latest.advance(reference) else fail refusal_of(reference, @size, latest)
-  if not @tree.can_add(bit) { fail Unusable.mismatched }
-  proof tree.count_fits(@tree)
-  @tree.add_leaf(bit)
-  @size += 1
-}
-
-// A tree always has a first leaf, so even an empty index's needs no new one.
-fn Extension.start_from(edit self, reference: [u8]) {
-  var latest = Latest.new()
-  latest.set(reference)
-  (@latest, @size) = (latest, max(@size, 1))
-}
-
-fn Extension.finish(take self) -> Index {
-  claim result.edition == @edition and result.size == @size
-  claim every references: List<List<u8>> {
-    if references.size == @size and @is_for(references) { result.is_for(references) }
-  }
-
-  Index { edition: @edition, tree: @tree.finish(), size: @size }
 }
