@@ -7,7 +7,7 @@
 import masks
 import ./bits { Bit }
 import ./cutter { Span }
-import ./descent { are_later }
+import ./proofs/descent { are_later }
 import ./packing { Query, Window }
 
 part proofs/crown_forks, proofs/crown_plans, proofs/crown_tables

@@ -6,8 +6,8 @@
 
 import masks
 import ./bits { Bit }
-import ./cuts { Cuts }
-import ./descent { are_later }
+import ./proofs/cuts { Cuts }
+import ./proofs/descent { are_later }
 
 pub const max_leaves = 64
 

@@ -9,8 +9,8 @@
 import masks
 import ./bits { Bit }
 import ./cutter { Cutter, Span, late_bit }
-import ./descent
-import ./scan { Scan }
+import ./proofs/descent
+import ./proofs/scan { Scan }
 
 part proofs/packing_codes
 

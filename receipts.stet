@@ -13,7 +13,7 @@ must only panic explicitly
 
 import ./bits { Bit }
 import ./blanks
-import ./descent
+import ./proofs/descent
 import ./latest { Latest }
 import ./proofs/faults { is_faultless, is_first_fault }
 import ./saved

@@ -13,7 +13,7 @@
 import crc
 import leb128
 import ./bits { Bit }
-import ./descent
+import ./proofs/descent
 import ./tree { Tree, TreeBuilder }
 
 part proofs/saved_forks

@@ -14,9 +14,9 @@
 import leb128
 import ./bits { Bit }
 import ./crown { Crown, CrownBuilder }
-import ./cuts { Cuts }
+import ./proofs/cuts { Cuts }
 import ./cutter { Cutter, end_of_tree, max_leaves }
-import ./descent
+import ./proofs/descent
 import ./packing { Lane, Packing, Query, Window, padding, window_size }
 
 part proofs/tree_nodes, proofs/tree_layout, proofs/tree_reading

@@ -1,7 +1,7 @@
 // Says why one pass over a subtree's forks, from left to right, finds where a descent would end,
 // and why the pass can be made in pieces. This is all for proofs.
 
-import ./bits
+import ../bits
 import ./descent { are_later, are_real }
 
 // The pass compares forks by their ranks. `no_turn` is later than all of those.

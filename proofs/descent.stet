@@ -4,7 +4,7 @@
 // than all the forks between them. So a query leads to a leaf if it turns right at each fork that's
 // above the leaf and to its left, and turns left at each one that's above it and to its right.
 
-import ./bits
+import ../bits
 
 // The forks from start up to, but not including, end are all later than this bit.
 pub spec fn are_later(forks: [Int], start: Int, end: Int, bit: Int) -> Bool {

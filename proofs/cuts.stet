@@ -1,7 +1,7 @@
 // Says what it is to cut a tree into subtrees, and why it can then be descended in two stages:
 // first among the subtrees, and then within one. This is all for proofs.
 
-import ./bits
+import ../bits
 import ./descent { are_later, are_real, leads_to, leads_to_all, runs_to }
 
 // Subtree i has the leaves from `starts[i]` up to `starts[i + 1]`, and `above[i]` is the fork after
