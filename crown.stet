@@ -7,8 +7,8 @@
 import masks
 import ./bits { Bit }
 import ./cutter { Span }
-import ./proofs/descent { are_later }
 import ./packing { Query, Window }
+import ./proofs/descent { are_later }
 
 part proofs/crown_forks, proofs/crown_plans, proofs/crown_tables
 

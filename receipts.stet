@@ -13,8 +13,8 @@ must only panic explicitly
 
 import ./bits { Bit }
 import ./blanks
-import ./proofs/descent
 import ./latest { Latest }
+import ./proofs/descent
 import ./proofs/faults { is_faultless, is_first_fault }
 import ./saved
 import ./tree { Tree, TreeBuilder }
@@ -97,7 +97,7 @@ pub simd fn Builder.add(edit self, reference: [u8]) fails Refusal {
     fail refusal
   }
 
-  proof tree.count_fits(@draft.tree)
+  proof tree.has_room_for_a_leaf(@draft.tree)
   @size += 1
   @accepted = proof_only(@accepted + [reference])
 }

@@ -14,10 +14,10 @@
 import leb128
 import ./bits { Bit }
 import ./crown { Crown, CrownBuilder }
-import ./proofs/cuts { Cuts }
 import ./cutter { Cutter, end_of_tree, max_leaves }
-import ./proofs/descent
 import ./packing { Lane, Packing, Query, Window, padding, window_size }
+import ./proofs/cuts { Cuts }
+import ./proofs/descent
 
 part tree/nodes, tree/lookups, tree/walk, tree/builder
 part proofs/tree_nodes, proofs/tree_layout, proofs/tree_reading
@@ -27,19 +27,19 @@ pub type Span = cutter.Span
 pub type Tree {
   // Its leaves are where the limbs' nodes are.
   crown: Crown,
-  limbs: List<u8>,
+  limb_bytes: List<u8>,
   // A node for each branch, and then one that only says where the leaves end.
-  branches: List<u8>,
+  branch_bytes: List<u8>,
   // The packed forks between each branch's leaves, and then the fork after the branch as a varint.
   // Only a `Walk` reads that one, which it couldn't easily get from the crown's tables.
-  twigs: List<u8>,
+  twig_bytes: List<u8>,
   layout: ProofOnly<Layout>,
 }
-  claim @layout.is_complete() and @layout.is_padded_in(@limbs, @branches, @twigs)
-  claim @crown.forks() == @layout.branches.above and @crown.leaves() == @layout.limb_at
+  claim @layout.is_complete() and @layout.is_padded_in(@limb_bytes, @branch_bytes, @twig_bytes)
+  claim @crown.forks() == @layout.branch_cuts.above and @crown.leaves() == @layout.limb_at
 
 // Item i is the bit of the fork after leaf i. The last is `end_of_tree`.
-pub spec fn Tree.forks(self) -> [Int] { @layout.leaves.forks }
+pub spec fn Tree.forks(self) -> [Int] { @layout.leaf_cuts.forks }
 
 // The forks that are between two leaves.
 pub spec fn Tree.inner_forks(self) -> [Int] {

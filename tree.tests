@@ -46,5 +46,5 @@ fn counting_tree(leaf_count: u32) -> Tree {
 
 test "a leaf takes little more than a byte" {
   tree = counting_tree(64 * 64 * 5)
-  expect tree.twigs.size + tree.branches.size - node_reach < 64 * 64 * 5 * 106 / 100
+  expect tree.twig_bytes.size + tree.branch_bytes.size - node_reach < 64 * 64 * 5 * 106 / 100
 }

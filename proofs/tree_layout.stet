@@ -4,9 +4,10 @@ part of tree
 // Leaves are cut into twigs, the twigs into branches, and the branches into limbs. The branches and
 // the limbs that have been stored each have a header, and a position in their bytes.
 spec data Layout {
-  leaves: Cuts,
-  twigs: Cuts,
-  branches: Cuts,
+  // How the leaves, the twigs and the branches are each cut.
+  leaf_cuts: Cuts,
+  twig_cuts: Cuts,
+  branch_cuts: Cuts,
   branch_headers: List<Header>,
   limb_headers: List<Header>,
   // This also has where the last branch ends.
@@ -40,25 +41,25 @@ spec fn has_node(
 
 // The first leaf of a branch, or where the last branch's leaves end.
 spec fn Layout.branch_start(self, branch: Int) -> Int {
-  twig = @twigs.starts.get(branch) else 0
-  @leaves.starts.get(twig) else 0
+  twig = @twig_cuts.starts.get(branch) else 0
+  @leaf_cuts.starts.get(twig) else 0
 }
 
 spec fn Layout.forks_in_branch(self, branch: Int) -> [Int] {
   (start, end) = (@branch_start(branch), @branch_start(branch + 1))
-  if 0 <= start < end <= @leaves.forks.size { @leaves.forks[start..end - 1] } else { [] }
+  if 0 <= start < end <= @leaf_cuts.forks.size { @leaf_cuts.forks[start..end - 1] } else { [] }
 }
 
 spec fn Layout.has_branch(self, branch: Int) -> Bool {
   if not 0 <= branch < min(@branch_headers.size, @branch_at.size - 1) { return false }
   (header, forks) = (@branch_headers[branch], @forks_in_branch(branch))
   twigs_end = header.children_at + header.packing.size_of(forks.size)
-  has_node(@branch_bytes, @branch_at[branch], header, @twigs, branch, @leaves.starts)
+  has_node(@branch_bytes, @branch_at[branch], header, @twig_cuts, branch, @leaf_cuts.starts)
     and header.first_leaf == @branch_start(branch)
-    and @branch_start(branch) < @branch_start(branch + 1) <= @leaves.forks.size
+    and @branch_start(branch) < @branch_start(branch + 1) <= @leaf_cuts.forks.size
     and twigs_end <= @twig_bytes.size
     and header.packing.unpack(@twig_bytes[header.children_at..twigs_end], forks.size) == forks
-    and has_varint(@twig_bytes, twigs_end, @leaves.forks[@branch_start(branch + 1) - 1])
+    and has_varint(@twig_bytes, twigs_end, @leaf_cuts.forks[@branch_start(branch + 1) - 1])
     and @branch_at[branch + 1] == @branch_at[branch] + header.node_size()
 }
 
@@ -69,10 +70,10 @@ spec fn has_varint(bytes: [u8], at: Int, number: Int) -> Bool {
 spec fn Layout.has_limb(self, limb: Int) -> Bool {
   if not 0 <= limb < min(@limb_headers.size, @limb_at.size) { return false }
   header = @limb_headers[limb]
-  has_node(@limb_bytes, @limb_at[limb], header, @branches, limb, @branch_at)
-    and header.children_at == @branch_at[@branches.starts[limb]]
-    and @branches.starts[limb] < @branch_headers.size
-    and header.first_leaf == @branch_headers[@branches.starts[limb]].first_leaf
+  has_node(@limb_bytes, @limb_at[limb], header, @branch_cuts, limb, @branch_at)
+    and header.children_at == @branch_at[@branch_cuts.starts[limb]]
+    and @branch_cuts.starts[limb] < @branch_headers.size
+    and header.first_leaf == @branch_headers[@branch_cuts.starts[limb]].first_leaf
 }
 
 spec fn Layout.has_nodes(self, branch_count: Int, limb_count: Int) -> Bool {
@@ -84,61 +85,61 @@ spec fn Layout.has_nodes(self, branch_count: Int, limb_count: Int) -> Bool {
 
 // Each level is cut from the forks above the one below, and each node so far is stored.
 spec fn Layout.is_sound(self) -> Bool {
-  @leaves.is_valid()
-    and @twigs.is_valid()
-    and @branches.is_valid()
-    and descent.are_real(@leaves.forks)
-    and @twigs.forks == @leaves.above
-    and @branch_headers.size <= @twigs.above.size
-    and @branches.forks == @twigs.above[..@branch_headers.size]
+  @leaf_cuts.is_valid()
+    and @twig_cuts.is_valid()
+    and @branch_cuts.is_valid()
+    and descent.are_real(@leaf_cuts.forks)
+    and @twig_cuts.forks == @leaf_cuts.above
+    and @branch_headers.size <= @twig_cuts.above.size
+    and @branch_cuts.forks == @twig_cuts.above[..@branch_headers.size]
     and @branch_at.size == @branch_headers.size + 1
     and @branch_at[0] == 0
     and @branch_at[@branch_headers.size] == @branch_bytes.size
     and header_size * @branch_headers.size <= @branch_bytes.size <= 1 << 48
     and @limb_headers.size == @limb_at.size
-    and @limb_at.size <= @branches.above.size
+    and @limb_at.size <= @branch_cuts.above.size
     and @has_nodes(@branch_headers.size, @limb_headers.size)
 }
 
 // The tree has ended, and all of it is stored.
 spec fn Layout.is_complete(self) -> Bool {
   @is_sound()
-    and @leaves.forks.last() == end_of_tree
-    and @branches.above.last() == end_of_tree
-    and @leaves.is_complete()
-    and @twigs.is_complete()
-    and @branches.is_complete()
-    and @branch_headers.size == @twigs.above.size
-    and @limb_headers.size == @branches.above.size
-    and descent.are_real(@branches.above)
+    and @leaf_cuts.forks.last() == end_of_tree
+    and @branch_cuts.above.last() == end_of_tree
+    and @leaf_cuts.is_complete()
+    and @twig_cuts.is_complete()
+    and @branch_cuts.is_complete()
+    and @branch_headers.size == @twig_cuts.above.size
+    and @limb_headers.size == @branch_cuts.above.size
+    and descent.are_real(@branch_cuts.above)
 }
 
 // A tree's bytes go on past these, so that a descent can read more than it needs. The branches are
 // followed by a header that says where the leaves end.
-spec fn Layout.is_padded_in(self, limbs: [u8], branches: [u8], twigs: [u8]) -> Bool {
+spec fn Layout.is_padded_in(self, limb_bytes: [u8], branch_bytes: [u8], twig_bytes: [u8]) -> Bool {
   end = @branch_bytes.size
-  @limb_bytes.is_prefix_of(limbs)
-    and @limb_bytes.size + node_reach <= limbs.size
-    and @branch_bytes.is_prefix_of(branches)
-    and end + node_reach <= branches.size
-    and @twig_bytes.is_prefix_of(twigs)
-    and @twig_bytes.size + padding <= twigs.size
-    and branches[end] == 0
-    and branches[end..end + header_size].load_le64(0) >> 8 == @leaves.forks.size
+  @limb_bytes.is_prefix_of(limb_bytes)
+    and @limb_bytes.size + node_reach <= limb_bytes.size
+    and @branch_bytes.is_prefix_of(branch_bytes)
+    and end + node_reach <= branch_bytes.size
+    and @twig_bytes.is_prefix_of(twig_bytes)
+    and @twig_bytes.size + padding <= twig_bytes.size
+    and branch_bytes[end] == 0
+    and branch_bytes[end..end + header_size].load_le64(0) >> 8 == @leaf_cuts.forks.size
 }
 
 spec fn TreeBuilder.layout(self) -> Layout {
   Layout {
-    leaves: @leaves.all,
-    twigs: @loose_twigs.cutter.all,
-    branches: @loose_branches.cutter.all,
+    leaf_cuts: @leaves.all,
+    twig_cuts: @loose_twigs.cutter.all,
+    branch_cuts: @loose_branches.cutter.all,
     branch_headers: @branch_headers,
     limb_headers: @limb_headers,
     branch_at: @loose_branches.all_starts,
     limb_at: @crown.leaves,
-    twig_bytes: @twigs,
-    branch_bytes: @branches,
-    limb_bytes: @limbs,
+    twig_bytes: @twig_bytes,
+    branch_bytes: @branch_bytes,
+    limb_bytes: @limb_bytes,
   }
 }
 
@@ -146,7 +147,7 @@ spec fn TreeBuilder.is_linked(self) -> Bool {
   @layout().is_sound()
     and @loose_twigs.all_starts == @leaves.all.starts
     and @crown.in_order == @loose_branches.cutter.all.above[..@limb_headers.size]
-    and (@crown.leaves.size == 0 or @crown.leaves[@crown.leaves.size - 1] < @limbs.size)
+    and (@crown.leaves.size == 0 or @crown.leaves[@crown.leaves.size - 1] < @limb_bytes.size)
 }
 
 // Each branch and each limb that has been cut has also been stored.
@@ -182,9 +183,9 @@ spec fn cuts_grow(before: Cuts, after: Cuts) -> Bool {
 
 // Building only ever adds to the end of each part.
 spec fn Layout.grows_to(self, after: Layout) -> Bool {
-  cuts_grow(@leaves, after.leaves)
-    and cuts_grow(@twigs, after.twigs)
-    and cuts_grow(@branches, after.branches)
+  cuts_grow(@leaf_cuts, after.leaf_cuts)
+    and cuts_grow(@twig_cuts, after.twig_cuts)
+    and cuts_grow(@branch_cuts, after.branch_cuts)
     and @branch_headers.is_prefix_of(after.branch_headers)
     and @limb_headers.is_prefix_of(after.limb_headers)
     and @branch_at.is_prefix_of(after.branch_at)
@@ -205,13 +206,13 @@ proof fn adds_branch(before: Layout, after: Layout, header: Header) {
   spec forks = before.forks_in_branch(branch)
   spec twigs_end = header.children_at + header.packing.size_of(forks.size)
 
-  require before.is_sound(), before.grows_to(after), before.twigs.is_subtree(branch)
-  require after.leaves == before.leaves, after.twigs == before.twigs
+  require before.is_sound(), before.grows_to(after), before.twig_cuts.is_subtree(branch)
+  require after.leaf_cuts == before.leaf_cuts, after.twig_cuts == before.twig_cuts
   require after.branch_headers == before.branch_headers + [header],
     after.branch_at.size == branch + 2
   require header.first_leaf == before.branch_start(branch),
     header.children_at == before.twig_bytes.size
-  require has_varint(after.twig_bytes, twigs_end, before.twigs.above[branch])
+  require has_varint(after.twig_bytes, twigs_end, before.twig_cuts.above[branch])
   require header.packing.unpack(after.twig_bytes[header.children_at..twigs_end], forks.size)
     == forks
   require after.branch_at[branch + 1] == after.branch_bytes.size
@@ -219,8 +220,10 @@ proof fn adds_branch(before: Layout, after: Layout, header: Header) {
   require is_node(
     after.branch_bytes[before.branch_bytes.size..],
     header,
-    before.twigs.inside(branch),
-    before.leaves.starts[before.twigs.starts[branch]..before.twigs.starts[branch + 1] + 1],
+    before.twig_cuts.inside(branch),
+    before.leaf_cuts.starts[
+      before.twig_cuts.starts[branch]..before.twig_cuts.starts[branch + 1] + 1
+    ],
   )
 
   claim after.has_nodes(branch + 1, before.limb_headers.size)
@@ -231,10 +234,10 @@ proof fn adds_branch(before: Layout, after: Layout, header: Header) {
 
 proof fn adds_limb(before: Layout, after: Layout, header: Header) {
   spec limb = before.limb_headers.size
-  spec first = before.branches.starts[limb]
+  spec first = before.branch_cuts.starts[limb]
 
-  require before.is_sound(), before.grows_to(after), before.branches.is_subtree(limb)
-  require after.branches == before.branches, after.branch_at == before.branch_at
+  require before.is_sound(), before.grows_to(after), before.branch_cuts.is_subtree(limb)
+  require after.branch_cuts == before.branch_cuts, after.branch_at == before.branch_at
   require after.limb_headers == before.limb_headers + [header]
   require after.limb_at.size == limb + 1, after.limb_at[limb] == before.limb_bytes.size
   require header.children_at == before.branch_at[first]
@@ -243,8 +246,8 @@ proof fn adds_limb(before: Layout, after: Layout, header: Header) {
   require is_node(
     after.limb_bytes[before.limb_bytes.size..],
     header,
-    before.branches.inside(limb),
-    before.branch_at[first..before.branches.starts[limb + 1] + 1],
+    before.branch_cuts.inside(limb),
+    before.branch_at[first..before.branch_cuts.starts[limb + 1] + 1],
   )
 
   claim after.has_nodes(before.branch_headers.size, limb + 1)
@@ -254,46 +257,47 @@ proof fn adds_limb(before: Layout, after: Layout, header: Header) {
 
 // A branch has at most 4,096 leaves and takes some bytes, so memory runs out before counts
 // overflow.
-proof fn counts_fit(layout: Layout) {
+proof fn stored_leaves_are_bounded(layout: Layout) {
   require layout.is_sound()
   claim 0 <= layout.branch_start(layout.branch_headers.size) <= (1 << 56) / 10 * 9
 
-  cuts.starts_rise(layout.twigs, 0, layout.branch_headers.size)
-  cuts.starts_rise(layout.leaves, 0, layout.twigs.starts[layout.branch_headers.size])
+  cuts.starts_rise(layout.twig_cuts, 0, layout.branch_headers.size)
+  cuts.starts_rise(layout.leaf_cuts, 0, layout.twig_cuts.starts[layout.branch_headers.size])
 }
 
-pub proof fn count_fits(builder: TreeBuilder) {
+// One more leaf still leaves a count that fits in a Size.
+pub proof fn has_room_for_a_leaf(builder: TreeBuilder) {
   require builder.is_ready()
   claim builder.forks().size + 2 < 1 << 56
 
-  counts_fit(builder.layout())
+  stored_leaves_are_bounded(builder.layout())
 }
 
 proof fn branch_is_real(layout: Layout, branch: Int) {
   spec start = layout.branch_start(branch)
   spec end = layout.branch_start(branch + 1)
 
-  require layout.is_sound(), 0 <= branch < layout.twigs.above.size
+  require layout.is_sound(), 0 <= branch < layout.twig_cuts.above.size
 
-  claim layout.twigs.is_subtree(branch)
-    and 0 <= start < end <= layout.leaves.forks.size
-    and layout.twigs.above[branch] == layout.leaves.forks[end - 1]
+  claim layout.twig_cuts.is_subtree(branch)
+    and 0 <= start < end <= layout.leaf_cuts.forks.size
+    and layout.twig_cuts.above[branch] == layout.leaf_cuts.forks[end - 1]
 
   claim every bit in layout.forks_in_branch(branch) { bit % 16 >= 7 }
 }
 
 // The forks between a branch's twigs are among those between its leaves.
 proof fn branch_forks_fit(layout: Layout, branch: Int, packing: Packing) {
-  require layout.is_sound(), layout.twigs.is_subtree(branch)
+  require layout.is_sound(), layout.twig_cuts.is_subtree(branch)
   require every bit in layout.forks_in_branch(branch) { packing.fits(bit) }
-  claim every bit in layout.twigs.inside(branch) { bit % 16 >= 7 and packing.fits(bit) }
+  claim every bit in layout.twig_cuts.inside(branch) { bit % 16 >= 7 and packing.fits(bit) }
 
-  (first, end) = (layout.twigs.starts[branch], layout.twigs.starts[branch + 1])
+  (first, end) = (layout.twig_cuts.starts[branch], layout.twig_cuts.starts[branch + 1])
   prove every twig in first..end - 1 {
-    layout.twigs.forks[twig] % 16 >= 7 and packing.fits(layout.twigs.forks[twig])
+    layout.twig_cuts.forks[twig] % 16 >= 7 and packing.fits(layout.twig_cuts.forks[twig])
   } by {
-    cuts.starts_rise(layout.leaves, first, twig + 1)
-    cuts.starts_rise(layout.leaves, twig + 1, end)
+    cuts.starts_rise(layout.leaf_cuts, first, twig + 1)
+    cuts.starts_rise(layout.leaf_cuts, twig + 1, end)
   }
 }
 
@@ -308,16 +312,16 @@ proof fn forks_fit(cutter: Cutter, leaves: Span, packing: Packing) {
 
 proof fn all_are_real(layout: Layout) {
   require layout.is_sound()
-  claim descent.are_real(layout.twigs.forks) and descent.are_real(layout.branches.forks)
-  claim descent.are_real(layout.branches.above)
+  claim descent.are_real(layout.twig_cuts.forks) and descent.are_real(layout.branch_cuts.forks)
+  claim descent.are_real(layout.branch_cuts.above)
 
-  cuts.real_above(layout.leaves)
+  cuts.real_above(layout.leaf_cuts)
 }
 
 proof fn limb_is_real(layout: Layout, limb: Int) {
-  require layout.is_sound(), 0 <= limb < layout.branches.above.size
-  claim layout.branches.is_subtree(limb)
-    and every bit in layout.branches.inside(limb) { bit % 16 >= 7 }
+  require layout.is_sound(), 0 <= limb < layout.branch_cuts.above.size
+  claim layout.branch_cuts.is_subtree(limb)
+    and every bit in layout.branch_cuts.inside(limb) { bit % 16 >= 7 }
 
   all_are_real(layout)
 }
@@ -337,13 +341,14 @@ proof fn branch_starts_with_header(layout: Layout, branch: Int) {
 proof fn little_is_left(layout: Layout) {
   spec stored = layout.branch_start(layout.branch_headers.size)
 
-  require layout.is_sound(), layout.branch_headers.size == layout.twigs.above.size
-  require layout.limb_headers.size == layout.branches.above.size
-  require layout.leaves.is_cut_up(), layout.twigs.is_cut_up(), layout.branches.is_cut_up()
+  require layout.is_sound(), layout.branch_headers.size == layout.twig_cuts.above.size
+  require layout.limb_headers.size == layout.branch_cuts.above.size
+  require layout.leaf_cuts.is_cut_up(), layout.twig_cuts.is_cut_up(), layout.branch_cuts.is_cut_up()
 
-  claim stored <= layout.leaves.end(), layout.leaves.forks.size - stored < max_leaves * max_leaves
-  claim if layout.leaves.forks.last() == end_of_tree { layout.is_complete() }
+  claim stored <= layout.leaf_cuts.end(),
+    layout.leaf_cuts.forks.size - stored < max_leaves * max_leaves
+  claim if layout.leaf_cuts.forks.last() == end_of_tree { layout.is_complete() }
 
-  cuts.starts_rise(layout.leaves, layout.twigs.end(), layout.leaves.above.size)
+  cuts.starts_rise(layout.leaf_cuts, layout.twig_cuts.end(), layout.leaf_cuts.above.size)
   all_are_real(layout)
 }

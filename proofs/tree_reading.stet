@@ -24,13 +24,13 @@ spec fn Node.is_for(self, cuts: Cuts, starts: [Int]) -> Bool {
 }
 
 spec fn Layout.is_limb(self, node: Node) -> Bool {
-  node.is_for(@branches, @branch_at)
-    and node.header.children_at == @branch_at[@branches.starts[node.position]]
-    and node.header.first_leaf == @branch_start(@branches.starts[node.position])
+  node.is_for(@branch_cuts, @branch_at)
+    and node.header.children_at == @branch_at[@branch_cuts.starts[node.position]]
+    and node.header.first_leaf == @branch_start(@branch_cuts.starts[node.position])
 }
 
 spec fn Layout.is_branch(self, node: Node) -> Bool {
-  node.is_for(@twigs, @leaves.starts)
+  node.is_for(@twig_cuts, @leaf_cuts.starts)
     and node.position < @branch_headers.size
     and node.header == @branch_headers[node.position]
     and node.header.first_leaf == @branch_start(node.position)
@@ -57,13 +57,15 @@ proof fn reads_limb(tree: Tree, node: Node) {
   spec layout = tree.layout
   spec limb = node.position
 
-  require 0 <= limb < layout.limb_at.size, node.is_read_from(tree.limbs, layout.limb_at[limb])
+  require 0 <= limb < layout.limb_at.size, node.is_read_from(tree.limb_bytes, layout.limb_at[limb])
 
   claim layout.is_limb(node)
 
   all_are_real(layout)
   (at, header) = (layout.limb_at[limb], layout.limb_headers[limb])
-  reads_node(layout.limb_bytes, tree.limbs, at, header, layout.branches, layout.branch_at, node)
+  reads_node(
+    layout.limb_bytes, tree.limb_bytes, at, header, layout.branch_cuts, layout.branch_at, node,
+  )
 }
 
 proof fn branch_can_be_read(tree: Tree, branch: Int) {
@@ -72,7 +74,7 @@ proof fn branch_can_be_read(tree: Tree, branch: Int) {
 
   require 0 <= branch <= layout.branch_headers.size
 
-  claim 0 <= at <= tree.branches.size - node_reach and tree.branches[at] < max_leaves
+  claim 0 <= at <= tree.branch_bytes.size - node_reach and tree.branch_bytes[at] < max_leaves
 }
 
 proof fn reads_branch(tree: Tree, node: Node) {
@@ -80,7 +82,7 @@ proof fn reads_branch(tree: Tree, node: Node) {
   spec branch = node.position
 
   require 0 <= branch <= layout.branch_headers.size
-  require node.is_read_from(tree.branches, layout.branch_at[branch])
+  require node.is_read_from(tree.branch_bytes, layout.branch_at[branch])
 
   claim node.header.first_leaf == layout.branch_start(branch)
   claim branch == layout.branch_headers.size or layout.is_branch(node)
@@ -89,7 +91,8 @@ proof fn reads_branch(tree: Tree, node: Node) {
     all_are_real(layout)
     (at, header) = (layout.branch_at[branch], layout.branch_headers[branch])
     reads_node(
-      layout.branch_bytes, tree.branches, at, header, layout.twigs, layout.leaves.starts, node,
+      layout.branch_bytes, tree.branch_bytes, at, header, layout.twig_cuts, layout.leaf_cuts.starts,
+      node,
     )
   }
 }
@@ -98,32 +101,32 @@ proof fn reads_branch(tree: Tree, node: Node) {
 proof fn twig_can_be_read(tree: Tree, branch: Int, twig: Int) {
   spec layout = tree.layout
   spec header = layout.branch_headers[branch]
-  spec skipped = layout.leaves.starts[twig] - layout.branch_start(branch)
+  spec skipped = layout.leaf_cuts.starts[twig] - layout.branch_start(branch)
   spec at = header.children_at + header.packing.size_of(skipped)
-  spec count = layout.leaves.starts[twig + 1] - layout.leaves.starts[twig] - 1
+  spec count = layout.leaf_cuts.starts[twig + 1] - layout.leaf_cuts.starts[twig] - 1
 
-  require 0 <= branch < layout.branch_headers.size, layout.twigs.is_subtree(branch)
-  require layout.twigs.starts[branch] <= twig < layout.twigs.starts[branch + 1]
+  require 0 <= branch < layout.branch_headers.size, layout.twig_cuts.is_subtree(branch)
+  require layout.twig_cuts.starts[branch] <= twig < layout.twig_cuts.starts[branch + 1]
   require header.packing.is_valid()
 
-  claim layout.leaves.is_subtree(twig)
+  claim layout.leaf_cuts.is_subtree(twig)
     and 0 <= skipped
-    and at <= tree.twigs.size
-    and header.packing.can_descend(tree.twigs[at..], count)
-    and header.packing.unpack(tree.twigs[at..], count) == layout.leaves.inside(twig)
+    and at <= tree.twig_bytes.size
+    and header.packing.can_descend(tree.twig_bytes[at..], count)
+    and header.packing.unpack(tree.twig_bytes[at..], count) == layout.leaf_cuts.inside(twig)
 
   prove layout.has_branch(branch)
-  cuts.subtree_at(layout.leaves, twig)
-  cuts.starts_rise(layout.leaves, 0, layout.twigs.starts[branch])
-  cuts.starts_rise(layout.leaves, layout.twigs.starts[branch], twig)
+  cuts.subtree_at(layout.leaf_cuts, twig)
+  cuts.starts_rise(layout.leaf_cuts, 0, layout.twig_cuts.starts[branch])
+  cuts.starts_rise(layout.leaf_cuts, layout.twig_cuts.starts[branch], twig)
   forks = layout.forks_in_branch(branch)
   packed =
     layout.twig_bytes[header.children_at..header.children_at + header.packing.size_of(forks.size)]
-  packing.unpacks_part(header.packing, packed, forks.size, tree.twigs[at..], skipped, count)
-  prove forks[skipped..skipped + count] == layout.leaves.inside(twig)
+  packing.unpacks_part(header.packing, packed, forks.size, tree.twig_bytes[at..], skipped, count)
+  prove forks[skipped..skipped + count] == layout.leaf_cuts.inside(twig)
 }
 
-// A branch's bytes of `twigs` have the fork after each of its leaves.
+// A branch's part of `twig_bytes` has the fork after each of its leaves.
 proof fn branch_can_be_walked(tree: Tree, branch: Int) {
   spec layout = tree.layout
   spec header = layout.branch_headers[branch]
@@ -133,11 +136,11 @@ proof fn branch_can_be_walked(tree: Tree, branch: Int) {
 
   require 0 <= branch < layout.branch_headers.size, header.packing.is_valid()
 
-  claim 0 <= start < end <= tree.forks().size and twigs_end <= tree.twigs.size
-  claim header.packing.unpack(tree.twigs[header.children_at..], end - start - 1)
+  claim 0 <= start < end <= tree.forks().size and twigs_end <= tree.twig_bytes.size
+  claim header.packing.unpack(tree.twig_bytes[header.children_at..], end - start - 1)
     == tree.forks()[start..end - 1]
-  claim leb128.end(tree.twigs[twigs_end..], 0) > 0
-  claim leb128.first(tree.twigs[twigs_end..]) == tree.forks()[end - 1]
+  claim leb128.end(tree.twig_bytes[twigs_end..], 0) > 0
+  claim leb128.first(tree.twig_bytes[twigs_end..]) == tree.forks()[end - 1]
   claim layout.branch_at[branch + 1] == layout.branch_at[branch] + header.node_size()
   claim (end == tree.forks().size) == (branch + 1 == layout.branch_headers.size)
 
@@ -148,32 +151,32 @@ proof fn branch_can_be_walked(tree: Tree, branch: Int) {
 proof fn leads_to_branches(layout: Layout, first: Int, last: Int, query: [u8]) {
   spec end = layout.branch_start(last + 1)
 
-  require layout.is_complete(), first < last < layout.branches.forks.size
-  require descent.leads_to_all(layout.branches.forks, first, last, query)
+  require layout.is_complete(), first < last < layout.branch_cuts.forks.size
+  require descent.leads_to_all(layout.branch_cuts.forks, first, last, query)
 
-  claim end <= layout.leaves.forks.size
-  claim descent.leads_to_all(layout.leaves.forks, layout.branch_start(first), end - 1, query)
+  claim end <= layout.leaf_cuts.forks.size
+  claim descent.leads_to_all(layout.leaf_cuts.forks, layout.branch_start(first), end - 1, query)
 
-  cuts.leads_to_whole_subtrees(layout.twigs, first, last, query)
-  (first_twig, last_twig) = (layout.twigs.starts[first], layout.twigs.starts[last + 1] - 1)
-  cuts.leads_to_whole_subtrees(layout.leaves, first_twig, last_twig, query)
+  cuts.leads_to_whole_subtrees(layout.twig_cuts, first, last, query)
+  (first_twig, last_twig) = (layout.twig_cuts.starts[first], layout.twig_cuts.starts[last + 1] - 1)
+  cuts.leads_to_whole_subtrees(layout.leaf_cuts, first_twig, last_twig, query)
 }
 
 proof fn leads_to_limbs(layout: Layout, first: Int, last: Int, query: [u8]) {
-  spec start = layout.branch_start(layout.branches.starts[first])
-  spec end = layout.branch_start(layout.branches.starts[last + 1])
+  spec start = layout.branch_start(layout.branch_cuts.starts[first])
+  spec end = layout.branch_start(layout.branch_cuts.starts[last + 1])
 
-  require layout.is_complete(), first < last < layout.branches.above.size
-  require descent.leads_to_all(layout.branches.above, first, last, query)
+  require layout.is_complete(), first < last < layout.branch_cuts.above.size
+  require descent.leads_to_all(layout.branch_cuts.above, first, last, query)
 
-  claim end <= layout.leaves.forks.size
-    and descent.leads_to_all(layout.leaves.forks, start, end - 1, query)
+  claim end <= layout.leaf_cuts.forks.size
+    and descent.leads_to_all(layout.leaf_cuts.forks, start, end - 1, query)
 
-  cuts.leads_to_whole_subtrees(layout.branches, first, last, query)
+  cuts.leads_to_whole_subtrees(layout.branch_cuts, first, last, query)
   leads_to_branches(
     layout,
-    layout.branches.starts[first],
-    layout.branches.starts[last + 1] - 1,
+    layout.branch_cuts.starts[first],
+    layout.branch_cuts.starts[last + 1] - 1,
     query,
   )
 }

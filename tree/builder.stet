@@ -11,9 +11,9 @@ pub type TreeBuilder {
   loose_twigs: Children = Children {},
   loose_branches: Children = Children {},
   crown: CrownBuilder = CrownBuilder.new(),
-  limbs: List<u8> = [],
-  branches: List<u8> = [],
-  twigs: List<u8> = [],
+  limb_bytes: List<u8> = [],
+  branch_bytes: List<u8> = [],
+  twig_bytes: List<u8> = [],
   limb_headers: ProofOnly<List<Header>> = proof_only([]),
   branch_headers: ProofOnly<List<Header>> = proof_only([]),
 }
@@ -93,7 +93,7 @@ internal fn TreeBuilder.finish(take self) -> Tree {
   builder.add_fork(end_of_tree)
   builder.store_batch()
   spec layout = builder.layout()
-  proof counts_fit(layout)
+  proof stored_leaves_are_bounded(layout)
   leaf_count = builder.loose_twigs.starts[0]
   end = Header {
     first_leaf: leaf_count,
@@ -102,15 +102,15 @@ internal fn TreeBuilder.finish(take self) -> Tree {
     fork_count: 0,
   }
 
-  end.write(edit builder.branches)
-  builder.limbs.grow_by(node_reach, 0)
-  builder.branches.grow_by(node_reach, 0)
-  builder.twigs.grow_by(padding, 0)
+  end.write(edit builder.branch_bytes)
+  builder.limb_bytes.grow_by(node_reach, 0)
+  builder.branch_bytes.grow_by(node_reach, 0)
+  builder.twig_bytes.grow_by(padding, 0)
   Tree {
     crown: builder.crown.finish(),
-    limbs: builder.limbs,
-    branches: builder.branches,
-    twigs: builder.twigs,
+    limb_bytes: builder.limb_bytes,
+    branch_bytes: builder.branch_bytes,
+    twig_bytes: builder.twig_bytes,
     layout: proof_only(layout),
   }
 }
@@ -138,13 +138,13 @@ inline fn TreeBuilder.cut_twigs(edit self, leaves_before: Size) {
   proved require leaves_before == @leaves.forgotten()
   claim @is_between_batches() and @has_same_leaves(old self) and @leaves.all.is_cut_up()
 
-  proof counts_fit(@layout())
+  proof stored_leaves_are_bounded(@layout())
   spec var before = @layout()
   while @leaves.cut() is some(twig) {
     invariant @is_between_batches() and @has_same_leaves(old self) and before == @layout()
     decreases @forks().size - @leaves.all.end()
 
-    proof cuts.subtree_at(@leaves.all, before.leaves.above.size)
+    proof cuts.subtree_at(@leaves.all, before.leaf_cuts.above.size)
     @loose_twigs.add(leaves_before + twig.end, @leaves.fork_after(twig.end - 1))
     proof stays_stored(before, @layout())
     spec before = @layout()
@@ -161,13 +161,13 @@ inline fn TreeBuilder.store_branches(edit self, leaves_before: Size) -> Size {
 
   var stored = 0
   spec var before = @layout()
-  while @loose_twigs.cutter.cut() is some(twigs) {
+  while @loose_twigs.cutter.cut() is some(twig_span) {
     invariant @is_caught_up() and identical(@leaves, old @leaves) and before == @layout()
     decreases @loose_twigs.cutter.forks.size - stored
 
     proof stays_stored(before, @layout())
-    @store_branch(twigs, leaves_before)
-    stored = twigs.end
+    @store_branch(twig_span, leaves_before)
+    stored = twig_span.end
     spec before = @layout()
   }
 
@@ -184,21 +184,21 @@ inline fn TreeBuilder.store_limbs(edit self) -> Size {
 
   var stored = 0
   spec var before = @layout()
-  while @loose_branches.cutter.cut() is some(branches) {
+  while @loose_branches.cutter.cut() is some(branch_span) {
     invariant @is_caught_up() and before == @layout()
     decreases @loose_branches.cutter.forks.size - stored
 
     proof stays_stored(before, @layout())
-    @store_limb(branches)
-    stored = branches.end
+    @store_limb(branch_span)
+    stored = branch_span.end
     spec before = @layout()
   }
 
   stored
 }
 
-inline fn TreeBuilder.store_branch(edit self, twigs: Span, leaves_before: Size) {
-  proved require @is_linked() and is_last_cut(@loose_twigs.cutter, twigs, @branch_headers.size)
+inline fn TreeBuilder.store_branch(edit self, twig_span: Span, leaves_before: Size) {
+  proved require @is_linked() and is_last_cut(@loose_twigs.cutter, twig_span, @branch_headers.size)
   proved require leaves_before == @leaves.forgotten() and leaves_before == @loose_twigs.starts[0]
   claim @is_linked() and @branch_headers.size == old @branch_headers.size + 1
   claim identical(@leaves, old @leaves) and identical(@loose_twigs, old @loose_twigs)
@@ -210,50 +210,51 @@ inline fn TreeBuilder.store_branch(edit self, twigs: Span, leaves_before: Size) 
   spec branch = @branch_headers.size
   proof branch_is_real(before, branch)
   proof cuts.starts_rise(
-    before.leaves,
+    before.leaf_cuts,
     @loose_twigs.cutter.forgotten(),
-    before.twigs.starts[branch],
+    before.twig_cuts.starts[branch],
   )
-  first_leaf = @loose_twigs.starts[twigs.start]
+  first_leaf = @loose_twigs.starts[twig_span.start]
   leaves = Span {
     start: first_leaf - leaves_before,
-    end: @loose_twigs.starts[twigs.end] - leaves_before,
+    end: @loose_twigs.starts[twig_span.end] - leaves_before,
   }
 
   packing = Packing.for_forks(@leaves.forks[leaves.start..leaves.end - 1])
   header = Header {
     first_leaf,
-    children_at: @twigs.size,
+    children_at: @twig_bytes.size,
     packing,
-    fork_count: twigs.end - twigs.start - 1,
+    fork_count: twig_span.end - twig_span.start - 1,
   }
 
   prove @leaves.forks_between(leaves) == before.forks_in_branch(branch)
-  prove @loose_twigs.cutter.forks_between(twigs) == before.twigs.inside(branch)
+  prove @loose_twigs.cutter.forks_between(twig_span) == before.twig_cuts.inside(branch)
   proof branch_forks_fit(before, branch, packing)
   fork_after = @leaves.fork_after(leaves.end - 1)
-  packing.pack(@leaves, leaves, edit @twigs)
-  leb128.put(edit @twigs, u64(fork_after))
-  @loose_twigs.write_node(header, twigs, edit @branches)
-  @loose_branches.add(@branches.size, fork_after)
+  packing.pack(@leaves, leaves, edit @twig_bytes)
+  leb128.put(edit @twig_bytes, u64(fork_after))
+  @loose_twigs.write_node(header, twig_span, edit @branch_bytes)
+  @loose_branches.add(@branch_bytes.size, fork_after)
   @branch_headers = proof_only(@branch_headers + [header])
   proof adds_branch(before, @layout(), header)
 }
 
-fn TreeBuilder.store_limb(edit self, branches: Span) {
-  proved require @is_linked() and is_last_cut(@loose_branches.cutter, branches, @limb_headers.size)
+fn TreeBuilder.store_limb(edit self, branch_span: Span) {
+  proved require @is_linked()
+    and is_last_cut(@loose_branches.cutter, branch_span, @limb_headers.size)
   claim @is_linked() and @limb_headers.size == old @limb_headers.size + 1
   claim identical(@leaves, old @leaves) and identical(@loose_twigs, old @loose_twigs)
   claim identical(@loose_branches, old @loose_branches) and @branch_headers == old @branch_headers
 
   spec before = @layout()
   spec limb = @limb_headers.size
-  proof counts_fit(before)
+  proof stored_leaves_are_bounded(before)
   proof limb_is_real(before, limb)
-  proof branch_starts_with_header(before, before.branches.starts[limb])
-  forks = @loose_branches.cutter.forks[branches.start..branches.end - 1]
-  children_at = @loose_branches.starts[branches.start]
-  first_leaf = first_leaf_of(@branches, children_at)
+  proof branch_starts_with_header(before, before.branch_cuts.starts[limb])
+  forks = @loose_branches.cutter.forks[branch_span.start..branch_span.end - 1]
+  children_at = @loose_branches.starts[branch_span.start]
+  first_leaf = first_leaf_of(@branch_bytes, children_at)
   header = Header {
     first_leaf,
     children_at,
@@ -261,10 +262,10 @@ fn TreeBuilder.store_limb(edit self, branches: Span) {
     fork_count: forks.size,
   }
 
-  prove @loose_branches.cutter.forks_between(branches) == before.branches.inside(limb)
-  proof forks_fit(@loose_branches.cutter, branches, header.packing)
-  @crown.add(@limbs.size, @loose_branches.cutter.fork_after(branches.end - 1))
-  @loose_branches.write_node(header, branches, edit @limbs)
+  prove @loose_branches.cutter.forks_between(branch_span) == before.branch_cuts.inside(limb)
+  proof forks_fit(@loose_branches.cutter, branch_span, header.packing)
+  @crown.add(@limb_bytes.size, @loose_branches.cutter.fork_after(branch_span.end - 1))
+  @loose_branches.write_node(header, branch_span, edit @limb_bytes)
   @limb_headers = proof_only(@limb_headers + [header])
   proof adds_limb(before, @layout(), header)
 }

@@ -36,17 +36,17 @@ simd fn Tree.first_leaf_for(self, query: Query) -> Int {
   }
 
   child = limb.first_child(query, Window.new(query, limb.header.packing.base))
-  proof cuts.leads_in_stages(@layout.branches, limb.position, child, query.partial())
+  proof cuts.leads_in_stages(@layout.branch_cuts, limb.position, child, query.partial())
   branch = @branch_of(limb, child)
   packing = branch.header.packing
   if packing.width != 1 { return @first_leaf_slowly(query) }
 
   window = Window.new(query, packing.base)
   first_twig = packing.first_leaf(branch.rest, branch.header.fork_count, query, window)
-  proof cuts.leads_in_stages(@layout.twigs, branch.position, first_twig, query.partial())
+  proof cuts.leads_in_stages(@layout.twig_cuts, branch.position, first_twig, query.partial())
   twig = @twig_of(branch, first_twig)
   first = packing.first_leaf(twig.forks, twig.fork_count, query, window)
-  proof cuts.leads_in_stages(@layout.leaves, twig.position, first, query.partial())
+  proof cuts.leads_in_stages(@layout.leaf_cuts, twig.position, first, query.partial())
   twig.first_leaf + first
 }
 
@@ -71,7 +71,7 @@ simd fn Tree.leaves_for(self, query: Query) -> Span {
   window = Window.new(query, limb.header.packing.base)
   first = limb.first_child(query, window)
   last = limb.last_child(first, query, window)
-  proof cuts.leads_within_subtree(@layout.branches, limb.position, first, last, query.partial())
+  proof cuts.leads_within_subtree(@layout.branch_cuts, limb.position, first, last, query.partial())
   branch = @branch_of(limb, first)
   if first == last { return @leaves_in_branch(branch, query) }
   proof leads_to_branches(@layout, branch.position, branch.position + last - first, query.partial())
@@ -81,7 +81,7 @@ simd fn Tree.leaves_for(self, query: Query) -> Span {
 inline fn Tree.leaves_in_branch(self, branch: Node, query: Query) -> Span {
   proved require @layout.is_branch(branch)
   proved require descent.leads_to_all(
-    @layout.twigs.above,
+    @layout.twig_cuts.above,
     branch.position,
     branch.position,
     query.partial(),
@@ -93,7 +93,7 @@ inline fn Tree.leaves_in_branch(self, branch: Node, query: Query) -> Span {
   first_twig = branch.first_child(query, window)
   last_twig = branch.last_child(first_twig, query, window)
   proof cuts.leads_within_subtree(
-    @layout.twigs,
+    @layout.twig_cuts,
     branch.position,
     first_twig,
     last_twig,
@@ -102,7 +102,7 @@ inline fn Tree.leaves_in_branch(self, branch: Node, query: Query) -> Span {
   twig = @twig_of(branch, first_twig)
   if first_twig != last_twig {
     proof cuts.leads_to_whole_subtrees(
-      @layout.leaves,
+      @layout.leaf_cuts,
       twig.position,
       twig.position + last_twig - first_twig,
       query.partial(),
@@ -116,7 +116,7 @@ inline fn Tree.leaves_in_branch(self, branch: Node, query: Query) -> Span {
 
   first = packing.first_leaf(twig.forks, twig.fork_count, query, window)
   last = packing.last_leaf(twig.forks, twig.fork_count, first, query, window)
-  proof cuts.leads_within_subtree(@layout.leaves, twig.position, first, last, query.partial())
+  proof cuts.leads_within_subtree(@layout.leaf_cuts, twig.position, first, last, query.partial())
   Span { start: twig.first_leaf + first, end: twig.first_leaf + last + 1 }
 }
 

@@ -3,7 +3,7 @@ part of tree
 
 // A limb or a branch, which is stored as bytes so that it's all in one place. The header is
 // followed by the forks between the children, and then by two bytes for where each child starts,
-// and two for where the last one ends. A limb counts those in bytes of `branches`, and a branch in
+// and two for where the last one ends. A limb counts those in `branch_bytes`, and a branch in
 // leaves.
 type Header {
   first_leaf: Size,
@@ -69,14 +69,14 @@ inline fn Tree.limb_at(self, at: Int) -> Node {
   proved require position < @crown.leaves().size
   claim result.position == position and @layout.is_limb(result)
 
-  limb = Node.read(@limbs, at, proof_only(position))
+  limb = Node.read(@limb_bytes, at, proof_only(position))
   proof reads_limb(self, limb)
   limb
 }
 
 // The child after a limb's last is the next limb's first, or the header that says where leaves end.
 inline fn Tree.branch_of(self, limb: Node, child: Size) -> Node {
-  spec position = @layout.branches.starts[limb.position] + child
+  spec position = @layout.branch_cuts.starts[limb.position] + child
 
   proved require @layout.is_limb(limb) and child <= limb.header.fork_count + 1
   claim result.position == position and result.header.first_leaf == @layout.branch_start(position)
@@ -85,9 +85,9 @@ inline fn Tree.branch_of(self, limb: Node, child: Size) -> Node {
   at = limb.header.children_at + limb.child_start(child)
 
   // The whole node is fetched at once, or reading where a child starts would be another wait.
-  for line in 1..4 { @branches.prefetch(at + 64 * line) }
+  for line in 1..4 { @branch_bytes.prefetch(at + 64 * line) }
   proof branch_can_be_read(self, position)
-  branch = Node.read(@branches, at, proof_only(position))
+  branch = Node.read(@branch_bytes, at, proof_only(position))
   proof reads_branch(self, branch)
   branch
 }
@@ -96,21 +96,21 @@ inline fn Tree.branch_of(self, limb: Node, child: Size) -> Node {
 type Twig { first_leaf: Int, forks: [u8], fork_count: Lane, position: ProofOnly<Int> }
 
 inline fn Tree.twig_of(self, branch: Node, child: Lane) -> Twig {
-  spec position = @layout.twigs.starts[branch.position] + child
+  spec position = @layout.twig_cuts.starts[branch.position] + child
   spec packed_as = branch.header.packing
 
   proved require @layout.is_branch(branch) and child <= branch.header.fork_count
   claim result.position == position
-    and @layout.leaves.is_subtree(position)
-    and result.first_leaf == @layout.leaves.starts[position]
+    and @layout.leaf_cuts.is_subtree(position)
+    and result.first_leaf == @layout.leaf_cuts.starts[position]
     and packed_as.can_descend(result.forks, result.fork_count)
-    and packed_as.unpack(result.forks, result.fork_count) == @layout.leaves.inside(position)
+    and packed_as.unpack(result.forks, result.fork_count) == @layout.leaf_cuts.inside(position)
 
   proof twig_can_be_read(self, branch.position, position)
   start = branch.child_start(child)
   Twig {
     first_leaf: branch.header.first_leaf + start,
-    forks: @twigs[branch.header.children_at + start * branch.header.packing.width..],
+    forks: @twig_bytes[branch.header.children_at + start * branch.header.packing.width..],
     fork_count: branch.child_start(child + 1) - start - 1,
     position: proof_only(position),
   }

@@ -39,14 +39,14 @@ pub fn Walk.next(edit self) -> List<Bit>? {
   if @has_ended { return none }
 
   proof branch_can_be_read(@tree, @branch)
-  branch = Node.read(@tree.branches, @at, @branch)
+  branch = Node.read(@tree.branch_bytes, @at, @branch)
   proof reads_branch(@tree, branch)
   proof branch_can_be_walked(@tree, @branch)
   Header { children_at, packing, fork_count, .. } = branch.header
   count = branch.child_start(fork_count + 1) - 1
-  var forks = packing.read_forks(@tree.twigs[children_at..], count)
+  var forks = packing.read_forks(@tree.twig_bytes[children_at..], count)
   var end = children_at + count * packing.width
-  fork_after = Int(leb128.read(@tree.twigs, edit end) else panic("a fork follows each branch"))
+  fork_after = Int(leb128.read(@tree.twig_bytes, edit end) else panic("a fork follows each branch"))
   @at += header_size + fork_count * Int(packing.width) + 2 * (fork_count + 2)
   @has_ended = fork_after == end_of_tree
   @branch = proof_only(@branch + 1)
