@@ -6,8 +6,15 @@
 
 const symbol_width = 16
 
+// Where a symbol has its marker, and where the byte's own bits start, counting from the top.
+const marker_place = 7
+const byte_place = 8
+
 // The number of a bit, counting from the top bit of the first symbol.
 pub type Bit = Int where it >= 0
+
+// The same in two bytes, so that a vector can hold many.
+pub type ShortBit = u16
 
 // The number of a bit within one symbol, counting from the top.
 type Place = Int where 0 <= it < symbol_width
@@ -18,6 +25,25 @@ pub spec fn has(reference: [u8], bit: Int) -> Bool {
   place = bit % symbol_width
   0 <= bit and at < reference.size and (place == 7 or has_bit(reference[at], 15 - place))
 }
+
+// The kinds of bit, and where each is, for claims. These don't use the code's constants, so that a
+// slip in one of those shows.
+
+// It's a marker, so a fork that has it tests for a reference's end.
+pub spec fn is_end_test(bit: Int) -> Bool { bit % 16 == 7 }
+
+// It's one of a byte's own eight.
+pub spec fn is_byte_test(bit: Int) -> Bool { bit % 16 >= 8 }
+
+// It's either of those, so a reference can have it.
+pub spec fn can_be_set(bit: Int) -> Bool { bit % 16 >= 7 }
+
+// The position of the byte that it's about.
+pub spec fn tested_byte(bit: Int) -> Int { bit / 16 }
+
+pub spec fn end_test_at(byte: Int) -> Int { 16 * byte + 7 }
+
+pub spec fn byte_test_at(byte: Int, from_top: Int) -> Int { 16 * byte + 8 + from_top }
 
 // The first bit past the end of a reference. No reference has that one, so no fork tests it.
 pub spec fn end(reference: [u8]) -> Int { reference.size * symbol_width }
@@ -45,11 +71,28 @@ pub fn is_set(reference: [u8], bit: Bit) -> Bool {
 // Returns the position of the byte that a bit is about.
 pub fn byte_of(bit: Bit) -> Int { bit / symbol_width }
 
+pub inline fn short_byte_of(bit: ShortBit) -> u16 { bit / symbol_width }
+
+// Returns whether a bit is one of its byte's own eight.
+pub inline fn is_in_byte(bit: ShortBit) -> Bool {
+  claim result == is_byte_test(bit)
+
+  (bit & byte_place) != 0
+}
+
+// Returns which of those eight it is, counting from the top.
+pub inline fn place_in_byte(bit: ShortBit) -> u16 { bit & (byte_place - 1) }
+
+// Returns the number that a bit would have if the reference began with the byte at `start`.
+pub fn counted_from(bit: Bit, start: Size) -> Int { bit - start * symbol_width }
+
 // Returns the bit that tells whether a reference has a byte at this position.
-pub fn marker_of(at: Size) -> Bit { at * symbol_width + 7 }
+pub fn marker_of(at: Size) -> Bit { at * symbol_width + marker_place }
 
 // Returns the first of the bits in `mask`, for the byte at this position.
-pub fn first_in_byte(at: Size, mask: u8) -> Bit { at * symbol_width + 8 + mask.leading_zeros() }
+pub fn first_in_byte(at: Size, mask: u8) -> Bit {
+  at * symbol_width + byte_place + mask.leading_zeros()
+}
 
 // Returns the first bit past the end of a reference.
 pub fn end_of(reference: [u8]) -> Bit { reference.size * symbol_width }
@@ -59,7 +102,7 @@ pub fn end_of(reference: [u8]) -> Bit { reference.size * symbol_width }
 // reference is between the two forks, and has to be long enough for the first.
 pub fn can_follow(previous: Bit, bit: Int) -> Bool {
   place = bit % symbol_width
-  0 <= bit < 1 << 60 and (place > 7 or (place == 7 and previous < bit))
+  0 <= bit < 1 << 60 and (place >= byte_place or (place == marker_place and previous < bit))
 }
 
 // Returns the first bit at which two references differ, or none if they're the same.

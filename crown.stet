@@ -285,7 +285,7 @@ fn CrownBuilder.plan_table(self, subtree: Subtree) -> Plan {
     prove if lane == 0 { root_bits == [earliest] }
     bit = root_bits.min() else break
     prove every child in plan.children {
-      if @has_root(child, bit) { bit >= earliest and bit % 16 >= 7 }
+      if @has_root(child, bit) { bit >= earliest and bits.can_be_set(bit) }
     } by {
       root_divides(self, child)
     }

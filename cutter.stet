@@ -5,7 +5,7 @@
 // subtrees make a smaller tree, whose leaves are those subtrees, and which can be cut in its turn.
 
 import masks
-import ./bits { Bit }
+import ./bits { Bit, ShortBit }
 import ./proofs/cuts { Cuts }
 import ./proofs/descent { are_later }
 
@@ -23,7 +23,7 @@ pub data Span { start: Size, end: Size }
 // Positions count from the first leaf that hasn't been forgotten.
 pub type Cutter {
   // Item i is the bit of the fork after leaf i.
-  pub readonly forks: List<u16> = [],
+  pub readonly forks: List<ShortBit> = [],
   // Where `forks` has `late_bit`, this has the real bit.
   late_forks: List<Bit> = [],
   // The first leaf that isn't in a subtree yet, and the fork before it.
@@ -40,7 +40,7 @@ pub type Cutter {
     is_kept(@forks, @late_forks, leaf, @all.forks[@all.forks.size - @forks.size + leaf])
   }
 
-spec fn is_kept(forks: [u16], late_forks: [Bit], leaf: Int, bit: Int) -> Bool {
+spec fn is_kept(forks: [ShortBit], late_forks: [Bit], leaf: Int, bit: Int) -> Bool {
   0 <= leaf < forks.size
     and forks[leaf] == min(bit, late_bit)
     and (bit < late_bit or (leaf < late_forks.size and late_forks[leaf] == bit))
@@ -149,7 +149,7 @@ inline fn Cutter.last_leaf_quickly(self) -> Size? {
   if @forks.size - @next_leaf < max_leaves or @fork_before >= late_bit { return none }
 
   ahead = @forks[@next_leaf..@next_leaf + max_leaves]
-  var earliest: u16 = late_bit
+  var earliest: ShortBit = late_bit
   spec var earliest_at = 0
   for k in 0..max_leaves {
     invariant 0 <= earliest_at < max_leaves

@@ -7,7 +7,7 @@
 // whole.
 
 import masks
-import ./bits { Bit }
+import ./bits { Bit, ShortBit }
 import ./cutter { Cutter, Span, late_bit }
 import ./proofs/descent
 import ./proofs/scan { Scan }
@@ -30,14 +30,14 @@ pub data Packing { width: u8, base: u16 }
 // The bit that a code stands for.
 pub spec fn bit_of(code: u8, base: Int) -> Int {
   if code < first_end_code {
-    16 * (base + Int(code) / 8) + 8 + Int(code) % 8
+    bits.byte_test_at(base + Int(code) / 8, Int(code) % 8)
   } else {
-    16 * (base + Int(code) - first_end_code) + 7
+    bits.end_test_at(base + Int(code) - first_end_code)
   }
 }
 
 spec fn has_code_for(bit: Int, base: Int) -> Bool {
-  base <= bit / 16 < base + if bit % 16 >= 8 { near_bytes } else { far_bytes }
+  base <= bits.tested_byte(bit) < base + if bits.is_byte_test(bit) { near_bytes } else { far_bytes }
 }
 
 pub spec fn Packing.is_valid(self) -> Bool { @width == 1 or @width == 2 or @width == 8 }
@@ -69,23 +69,25 @@ pub spec fn Packing.unpack(self, packed: [u8], count: Int) -> [Int] {
 }
 
 // Returns the smallest packing that all these forks fit.
-pub inline fn Packing.for_forks(forks: [u16]) -> Packing {
+pub inline fn Packing.for_forks(forks: [ShortBit]) -> Packing {
   claim result.is_valid()
   claim every bit in forks { result.fits(bit) }
 
-  var earliest: u16 = late_bit, latest: u16 = 0, latest_within_byte: u16 = 0
+  var earliest: ShortBit = late_bit, latest: ShortBit = 0, latest_within_byte: ShortBit = 0
   for at, bit in forks {
     invariant every i in 0..at {
-      earliest <= forks[i] <= latest and (forks[i] % 16 < 8 or forks[i] <= latest_within_byte)
+      earliest <= forks[i] <= latest
+        and (not bits.is_byte_test(forks[i]) or forks[i] <= latest_within_byte)
     }
 
     earliest = min(earliest, bit)
     latest = max(latest, bit)
-    latest_within_byte = max(latest_within_byte, if (bit & 8) != 0 { bit } else { 0 })
+    latest_within_byte = max(latest_within_byte, if bits.is_in_byte(bit) { bit } else { 0 })
   }
 
-  base = earliest / 16
-  fits = latest / 16 < base + far_bytes and latest_within_byte / 16 < base + near_bytes
+  base = bits.short_byte_of(earliest)
+  fits = bits.short_byte_of(latest) < base + far_bytes
+    and bits.short_byte_of(latest_within_byte) < base + near_bytes
   Packing { width: if latest == late_bit { 8 } else if fits { 1 } else { 2 }, base }
 }
 
@@ -94,7 +96,7 @@ internal inline fn Packing.pack(self, cutter: Cutter, leaves: Span, edit out: Li
   spec between = cutter.forks_between(leaves)
 
   proved require leaves.start < leaves.end <= cutter.forks.size and @is_valid()
-  proved require every bit in between { bit % 16 >= 7 and @fits(bit) }
+  proved require every bit in between { bits.can_be_set(bit) and @fits(bit) }
   claim out.size == old out.size + @size_of(between.size) and out[..old out.size] == old out
   claim @unpack(out[old out.size..], between.size) == between
 
@@ -140,20 +142,28 @@ inline fn bit_for(code: u8, base: u16) -> Bit {
 
 // Returns a bit's code, if it has one for this base, which is no later than the bit's byte.
 internal fn code_for(bit: Bit, base: Size) -> u8? {
-  proved require base <= bit / 16
+  proved require base <= bits.tested_byte(bit)
   claim (result is not none) == has_code_for(bit, base)
-  claim if result is some(code) and bit % 16 >= 7 { bit_of(code, base) == bit }
+  claim if result is some(code) and bits.can_be_set(bit) { bit_of(code, base) == bit }
 
   byte = bits.byte_of(bit) - base
-  if byte >= if (bit & 8) != 0 { near_bytes } else { far_bytes } { return none }
-  code_of(u16(bit - 16 * base), 0)
+  if byte >= far_bytes { return none }
+  from_base = u16(bits.counted_from(bit, base))
+  if byte >= near_bytes and bits.is_in_byte(from_base) { return none }
+  code_of(from_base, 0)
 }
 
-inline fn code_of(bit: u16, base: u16) -> u8 {
-  claim if has_code_for(bit, base) and bit % 16 >= 7 { bit_of(result, base) == bit }
+inline fn code_of(bit: ShortBit, base: u16) -> u8 {
+  claim if has_code_for(bit, base) and bits.can_be_set(bit) { bit_of(result, base) == bit }
 
-  byte = (bit >> 4) -% base
-  u8.wrap(if (bit & 8) != 0 { (byte <<% 3) | (bit & 7) } else { byte +% first_end_code })
+  byte = bits.short_byte_of(bit) -% base
+  u8.wrap(
+    if bits.is_in_byte(bit) {
+      (byte <<% 3) | bits.place_in_byte(bit)  // Each near byte has eight codes.
+    } else {
+      byte +% first_end_code
+    }
+  )
 }
 
 // What's being looked up. `bytes` has more after it if it's shorter than `window_size`.

@@ -46,8 +46,8 @@ pub spec fn leads_to_all(forks: [Int], first: Int, last: Int, query: [u8]) -> Bo
 pub spec fn is_real(forks: [Int], at: Int) -> Bool {
   0 <= at < forks.size
     and 0 <= forks[at] < 1 << 60
-    and (forks[at] % 16 >= 7 or (forks[at] == 0 and at == forks.size - 1))
-    and (at == 0 or forks[at] % 16 != 7 or forks[at - 1] < forks[at])
+    and (bits.can_be_set(forks[at]) or (forks[at] == 0 and at == forks.size - 1))
+    and (at == 0 or not bits.is_end_test(forks[at]) or forks[at - 1] < forks[at])
 }
 
 pub spec fn are_real(forks: [Int]) -> Bool {

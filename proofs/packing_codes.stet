@@ -74,7 +74,7 @@ proof fn codes_find_the_leaf(
   prove every a in 0..count {
     every b in 0..count {
       if forks[a] < forks[b] {
-        pass.rank(a) < pass.rank(b) or (pass.rank(a) == pass.rank(b) and forks[a] % 16 == 7)
+        pass.rank(a) < pass.rank(b) or (pass.rank(a) == pass.rank(b) and bits.is_end_test(forks[a]))
       }
     }
   } by {
@@ -86,7 +86,7 @@ proof fn codes_find_the_leaf(
 
 proof fn ranks_are_in_order(a: u8, b: u8, base: Int) {
   require bit_of(a, base) < bit_of(b, base), 0 <= base
-  claim rank_of(a) < rank_of(b) or (rank_of(a) == rank_of(b) and bit_of(a, base) % 16 == 7)
+  claim rank_of(a) < rank_of(b) or (rank_of(a) == rank_of(b) and bits.is_end_test(bit_of(a, base)))
 }
 
 // Each lane sums up the forks from the start of its group of `size` lanes, up to its own.

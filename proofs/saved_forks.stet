@@ -37,7 +37,7 @@ spec fn has_fork(bytes: [u8], at: Int) -> Bool {
   bit = fork_at(bytes, at)
   end_of(bytes, at) < end_of(bytes, at + 1)
     and 0 <= bit < 1 << 60
-    and (bit % 16 > 7 or (bit % 16 == 7 and fork_at(bytes, at - 1) < bit))
+    and (bits.is_byte_test(bit) or (bits.is_end_test(bit) and fork_at(bytes, at - 1) < bit))
 }
 
 // The bytes are this many forks, and nothing more.

@@ -54,7 +54,7 @@ pub spec fn Scan.is_of(self, forks: [Int], query: [u8]) -> Bool {
     and every a in 0..forks.size {
       every b in 0..forks.size {
         if forks[a] < forks[b] {
-          @rank(a) < @rank(b) or (@rank(a) == @rank(b) and forks[a] % 16 == 7)
+          @rank(a) < @rank(b) or (@rank(a) == @rank(b) and bits.is_end_test(forks[a]))
         }
       }
     }

@@ -283,18 +283,18 @@ proof fn branch_is_real(layout: Layout, branch: Int) {
     and 0 <= start < end <= layout.leaf_cuts.forks.size
     and layout.twig_cuts.above[branch] == layout.leaf_cuts.forks[end - 1]
 
-  claim every bit in layout.forks_in_branch(branch) { bit % 16 >= 7 }
+  claim every bit in layout.forks_in_branch(branch) { bits.can_be_set(bit) }
 }
 
 // The forks between a branch's twigs are among those between its leaves.
 proof fn branch_forks_fit(layout: Layout, branch: Int, packing: Packing) {
   require layout.is_sound(), layout.twig_cuts.is_subtree(branch)
   require every bit in layout.forks_in_branch(branch) { packing.fits(bit) }
-  claim every bit in layout.twig_cuts.inside(branch) { bit % 16 >= 7 and packing.fits(bit) }
+  claim every bit in layout.twig_cuts.inside(branch) { bits.can_be_set(bit) and packing.fits(bit) }
 
   (first, end) = (layout.twig_cuts.starts[branch], layout.twig_cuts.starts[branch + 1])
   prove every twig in first..end - 1 {
-    layout.twig_cuts.forks[twig] % 16 >= 7 and packing.fits(layout.twig_cuts.forks[twig])
+    bits.can_be_set(layout.twig_cuts.forks[twig]) and packing.fits(layout.twig_cuts.forks[twig])
   } by {
     cuts.starts_rise(layout.leaf_cuts, first, twig + 1)
     cuts.starts_rise(layout.leaf_cuts, twig + 1, end)
@@ -321,7 +321,7 @@ proof fn all_are_real(layout: Layout) {
 proof fn limb_is_real(layout: Layout, limb: Int) {
   require layout.is_sound(), 0 <= limb < layout.branch_cuts.above.size
   claim layout.branch_cuts.is_subtree(limb)
-    and every bit in layout.branch_cuts.inside(limb) { bit % 16 >= 7 }
+    and every bit in layout.branch_cuts.inside(limb) { bits.can_be_set(bit) }
 
   all_are_real(layout)
 }

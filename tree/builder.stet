@@ -301,7 +301,7 @@ inline fn Children.write_node(self, header: Header, children: Span, edit out: Li
   proved require children.start < children.end <= @cutter.forks.size
   proved require header.first_leaf < 1 << 56 and header.children_at < 1 << 56
   proved require header.packing.is_valid() and header.fork_count == forks.size
-  proved require every bit in forks { bit % 16 >= 7 and header.packing.fits(bit) }
+  proved require every bit in forks { bits.can_be_set(bit) and header.packing.fits(bit) }
   claim out.size == old out.size + header.node_size() and out[..old out.size] == old out
   claim is_node(out[old out.size..], header, forks, starts)
 
