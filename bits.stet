@@ -4,11 +4,16 @@
 // symbols past the end are 0. That marker is what tells "A" from "A" followed by a zero byte, so a
 // reference may hold any bytes, and may be the start of another.
 
+import ./bounds { max_list_size, max_size }
+
 const symbol_width = 16
 
 // Where a symbol has its marker, and where the byte's own bits start, counting from the top.
 const marker_place = 7
 const byte_place = 8
+
+// No reference is long enough to have this bit.
+const bit_limit = max_size * symbol_width
 
 // The number of a bit, counting from the top bit of the first symbol.
 pub type Bit = Int where it >= 0
@@ -37,6 +42,9 @@ pub spec fn is_byte_test(bit: Int) -> Bool { bit % 16 >= 8 }
 
 // It's either of those, so a reference can have it.
 pub spec fn can_be_set(bit: Int) -> Bool { bit % 16 >= 7 }
+
+// It's within the longest reference, whose 2^56 bytes have 16 bits each. Format 1 allows no other.
+pub spec fn is_in_range(bit: Int) -> Bool { 0 <= bit < 1 << 60 }
 
 // The position of the byte that it's about.
 pub spec fn tested_byte(bit: Int) -> Int { bit / 16 }
@@ -102,7 +110,7 @@ pub fn end_of(reference: [u8]) -> Bit { reference.size * symbol_width }
 // reference is between the two forks, and has to be long enough for the first.
 pub fn can_follow(previous: Bit, bit: Int) -> Bool {
   place = bit % symbol_width
-  0 <= bit < 1 << 60 and (place >= byte_place or (place == marker_place and previous < bit))
+  0 <= bit < bit_limit and (place >= byte_place or (place == marker_place and previous < bit))
 }
 
 // Returns the first bit at which two references differ, or none if they're the same.
@@ -142,7 +150,7 @@ pub proof fn fork_within_byte(before: [u8], after: [u8], at: Size) {
 
 // Only a reference and a later one have a fork, and they have only one.
 pub proof fn fork_is_first_difference(before: List<u8>, after: List<u8>, bit: Int) {
-  require fork_at(before, after, bit), before.size <= 1 << 48, after.size <= 1 << 48
+  require fork_at(before, after, bit), before.size <= max_list_size, after.size <= max_list_size
   claim before < after and first_difference(before, after) == bit
 
   first = first_difference(before, after) else 0

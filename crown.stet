@@ -6,6 +6,7 @@
 
 import masks
 import ./bits { Bit }
+import ./bounds { max_list_size, max_size }
 import ./cutter { Span }
 import ./packing { Query, Window }
 import ./proofs/descent { are_later }
@@ -114,7 +115,7 @@ pub inline fn Crown.first_and_last_leaf(self, query: Query) -> (Size, Size) {
 }
 
 fn Crown.extent_of(self, target: Target) -> (Size, Size) {
-  proved require ~target < @extents.size and target <= 1 << 56
+  proved require ~target < @extents.size and target <= max_size
 
   if target < 0 { @extents[~target] } else { (target, target) }
 }

@@ -125,7 +125,7 @@ internal inline fn Packing.pack(self, cutter: Cutter, leaves: Span, edit out: Li
 // Returns the first `count` forks that `packed` starts with.
 internal fn Packing.read_forks(self, packed: [u8], count: Size) -> List<Bit> {
   proved require @is_valid() and @size_of(count) <= packed.size
-  proved require every bit in @unpack(packed, count) { bit < 1 << 60 }
+  proved require every bit in @unpack(packed, count) { bits.is_in_range(bit) }
   claim result == @unpack(packed, count)
 
   proof unpacked_forks(self, packed, count)
@@ -322,7 +322,7 @@ inline fn next_set_bit(mask: u64, first: Lane, end: Lane) -> Int {
 
 fn Packing.bit_at(self, packed: [u8], at: Size) -> Bit {
   proved require (@width == 2 or @width == 8) and @size_of(at + 1) <= packed.size
-  proved require @fork_at(packed, at) < 1 << 60
+  proved require bits.is_in_range(@fork_at(packed, at))
   claim result == @fork_at(packed, at)
 
   if @width == 2 { packed.load_le16(2 * at) } else { Int(packed.load_le64(8 * at)) }

@@ -2,6 +2,7 @@
 // calls the package as a user would, and its claims say what that user gets.
 import ./bits
 import ./blanks { ends_with_blank }
+import ./bounds { max_list_size }
 import ./proofs/faults { is_faultless, is_first_fault }
 import ./receipts { Builder, Index, Matches, Record, Refusal }
 import ./saved
@@ -313,7 +314,7 @@ spec fn is_behind(index: Index, references: [List<u8>]) -> Bool {
 }
 
 proof fn is_in_order_so_far(index: Index, references: [List<u8>]) {
-  require is_behind(index, references), every each in references { each.size <= 1 << 48 }
+  require is_behind(index, references), every each in references { each.size <= max_list_size }
   claim every at in 1..index.size { references[at - 1] < references[at] } by {
     bits.fork_is_first_difference(references[at - 1], references[at], index.forks()[at - 1])
   }

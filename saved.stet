@@ -13,6 +13,7 @@
 import crc
 import leb128
 import ./bits { Bit }
+import ./bounds { max_size }
 import ./proofs/descent
 import ./tree { Tree, TreeBuilder }
 
@@ -79,7 +80,7 @@ pub spec fn is_whole(bytes: [u8]) -> Bool {
   end >= forks_at
     and format.bytes.is_prefix_of(bytes)
     and bytes.load_le64(end) == crc.crc64_of(0, bytes[..end])
-    and size_in(bytes) <= 1 << 56
+    and size_in(bytes) <= max_size
     and are_forks(bytes[forks_at..end], max(size_in(bytes) - 1, 0))
 }
 

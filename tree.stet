@@ -13,6 +13,7 @@
 
 import leb128
 import ./bits { Bit }
+import ./bounds { max_list_size, max_size }
 import ./crown { Crown, CrownBuilder }
 import ./cutter { Cutter, end_of_tree, max_leaves }
 import ./packing { Lane, Packing, Query, Window, padding, window_size }

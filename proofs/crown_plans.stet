@@ -33,7 +33,10 @@ proof fn root_divides(builder: CrownBuilder, subtree: Subtree) {
   require builder.has(subtree), subtree.fork_count() > 0
 
   claim divides(builder.in_order, leaves, root.split, root.bit)
-  claim if descent.are_real(builder.in_order) { bits.can_be_set(root.bit) and root.bit < 1 << 60 }
+  claim if descent.are_real(builder.in_order) {
+    bits.can_be_set(root.bit) and bits.is_in_range(root.bit)
+  }
+
   claim root.fork_split == forks.start + root.split - leaves.start - 1
   claim is_tree(builder.forks, builder.in_order, leaves.start, root.split, forks.start)
   claim is_tree(builder.forks, builder.in_order, root.split, leaves.end, root.fork_split)

@@ -38,10 +38,10 @@ spec fn Source.stands_for(self, target: Int, leaves: Span) -> Bool {
   is_target(@leaves, @subtrees, target, leaves)
 }
 
-spec fn Source.all_leaves(self) -> Span { Span { start: 0, end: min(@leaves.size, 1 << 56) } }
+spec fn Source.all_leaves(self) -> Span { Span { start: 0, end: min(@leaves.size, max_size) } }
 
 spec fn Source.is_whole(self, root: Int) -> Bool {
-  @leaves.size == @forks.size < 1 << 56
+  @leaves.size == @forks.size < max_size
     and are_rising(@leaves)
     and @forks.last() == cutter.end_of_tree
     and @stands_for(root, @all_leaves())
@@ -107,7 +107,7 @@ proof fn adds_table(
 
   require source.made(tables, slots, extents),
     tables.size < source.subtrees.size,
-    slots.size < 1 << 56
+    slots.size < max_size
   require source.subtrees.is_prefix_of(subtrees), leaves.start < leaves.end <= source.leaves.size
   require plan.is_for(source.forks, leaves)
   require are_new_targets(source.leaves, subtrees, source.subtrees.size, plan.children, targets)
@@ -192,7 +192,7 @@ proof fn takes_slot(crown: Crown, at: Int, query: List<u8>, past_end: Bool) {
   spec source = crown.source
   spec slot = crown.slot_for(at, query, past_end)
 
-  require 0 <= at < crown.tables.size, query.size <= 1 << 48
+  require 0 <= at < crown.tables.size, query.size <= max_list_size
   require reaches(source.forks, source.subtrees[at].leaves, query)
 
   claim source.plans[at].is_well_formed()
@@ -208,7 +208,9 @@ proof fn takes_both_slots(crown: Crown, at: Int, query: List<u8>) {
   spec first = source.leaves_for(at, query, false)
   spec last = source.leaves_for(at, query, true)
 
-  require 0 <= at < crown.tables.size, query.size <= 1 << 48, source.plans[at].is_well_formed()
+  require 0 <= at < crown.tables.size,
+    query.size <= max_list_size,
+    source.plans[at].is_well_formed()
   require crown.slot_for(at, query, false) < crown.slots.size
   require crown.slot_for(at, query, true) < crown.slots.size
   require reaches(source.forks, source.subtrees[at].leaves, query)

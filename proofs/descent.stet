@@ -5,6 +5,7 @@
 // above the leaf and to its left, and turns left at each one that's above it and to its right.
 
 import ../bits
+import ../bounds { max_size }
 
 // The forks from start up to, but not including, end are all later than this bit.
 pub spec fn are_later(forks: [Int], start: Int, end: Int, bit: Int) -> Bool {
@@ -45,7 +46,7 @@ pub spec fn leads_to_all(forks: [Int], first: Int, last: Int, query: [u8]) -> Bo
 // before it.
 pub spec fn is_real(forks: [Int], at: Int) -> Bool {
   0 <= at < forks.size
-    and 0 <= forks[at] < 1 << 60
+    and bits.is_in_range(forks[at])
     and (bits.can_be_set(forks[at]) or (forks[at] == 0 and at == forks.size - 1))
     and (at == 0 or not bits.is_end_test(forks[at]) or forks[at - 1] < forks[at])
 }
@@ -62,7 +63,7 @@ pub spec fn are_forks_of(forks: [Int], references: [List<u8>]) -> Bool {
 
 pub proof fn adds_fork(forks: [Int], references: [List<u8>], next: List<u8>, bit: Int) {
   require are_forks_of(forks, references), bits.fork_at(references[forks.size], next, bit)
-  require next.size <= 1 << 56
+  require next.size <= max_size
   claim are_forks_of(forks + [bit], references + [next])
   claim bit != 0 and is_real(forks + [bit], forks.size)
 }

@@ -36,7 +36,7 @@ spec fn fork_at(bytes: [u8], at: Int) -> Int {
 spec fn has_fork(bytes: [u8], at: Int) -> Bool {
   bit = fork_at(bytes, at)
   end_of(bytes, at) < end_of(bytes, at + 1)
-    and 0 <= bit < 1 << 60
+    and bits.is_in_range(bit)
     and (bits.is_byte_test(bit) or (bits.is_end_test(bit) and fork_at(bytes, at - 1) < bit))
 }
 

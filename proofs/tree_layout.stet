@@ -95,7 +95,7 @@ spec fn Layout.is_sound(self) -> Bool {
     and @branch_at.size == @branch_headers.size + 1
     and @branch_at[0] == 0
     and @branch_at[@branch_headers.size] == @branch_bytes.size
-    and header_size * @branch_headers.size <= @branch_bytes.size <= 1 << 48
+    and header_size * @branch_headers.size <= @branch_bytes.size <= max_list_size
     and @limb_headers.size == @limb_at.size
     and @limb_at.size <= @branch_cuts.above.size
     and @has_nodes(@branch_headers.size, @limb_headers.size)
@@ -255,11 +255,13 @@ proof fn adds_limb(before: Layout, after: Layout, header: Header) {
   stays_stored(before, after)
 }
 
-// A branch has at most 4,096 leaves and takes some bytes, so memory runs out before counts
-// overflow.
+// Memory runs out before a count overflows. A branch has at most 4,096 leaves, and takes at least
+// 18 bytes of one list, so the stored leaves come to at most 8/9 of the largest Size.
+const max_stored_leaves = max_size / 10 * 9
+
 proof fn stored_leaves_are_bounded(layout: Layout) {
   require layout.is_sound()
-  claim 0 <= layout.branch_start(layout.branch_headers.size) <= (1 << 56) / 10 * 9
+  claim 0 <= layout.branch_start(layout.branch_headers.size) <= max_stored_leaves
 
   cuts.starts_rise(layout.twig_cuts, 0, layout.branch_headers.size)
   cuts.starts_rise(layout.leaf_cuts, 0, layout.twig_cuts.starts[layout.branch_headers.size])
@@ -268,7 +270,7 @@ proof fn stored_leaves_are_bounded(layout: Layout) {
 // One more leaf still leaves a count that fits in a Size.
 pub proof fn has_room_for_a_leaf(builder: TreeBuilder) {
   require builder.is_ready()
-  claim builder.forks().size + 2 < 1 << 56
+  claim builder.forks().size + 2 < max_size
 
   stored_leaves_are_bounded(builder.layout())
 }

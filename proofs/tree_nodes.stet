@@ -1,6 +1,13 @@
 // Says what a node's bytes hold.
 part of tree
 
+// A header has seven bytes for each of its sizes.
+const header_field_limit = 1 << (7 * 8)
+
+spec fn Header.can_be_written(self) -> Bool {
+  @first_leaf < header_field_limit and @children_at < header_field_limit
+}
+
 // These bytes are this header's.
 spec fn Header.is_in(self, bytes: [u8]) -> Bool {
   bytes.size == header_size

@@ -299,7 +299,7 @@ inline fn Children.write_node(self, header: Header, children: Span, edit out: Li
     @all_starts[@cutter.forgotten() + children.start..@cutter.forgotten() + children.end + 1]
 
   proved require children.start < children.end <= @cutter.forks.size
-  proved require header.first_leaf < 1 << 56 and header.children_at < 1 << 56
+  proved require header.can_be_written()
   proved require header.packing.is_valid() and header.fork_count == forks.size
   proved require every bit in forks { bits.can_be_set(bit) and header.packing.fits(bit) }
   claim out.size == old out.size + header.node_size() and out[..old out.size] == old out

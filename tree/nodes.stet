@@ -21,7 +21,7 @@ const header_size = 18
 const node_reach = header_size + 8 * (max_leaves - 1) + 2 * (max_leaves + 1)
 
 inline fn Header.write(self, edit out: List<u8>) {
-  proved require @first_leaf < 1 << 56 and @children_at < 1 << 56
+  proved require @can_be_written()
   claim out.size == old out.size + header_size and out[..old out.size] == old out
   claim @is_in(out[old out.size..])
 
