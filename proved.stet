@@ -1,5 +1,6 @@
 // This file is only here for its proofs, and the package's users can't import it. Each function
-// calls the package as a user would, and its claims say what that user gets.
+// calls the package as a user would, and its claims say what that user gets. The groups are those
+// under "What's proved" in README.md, in the same order.
 import ./bits
 import ./blanks { ends_with_blank }
 import ./bounds { max_list_size }
@@ -20,6 +21,8 @@ pub port Storage {
   read(position: Size) -> Receipt fails ReadFailed
 }
 
+// ---- Building ----
+
 pub fn build(edition: u64, references: [List<u8>]) -> Index fails Refusal {
   claim never panics
   claim terminates
@@ -39,7 +42,7 @@ pub fn build(edition: u64, references: [List<u8>]) -> Index fails Refusal {
 }
 
 // A caller that ignores each refusal still gets no index, and is told of the first fault.
-pub fn build_regardless(edition: u64, references: [List<u8>]) -> Index fails Refusal {
+pub fn build_ignoring_refusals(edition: u64, references: [List<u8>]) -> Index fails Refusal {
   claim never panics
   claim terminates
   claim succeeds == is_faultless(references)
@@ -70,7 +73,7 @@ spec fn differ_alike(some_references: [List<u8>], others: [List<u8>]) -> Bool {
 
 // An index knows nothing about the references but where neighbors differ. So two archives that are
 // alike in that would get the very same index under one edition, whatever else they hold.
-pub fn build_both(edition: u64, references: [List<u8>], others: [List<u8>]) -> (Index, Index)
+pub fn build_two_alike(edition: u64, references: [List<u8>], others: [List<u8>]) -> (Index, Index)
     fails Refusal {
   require references.size == others.size
   claim succeeds == (is_faultless(references) and is_faultless(others))
@@ -89,16 +92,13 @@ pub fn build_both(edition: u64, references: [List<u8>], others: [List<u8>]) -> (
   (builder.finish(), other_builder.finish())
 }
 
-// Each read so far brought back a receipt with the reference that the archive has at that position.
-spec fn storage_holds(references: [List<u8>]) -> Bool {
-  every Storage.read(at) returned stored {
-    at < references.size and stored.reference == references[at]
-  }
-}
+// ---- Lookups in any index ----
 
-pub fn find(index: Index, reference: [u8]) -> Receipt? {
+pub fn find_in_any_index(index: Index, reference: [u8]) -> Receipt? {
   claim never panics
   claim terminates
+
+  // There's at most one read, of a covered record, and nothing else can fail.
   claim Storage.read.calls.size <= 1
   claim before Storage.read(at) { at < index.size }
   claim fails == (Storage.read failed _)
@@ -109,10 +109,6 @@ pub fn find(index: Index, reference: [u8]) -> Receipt? {
       and any Storage.read(_) returned stored { stored == found }
   }
 
-  claim if succeeds and result is some(found) and not ends_with_blank(reference) {
-    found.reference == reference
-  }
-
   // If the read brought back the right receipt, it's handed out.
   claim if succeeds {
     every Storage.read(_) returned stored {
@@ -120,30 +116,14 @@ pub fn find(index: Index, reference: [u8]) -> Receipt? {
     }
   }
 
-  // If the index is for the archive that's stored, it finds every receipt that's there.
-  claim every references: List<List<u8>> {
-    if succeeds and index.is_for(references) and storage_holds(references) {
-      if not ends_with_blank(reference) { (result is not none) == references.has(reference) }
-    }
-  }
-
-  // It also finds one with blanks after its reference, whatever its neighbors are.
-  claim every references: List<List<u8>> {
-    if succeeds and index.is_for(references) and storage_holds(references) {
-      every stored in references {
-        if blanks.trims_to(reference, stored) {
-          result is some(found) and found.reference == stored
-        }
-      }
-    }
-  }
-
   index.find(reference, at => Storage.read(at))
 }
 
-pub fn find_partial(index: Index, partial: [u8]) -> Matches<Receipt> {
+pub fn find_partial_in_any_index(index: Index, partial: [u8]) -> Matches<Receipt> {
   claim never panics
   claim terminates
+
+  // There's at most one read, of a covered record, and nothing else can fail.
   claim Storage.read.calls.size <= 1
   claim before Storage.read(at) { at < index.size }
   claim if succeeds { result.start + result.count <= index.size }
@@ -167,6 +147,41 @@ pub fn find_partial(index: Index, partial: [u8]) -> Matches<Receipt> {
     }
   }
 
+  index.find_partial(partial, at => Storage.read(at))
+}
+
+// ---- Lookups in the archive's own index ----
+
+// Each read so far brought back a receipt with the reference that the archive has at that position.
+spec fn storage_holds(references: [List<u8>]) -> Bool {
+  every Storage.read(at) returned stored {
+    at < references.size and stored.reference == references[at]
+  }
+}
+
+pub fn find_in_own_archive(index: Index, reference: [u8]) -> Receipt? {
+  // If the index is for the archive that's stored, it finds every receipt that's there.
+  claim every references: List<List<u8>> {
+    if succeeds and index.is_for(references) and storage_holds(references) {
+      if not ends_with_blank(reference) { (result is not none) == references.has(reference) }
+    }
+  }
+
+  // It also finds one with blanks after its reference, whatever its neighbors are.
+  claim every references: List<List<u8>> {
+    if succeeds and index.is_for(references) and storage_holds(references) {
+      every stored in references {
+        if blanks.trims_to(reference, stored) {
+          result is some(found) and found.reference == stored
+        }
+      }
+    }
+  }
+
+  index.find(reference, at => Storage.read(at))
+}
+
+pub fn find_partial_in_own_archive(index: Index, partial: [u8]) -> Matches<Receipt> {
   // If the index is for the archive that's stored, the range has every match and nothing else.
   claim every references: List<List<u8>> {
     if succeeds and index.is_for(references) and storage_holds(references) {
@@ -210,33 +225,6 @@ pub fn build_and_look_up(
   (found, matches)
 }
 
-// `longer` is this reference and then any number of blanks, or none.
-spec fn adds_blanks(reference: [u8], longer: [u8]) -> Bool {
-  longer.starts_with(reference)
-    and every at in reference.size..longer.size { blanks.is_blank(longer[at]) }
-}
-
-// A customer can't see the blanks after a reference, whether they're in what's pasted or in what's
-// stored. If the archive gets an index at all, those never change what the customer is given.
-pub fn build_and_paste(edition: u64, references: [List<u8>], pasted: [u8]) -> Receipt? {
-  // They get their own receipt, and never a neighbor's or none.
-  claim if succeeds {
-    every own in references {
-      if adds_blanks(own, pasted) { result is some(found) and found.reference == own }
-    }
-  }
-
-  // They needn't know how the storage pads a reference.
-  claim if succeeds {
-    every own in references {
-      if adds_blanks(pasted, own) { result is some(found) and found.reference == own }
-    }
-  }
-
-  index = build(edition, references)
-  index.find(pasted, at => Receipt { reference: references[at], contents: [] })
-}
-
 proof fn counts_a_range(references: [List<u8>], partial: [u8], start: Int, end: Int) {
   require 0 <= start <= end <= references.size
   require every at, reference in references {
@@ -246,115 +234,26 @@ proof fn counts_a_range(references: [List<u8>], partial: [u8], start: Int, end: 
   claim references.count(each => each.starts_with(partial)) == end - start
 }
 
-// An index that covers this many records reads its last and then each new one, once and in order.
-spec fn is_next_read(at: Int, covered: Int, size: Int) -> Bool {
-  covered < size and at < size and at == max(covered - 1, 0) + Storage.read.calls.size
+// `longer` is this reference and then any number of blanks, or none.
+spec fn adds_blanks(reference: [u8], longer: [u8]) -> Bool {
+  longer.starts_with(reference)
+    and every at in reference.size..longer.size { blanks.is_blank(longer[at]) }
 }
 
-spec fn has_read_all(covered: Int, size: Int) -> Bool {
-  covered == size or Storage.read.calls.size == size - max(covered - 1, 0)
-}
-
-pub fn catch_up(index: Index, edition: u64, size: Size) -> Index {
-  claim never panics
-  claim terminates
-  claim (fails :another_edition) == (edition != index.edition)
-  claim if edition == index.edition and size < index.size { fails :shrunk }
-  claim before Storage.read(at) {
-    edition == index.edition and is_next_read(at, index.size, size) and Storage.read never failed
-  }
-
-  claim if succeeds { result.size == size and has_read_all(index.size, size) }
-  claim if succeeds { result.edition == index.edition }
-  claim (fails ReadFailed) == (Storage.read failed _)
-  claim every Storage.read(at) returned stored {
-    if ends_with_blank(stored.reference) { fails :ends_with_blank(position) and position == at }
-  }
-
-  index.catch_up(edition, size, at => Storage.read(at))
-}
-
-spec fn is_of_edition(bytes: [u8], edition: u64) -> Bool {
-  saved.is_whole(bytes) and saved.edition_in(bytes) == edition
-}
-
-// These hold for any bytes, even forged ones. So do the claims on `find` and `find_partial` that
-// don't suppose `is_for`, since those are about any index.
-pub fn open(bytes: [u8], edition: u64, size: Size) -> Index {
-  claim never panics
-  claim terminates
-  claim if not saved.is_whole(bytes) { fails :damaged }
-  claim if saved.is_whole(bytes) and saved.edition_in(bytes) != edition { fails :another_edition }
-  claim if is_of_edition(bytes, edition) and size < saved.size_in(bytes) { fails :shrunk }
-  claim before Storage.read(at) {
-    is_of_edition(bytes, edition)
-      and is_next_read(at, saved.size_in(bytes), size)
-      and Storage.read never failed
-  }
-
+// A customer can't see the blanks after a pasted reference, so those never change the answer.
+pub fn build_and_paste(edition: u64, references: [List<u8>], pasted: [u8]) -> Receipt? {
+  // They get their own receipt, and never a neighbor's or none.
   claim if succeeds {
-    result.size == size and has_read_all(saved.size_in(bytes), size)
+    every own in references {
+      if adds_blanks(own, pasted) { result is some(found) and found.reference == own }
+    }
   }
 
-  claim if succeeds { result.edition == edition and is_of_edition(bytes, edition) }
-  claim (fails ReadFailed) == (Storage.read failed _)
-  claim every Storage.read(at) returned stored {
-    if ends_with_blank(stored.reference) { fails :ends_with_blank(position) and position == at }
-  }
-
-  Index.open(bytes, edition, size, at => Storage.read(at))
+  index = build(edition, references)
+  index.find(pasted, at => Receipt { reference: references[at], contents: [] })
 }
 
-// The index is for the start of this archive. It covers no reference that ends with a blank, as one
-// that an older version saved might.
-spec fn is_behind(index: Index, references: [List<u8>]) -> Bool {
-  index.size <= references.size
-    and index.is_for(references[..index.size])
-    and every at in 0..index.size { not ends_with_blank(references[at]) }
-}
-
-proof fn is_in_order_so_far(index: Index, references: [List<u8>]) {
-  require is_behind(index, references), every each in references { each.size <= max_list_size }
-  claim every at in 1..index.size { references[at - 1] < references[at] } by {
-    bits.fork_is_first_difference(references[at - 1], references[at], index.forks()[at - 1])
-  }
-}
-
-// Catching up ends as building does. `is_for` is all that the claims on lookups need.
-pub fn catch_up_with(index: Index, references: [List<u8>]) -> Index {
-  proved require is_behind(index, references)
-  claim succeeds == is_faultless(references)
-  claim if succeeds { result.is_for(references) } else { fails Refusal }
-  claim if fails Refusal(refusal) { is_first_fault(references, refusal) }
-
-  proof is_in_order_so_far(index, references)
-  index.catch_up(index.edition, references.size, at => Receipt {
-    reference: references[at],
-    contents: [],
-  })
-}
-
-// So does opening what was saved.
-pub fn save_and_open(index: Index, references: [List<u8>]) -> Index {
-  proved require is_behind(index, references)
-  claim succeeds == is_faultless(references)
-  claim if succeeds { result.is_for(references) } else { fails Refusal }
-  claim if fails Refusal(refusal) { is_first_fault(references, refusal) }
-
-  proof is_in_order_so_far(index, references)
-  bytes = index.save()
-  Index.open(bytes, index.edition, references.size, at => {
-    Receipt { reference: references[at], contents: [] }
-  })
-}
-
-// An index never passes to another edition by a restart, whatever the storage returns.
-pub fn restart(index: Index, edition: u64, size: Size) -> Index {
-  claim if edition != index.edition { fails :another_edition and Storage.read never called }
-  claim if succeeds { result.edition == index.edition }
-
-  Index.open(index.save(), edition, size, at => Storage.read(at))
-}
+// ---- Saving ----
 
 pub fn save(index: Index) -> List<u8> {
   claim never panics
@@ -399,4 +298,131 @@ pub proof fn saved_alike(index: Index, references: [List<u8>], other: Index, oth
     bits.fork_is_first_difference(references[at], references[at + 1], index.forks()[at])
     bits.fork_is_first_difference(others[at], others[at + 1], other.forks()[at])
   }
+}
+
+// ---- Opening and catching up, with any storage ----
+
+// An index that covers this many records reads its last and then each new one, once and in order.
+spec fn is_next_read(at: Int, covered: Int, size: Int) -> Bool {
+  covered < size and at < size and at == max(covered - 1, 0) + Storage.read.calls.size
+}
+
+spec fn has_read_all(covered: Int, size: Int) -> Bool {
+  covered == size or Storage.read.calls.size == size - max(covered - 1, 0)
+}
+
+pub fn catch_up_with_any_storage(index: Index, edition: u64, size: Size) -> Index {
+  claim never panics
+  claim terminates
+
+  // It's refused for the first reason that applies.
+  claim (fails :another_edition) == (edition != index.edition)
+  claim if edition == index.edition and size < index.size { fails :shrunk }
+
+  // Nothing is read then. Otherwise the reads go in order, and stop at one that fails.
+  claim before Storage.read(at) {
+    edition == index.edition and is_next_read(at, index.size, size) and Storage.read never failed
+  }
+
+  // The new index covers the whole archive, and keeps the edition.
+  claim if succeeds { result.size == size and has_read_all(index.size, size) }
+  claim if succeeds { result.edition == index.edition }
+
+  // A failed read is passed on, and a reference that ends with a blank is refused.
+  claim (fails ReadFailed) == (Storage.read failed _)
+  claim every Storage.read(at) returned stored {
+    if ends_with_blank(stored.reference) { fails :ends_with_blank(position) and position == at }
+  }
+
+  index.catch_up(edition, size, at => Storage.read(at))
+}
+
+spec fn is_of_edition(bytes: [u8], edition: u64) -> Bool {
+  saved.is_whole(bytes) and saved.edition_in(bytes) == edition
+}
+
+// These hold even for forged bytes, and so do the claims on lookups in any index.
+pub fn open_any_bytes(bytes: [u8], edition: u64, size: Size) -> Index {
+  claim never panics
+  claim terminates
+
+  // It's refused for the first reason that applies.
+  claim if not saved.is_whole(bytes) { fails :damaged }
+  claim if saved.is_whole(bytes) and saved.edition_in(bytes) != edition { fails :another_edition }
+  claim if is_of_edition(bytes, edition) and size < saved.size_in(bytes) { fails :shrunk }
+
+  // Nothing is read then. Otherwise the reads go in order, and stop at one that fails.
+  claim before Storage.read(at) {
+    is_of_edition(bytes, edition)
+      and is_next_read(at, saved.size_in(bytes), size)
+      and Storage.read never failed
+  }
+
+  // The new index covers the whole archive, and keeps the edition.
+  claim if succeeds {
+    result.size == size and has_read_all(saved.size_in(bytes), size)
+  }
+
+  claim if succeeds { result.edition == edition and is_of_edition(bytes, edition) }
+
+  // A failed read is passed on, and a reference that ends with a blank is refused.
+  claim (fails ReadFailed) == (Storage.read failed _)
+  claim every Storage.read(at) returned stored {
+    if ends_with_blank(stored.reference) { fails :ends_with_blank(position) and position == at }
+  }
+
+  Index.open(bytes, edition, size, at => Storage.read(at))
+}
+
+// An index never passes to another edition by a restart, whatever the storage returns.
+pub fn reopen_under_any_edition(index: Index, edition: u64, size: Size) -> Index {
+  claim if edition != index.edition { fails :another_edition and Storage.read never called }
+  claim if succeeds { result.edition == index.edition }
+
+  Index.open(index.save(), edition, size, at => Storage.read(at))
+}
+
+// ---- Opening and catching up, with an archive that has only grown ----
+
+// The index is for the start of this archive. It covers no reference that ends with a blank, as one
+// that an older version saved might.
+spec fn is_behind(index: Index, references: [List<u8>]) -> Bool {
+  index.size <= references.size
+    and index.is_for(references[..index.size])
+    and every at in 0..index.size { not ends_with_blank(references[at]) }
+}
+
+proof fn is_in_order_so_far(index: Index, references: [List<u8>]) {
+  require is_behind(index, references), every each in references { each.size <= max_list_size }
+  claim every at in 1..index.size { references[at - 1] < references[at] } by {
+    bits.fork_is_first_difference(references[at - 1], references[at], index.forks()[at - 1])
+  }
+}
+
+// Catching up ends as building does. `is_for` is all that the claims on lookups need.
+pub fn catch_up_with_grown_archive(index: Index, references: [List<u8>]) -> Index {
+  proved require is_behind(index, references)
+  claim succeeds == is_faultless(references)
+  claim if succeeds { result.is_for(references) } else { fails Refusal }
+  claim if fails Refusal(refusal) { is_first_fault(references, refusal) }
+
+  proof is_in_order_so_far(index, references)
+  index.catch_up(index.edition, references.size, at => Receipt {
+    reference: references[at],
+    contents: [],
+  })
+}
+
+// So does opening what was saved.
+pub fn reopen_with_grown_archive(index: Index, references: [List<u8>]) -> Index {
+  proved require is_behind(index, references)
+  claim succeeds == is_faultless(references)
+  claim if succeeds { result.is_for(references) } else { fails Refusal }
+  claim if fails Refusal(refusal) { is_first_fault(references, refusal) }
+
+  proof is_in_order_so_far(index, references)
+  bytes = index.save()
+  Index.open(bytes, index.edition, references.size, at => {
+    Receipt { reference: references[at], contents: [] }
+  })
 }
