@@ -1,24 +1,24 @@
-// Times the index on an archive of the size that's given, and checks each answer. The times leave
-// out the storage, and the work of simulating it.
+// Times building and each kind of lookup on the demo's archive, and checks each answer. The times
+// leave out the storage, and the work of simulating it. timing.stet says why there are two
+// benchmarks.
 import random
 import receipts { Builder, Index, Record }
 import ./archive { Archive }
+import ./timing { WrongAnswer, report, requested_size }
 
 const chunk_size = 4096
 const lookup_count = 1_000_000
 
-data WrongAnswer { position: Size }
+// A record that costs almost nothing to read, since it's held inline. Unlike load.stet's, its
+// reference has a fixed size. Sharing that type would add 17 instructions to each timed lookup.
+data FixedStub { reference: [u8; 51], position: Size }
 
-// A record that costs almost nothing to read, since it's held inline.
-data Stub { reference: [u8; 51], position: Size }
-
-Stub is Record {
+FixedStub is Record {
   fn reference(self) -> [u8] { @reference }
 }
 
 fn main() -> u8 {
-  size = Size.of(Env.args().first()?.to_int() else 0) else 0
-  if size == 0 {
+  size = requested_size() else {
     Log.line("usage: bench RECEIPT_COUNT")
     return 2
   }
@@ -33,8 +33,8 @@ fn main() -> u8 {
   0
 }
 
-fn stub_at(archive: Archive, position: Size) -> Stub {
-  var stub = Stub { reference: [0; 51], position }
+fn stub_at(archive: Archive, position: Size) -> FixedStub {
+  var stub = FixedStub { reference: [0; 51], position }
   stub.reference.copy_from(archive.receipt_at(position).reference)
   stub
 }
@@ -52,17 +52,17 @@ fn time_building(archive: Archive) -> Index {
   builder.finish()
 }
 
-fn time_full_lookups(index: Index, wanted: [Stub]) {
+fn time_full_lookups(index: Index, wanted: [FixedStub]) {
   began = Clock.monotonic()
   for stub in wanted {
-    found = index.find(stub.reference, position => Stub { ..stub, position })
-    if found?.position != stub.position { fail WrongAnswer { position: stub.position } }
+    found = index.find(stub.reference, position => FixedStub { ..stub, position })
+    if found?.position != stub.position { fail WrongAnswer { query: stub.reference.utf8_lossy() } }
   }
 
   report("full lookup", Clock.monotonic() - began, wanted.size)
 }
 
-fn time_partial_lookups(index: Index, wanted: [Stub], archive: Archive) {
+fn time_partial_lookups(index: Index, wanted: [FixedStub], archive: Archive) {
   partial_size = "NGPAY-20240312-LAG-0a".size
   began = Clock.monotonic()
   ranges = wanted.map(stub => {
@@ -79,10 +79,6 @@ fn time_partial_lookups(index: Index, wanted: [Stub], archive: Archive) {
       0 <= at < archive.size and archive.receipt_at(at).reference.bytes.starts_with(partial)
     })
 
-    if edges != [false, true, true, false] { fail WrongAnswer { position: wanted[i].position } }
+    if edges != [false, true, true, false] { fail WrongAnswer { query: partial.utf8_lossy() } }
   }
-}
-
-fn report(job: Str, spent: Duration, count: Size) {
-  Console.print("{job}: {spent.micros() * 1000 / count} ns each")
 }

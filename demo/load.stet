@@ -1,10 +1,12 @@
 // Times the index on a payment company's load, and checks each answer. It indexes about as many
 // receipts as it's asked to, and then makes a lookup for one in ten of them, in no order. The times
-// leave out the storage, and the work of making up the receipts.
+// leave out the storage, and the work of making up the receipts. timing.stet says why there are two
+// benchmarks.
 //
 // With `restart`, it makes far fewer lookups, and times saving, opening and catching up.
 import random
 import receipts { Builder, Index, Record }
+import ./timing { WrongAnswer, report, requested_size }
 
 const edition: u64 = 7
 const merchant_count = 3000
@@ -22,8 +24,6 @@ const id_digits = 12
 
 // How many receipts are added before a restart.
 const added_count = 100_000
-
-data WrongAnswer { query: Text }
 
 // A record that costs almost nothing to read, since it's held inline.
 data Stub { bytes: [u8; longest] = [0; longest], size: u8 = 0, position: Size = 0 }
@@ -67,8 +67,7 @@ type Run {
 }
 
 fn main() -> u8 {
-  size = Size.of(Env.args().first()?.to_int() else 0) else 0
-  if size == 0 {
+  size = requested_size() else {
     Log.line("usage: load RECEIPT_COUNT [only-build | restart]")
     return 2
   }
@@ -290,10 +289,4 @@ fn is_answered(index: Index, lookup: Lookup) -> Bool {
 
   matches = index.find_partial(query, position => Stub { ..lookup.stored, position })
   matches.start == lookup.start and matches.count == lookup.count
-}
-
-fn report(job: Str, spent: Duration, count: Size) {
-  if count == 0 { return }
-  each_ns = (F64(spent.micros()) * 1000.0 / F64(count)).to_fixed(1)
-  Console.print("{job}: {count.with_commas()} in {spent.ms()} ms, {each_ns} ns each")
 }
