@@ -164,6 +164,8 @@ internal fn CrownBuilder.add(edit self, leaf: Size, bit: Bit) {
   while @open_forks.last() is some(fork) and fork.bit >= bit {
     // The newest subtree grows upward, by taking each open fork that belongs below the new one.
     invariant are_open(@forks, @in_order, @open_forks)
+
+    // It stays below the open forks that are left.
     invariant is_last_subtree(@forks, @in_order, @open_forks, bit)
 
     proof closes_fork(@forks, @in_order, @open_forks, bit)
@@ -227,6 +229,7 @@ fn CrownBuilder.targets_for(
 
   var targets = List<Target>()
   for at, child in children {
+    // Each child that has a fork now waits for a table.
     invariant subtrees == old subtrees + children[..at].filter(each => each.fork_count() > 0)
     invariant fork_total(subtrees[old subtrees.size..]) == fork_total(children[..at])
 
@@ -325,6 +328,8 @@ fn CrownBuilder.split_children(self, edit children: List<Subtree>, bit: Bit) -> 
   for at in 0..if_set.size {
     invariant if_set.size == old children.size and if_set.size <= children.size <= if_set.size + at
     invariant every i in at..if_set.size { if_set[i] == i and children[i] == (old children)[i] }
+
+    // Each child so far was either split or left alone.
     invariant every i in 0..at { is_split(@in_order, old children, children, if_set, bit, i) }
 
     invariant fork_total(children) + children.size == fork_total(old children) + old children.size

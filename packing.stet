@@ -118,8 +118,6 @@ internal inline fn Packing.pack(self, cutter: Cutter, leaves: Span, edit out: Li
       out.put_le64(u64(cutter.fork_after(leaf)))
     }
   }
-
-  prove every at in 0..between.size { @fork_at(out[start..], at) == between[at] }
 }
 
 // Returns the first `count` forks that `packed` starts with.

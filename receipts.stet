@@ -217,6 +217,8 @@ fn Index.range_for(self, partial: [u8]) -> (Size, Size) {
 
   span = @tree.descend(partial)
   spec forks = @tree.forks()[..@size - 1]
+
+  // The tree's last fork only marks its end, and isn't one of the archive's.
   proof descent.leads_without_last(@tree.forks(), span.start, partial)
   prove every references: List<List<u8>> {
     if @is_for(references) {

@@ -98,7 +98,6 @@ proof fn turns_right_in_stages(cuts: Cuts, subtree: Int, leaf: Int, query: [u8],
       and cuts.starts[other + 1] <= cuts.starts[at + 1] <= cuts.starts[subtree]
       and (at == other or cuts.starts[other + 1] < cuts.starts[at + 1])
   } by {
-    starts_rise(cuts, other + 1, at + 1)
     starts_rise(cuts, at + 1, subtree)
   }
 }
@@ -170,7 +169,6 @@ pub proof fn leads_to_whole_subtrees(cuts: Cuts, first: Int, last: Int, query: [
   claim leads_to_all(cuts.forks, cuts.starts[first], cuts.starts[last + 1] - 1, query)
   claim 0 <= cuts.starts[first] < cuts.starts[last + 1] - 1 < cuts.forks.size
 
-  starts_rise(cuts, first + 1, last)
   later_within(cuts, first, last, bits.end(query))
   leads_in_stages(cuts, first, 0, query)
 }

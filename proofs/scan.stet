@@ -101,6 +101,5 @@ pub proof fn finds_the_leaf(scan: Scan, forks: [Int], query: [u8], leaf: Int) {
   } by {
     earliest_is_later(scan, leaf, at, scan.rank(at))
     joins(scan, 0, leaf, at)
-    prove scan.left_turn(0, at + 1) == scan.turn(at)
   }
 }

@@ -251,8 +251,6 @@ proof fn adds_limb(before: Layout, after: Layout, header: Header) {
   )
 
   claim after.has_nodes(before.branch_headers.size, limb + 1)
-
-  stays_stored(before, after)
 }
 
 // Memory runs out before a count overflows. A branch has at most 4,096 leaves, and takes at least

@@ -117,8 +117,6 @@ proof fn twig_can_be_read(tree: Tree, branch: Int, twig: Int) {
 
   prove layout.has_branch(branch)
   cuts.subtree_at(layout.leaf_cuts, twig)
-  cuts.starts_rise(layout.leaf_cuts, 0, layout.twig_cuts.starts[branch])
-  cuts.starts_rise(layout.leaf_cuts, layout.twig_cuts.starts[branch], twig)
   forks = layout.forks_in_branch(branch)
   packed =
     layout.twig_bytes[header.children_at..header.children_at + header.packing.size_of(forks.size)]
