@@ -57,7 +57,9 @@ type TimedBuilder {
   last: Stub = Stub {},
 }
 
-inline fn TimedBuilder.add(edit self, stub: Stub) {
+// Marking this `inline` would put the timed loop among the vector code that makes up receipts,
+// where each call of the builder costs more.
+fn TimedBuilder.add(edit self, stub: Stub) {
   @chunk.push(stub)
   if @chunk.size == chunk_size { @index_chunk() }
 }
